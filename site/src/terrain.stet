@@ -1,0 +1,80 @@
+// The made-up site before any digging: a hill with a gully toward each of four neighbors, and a
+// haul road up its south ridge.
+import ./geometry { Point }
+import ./grid { Patch }
+
+// The places where water can leave the site, with the most sensitive first.
+pub table Exit | label: Str    | phrase: Str {
+  creek        | "Creek"       | "the creek"
+  wetland      | "Wetland"     | "the wetland"
+  drain        | "Storm drain" | "the storm drain"
+  gardens      | "Gardens"     | "the gardens next door"
+}
+
+// The road's center line, from the gate to the top of the hill.
+pub const road: List<Point> = [
+  Point(56, 74), Point(57, 58), Point(55, 46), Point(49, 34), Point(47, 22),
+]
+
+// This takes in the shoulders, which have to stay clear too.
+pub const road_half_width = 4.0
+
+// Each gully is a line from its mouth up to its head.
+const gullies: List<List<Point>> = [
+  [Point(108, 72), Point(92, 59), Point(80, 52), Point(68, 36)],
+  [Point(116, 8), Point(92, 13), Point(78, 11), Point(64, 14)],
+  [Point(22, 82), Point(27, 62), Point(34, 51), Point(35, 42)],
+  [Point(-18, 30), Point(6, 26), Point(17, 19), Point(30, 15)],
+]
+
+const stockpile = Point(88, 33)
+
+// The height of each patch, in millimeters.
+pub const natural_ground: List<Int> = grid.all_patches.map(patch => {
+  (height_at(grid.center_of(patch)) * 1000.0).round().to_int_clamped()
+})
+
+const road_patches: List<Bool> = grid.all_patches.map(patch => {
+  grid.center_of(patch).offset_from(road).away <= road_half_width
+})
+
+pub fn is_road(patch: Patch) -> Bool { road_patches[patch] }
+
+// What lies beyond the fence on this patch's side of the site.
+pub fn exit_beside(patch: Patch) -> Exit {
+  Point { x, y } = grid.center_of(patch)
+  if x > 80.0 and y > 33.0 { return :creek }
+  if y > 56.0 { return :drain }
+  if x > 48.0 { :wetland } else { :gardens }
+}
+
+// The road is graded to fall all the way to the gate, so that no pond can ever cover it. Its crown
+// sheds rain to both sides.
+fn height_at(point: Point) -> F64 {
+  away = point.offset_from(road).away
+  graded = 45.8 - 0.045 * point.y - 0.045 * away
+  blend = ((away - road_half_width) / 14.0).clamp(0.0, 1.0)
+  graded + (hillside_at(point) - graded) * blend * blend * (3.0 - 2.0 * blend)
+}
+
+// The ground rises away from each gully. A soft minimum rounds the ridges where those slopes meet,
+// and a little bending keeps the contours from looking ruled.
+fn hillside_at(point: Point) -> F64 {
+  softness = 0.3
+  bent = point + Point((point.y / 6.5).sin(), (point.x / 7.5).cos()) * 1.6
+  var weight = 0.0
+  for gully in gullies {
+    offset = bent.offset_from(gully)
+    weight += (-(0.05 * offset.along + 0.085 * offset.away.hypot(2.0)) / softness).exp()
+  }
+
+  heap = 1.1 * (-(point.distance_to(stockpile) / 7.0).powi(2)).exp()
+  40.0 - softness * weight.ln() + heap
+}
+
+test "the road falls all the way to the gate" {
+  for patch in grid.site_patches.filter(is_road) {
+    expect grid.neighbors(patch)
+      .any(next => is_road(next) and natural_ground[next] < natural_ground[patch])
+  }
+}
