@@ -1,5 +1,6 @@
 // The site is cut into square patches. One more ring of them lies just outside the fence, and
 // water that gets there has escaped.
+import json { Json }
 import ./geometry { Point }
 
 pub const patch_meters = 2
@@ -22,6 +23,7 @@ pub type SiteRow = Int where 1 <= it <= site_rows
 
 // A patch that's inside the fence.
 pub data Spot { column: SiteColumn, row: SiteRow }
+pub Spot is Json
 
 pub const all_patches: List<Patch> = List.filled_by(patch_count, patch => patch)
 pub const site_patches: List<Patch> = all_patches.filter(is_on_site)

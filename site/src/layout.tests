@@ -1,0 +1,51 @@
+import ./samples { berm, ditch, layout_of, layout_trying, trap }
+
+test "nothing can go on the road or across it" {
+  var layout = layout_of([trap(27, 61)])
+  expect layout.place(
+    each(trap(57, 59), trap(61, 59), berm(41, 61, 71, 61), ditch(35, 31, 61, 31))
+  ) fails Refusal.blocks_road
+  expect layout == layout_of([trap(27, 61)])
+}
+
+test "measured in meters, whatever is placed stays off the road" (wanted: List<Piece>) {
+  for piece in layout_trying(wanted).pieces {
+    [from, to] = piece.line()
+    for step in 0..=100 {
+      expect from.toward(to, F64(step) / 100.0).offset_from(terrain.road).away > 3.0
+    }
+  }
+}
+
+test "the same work isn't done twice, but pieces may meet" {
+  var layout = layout_of([trap(27, 61), berm(11, 11, 21, 21)])
+  expect layout.place(each(trap(31, 65), berm(21, 21, 11, 11))) fails Refusal.already_there
+  layout.place(trap(33, 61))
+  layout.place(ditch(11, 11, 27, 61))
+  expect List.filled_by(4, position => layout.number_of(position)) == [1, 1, 2, 1]
+}
+
+test "the afternoon can be used to its last minute, and removing gives time back" {
+  var layout = layout_of(List.filled_by(6, i => trap(11, F64(11 + 8 * i))))
+  expect layout.place(trap(81, 11)) fails Refusal.out_of_time(35, 30)
+  layout.place(ditch(65, 11, 95, 11))
+  expect layout.minutes_left() == 0
+  layout.remove(2)
+  expect layout.minutes_left() == 35
+}
+
+test "a layout reads back as it was saved" (wanted: List<Piece>) {
+  layout = layout_trying(wanted)
+  expect json.try_decode<Layout>(json.encode(layout)) == layout
+}
+
+fn is_read(saved: Str) -> Bool {
+  json.try_decode<Layout>(`{"pieces":` + saved + "}") is not none
+}
+
+test "saved text can't bring in a layout that breaks the rules" {
+  expect is_read(`[{"trap":{"column":2,"row":2}}]`)
+  expect not is_read(`[{"trap":{"column":1,"row":2}}]`)
+  expect not is_read(json.encode([trap(57, 59)]))
+  expect not is_read(json.encode(List.filled_by(7, i => trap(11, F64(11 + 8 * i)))))
+}

@@ -1,0 +1,22 @@
+import ./samples { berm, ditch, trap }
+
+expect berm(1, 1, 31, 41).meters() == 50
+expect berm(1, 1, 31, 41).minutes() == 25
+expect ditch(1, 1, 31, 41).minutes() == 50
+expect trap(21, 21).minutes() == 35
+
+test "a trap at the corner moves in until all nine patches are on the site" {
+  expect trap(99, 69) == trap(97, 67)
+  expect trap(99, 69).footprint().count(grid.is_on_site) == 9
+}
+
+test "a line joins its ends with no gap, whichever way it's drawn" (from: Spot, to: Spot) {
+  piece = Piece.berm(from, to)
+  patches = piece.footprint()
+  expect patches == Piece.berm(to, from).footprint()
+  expect patches.has(from.patch()) and patches.has(to.patch())
+  expect patches.all(patch => grid.center_of(patch).offset_from(piece.line()).away < 1.5)
+  for i in 1..patches.size {
+    expect grid.center_of(patches[i - 1]).distance_to(grid.center_of(patches[i])) == 2.0
+  }
+}

@@ -1,0 +1,29 @@
+// Short ways for tests to write pieces and layouts. Places are in meters, and the centers of
+// patches are at odd numbers.
+import ./geometry { Point }
+import ./grid { Patch, Spot }
+import ./layout { Layout }
+import ./pieces { Piece }
+
+pub fn spot(x: F64, y: F64) -> Spot { Spot.nearest(Point(x, y)) }
+pub fn patch_near(x: F64, y: F64) -> Patch { spot(x, y).patch() }
+
+pub fn berm(x1: F64, y1: F64, x2: F64, y2: F64) -> Piece { :berm(spot(x1, y1), spot(x2, y2)) }
+pub fn ditch(x1: F64, y1: F64, x2: F64, y2: F64) -> Piece { :ditch(spot(x1, y1), spot(x2, y2)) }
+pub fn trap(x: F64, y: F64) -> Piece { pieces.trap_near(spot(x, y)) }
+
+pub fn layout_of(wanted: [Piece]) -> Layout {
+  layout = layout_trying(wanted)
+  if layout.pieces != wanted { panic("one of the test's pieces was refused") }
+  layout
+}
+
+// Places each piece in turn, and leaves out those that are refused.
+pub fn layout_trying(wanted: [Piece]) -> Layout {
+  var layout = Layout()
+  for piece in wanted {
+    layout.place(piece) catch _ { continue }
+  }
+
+  layout
+}
