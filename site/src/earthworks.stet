@@ -1,0 +1,67 @@
+// What the pieces do to the ground. That's all they do, and the water then finds its own way.
+import ./grid { Patch }
+import ./layout { Layout }
+import ./terrain { natural_ground }
+
+// These are in millimeters, as the ground is.
+pub const berm_height = 450
+pub const ditch_depth = 400
+pub const deepest_ditch = 1200
+pub const trap_depth = 800
+
+// The ground is always dug afresh from the natural slope, so a removed piece leaves no trace.
+pub fn ground_with(layout: Layout) -> List<Int> {
+  claim result.size == grid.patch_count
+
+  // A truck never meets a bank or a hole.
+  claim every patch: Patch {
+    if terrain.is_road(patch) { result[patch] == natural_ground[patch] }
+  }
+
+  var ground = copy natural_ground
+  for piece in layout.pieces {
+    if piece is :berm(_, _) { heap_up(edit ground, piece.footprint()) }
+  }
+
+  // Digging comes last, so it cuts through a berm whichever was placed first.
+  for piece in layout.pieces {
+    match piece {
+      :berm(_, _) => {}
+      :ditch(_, _) => cut_ditch(edit ground, piece.footprint())
+      :trap(_) => dig_trap(edit ground, piece.footprint())
+    }
+  }
+
+  ground
+}
+
+fn heap_up(edit ground: List<Int>, patches: [Patch]) {
+  for patch in patches { ground[patch] = natural_ground[patch] + berm_height }
+}
+
+// The bed keeps falling from the higher end, and cuts through a rise as far as the digger can
+// reach.
+fn cut_ditch(edit ground: List<Int>, patches: [Patch]) {
+  last = patches.size - 1
+  runs_forward = natural_ground[patches[0]] >= natural_ground[patches[last]]
+  var bed = Int.max_value()
+  for step in 0..patches.size {
+    patch = patches[if runs_forward { step } else { last - step }]
+    bed = (bed - 1).clamp(
+      natural_ground[patch] - deepest_ditch,
+      natural_ground[patch] - ditch_depth,
+    )
+    ground[patch] = min(ground[patch], bed)
+  }
+}
+
+// The floor is measured from the lowest point of the rim, so a trap holds as much on any slope.
+fn dig_trap(edit ground: List<Int>, patches: [Patch]) {
+  floor = lowest_rim(patches) - trap_depth
+  for patch in patches { ground[patch] = min(ground[patch], floor) }
+}
+
+fn lowest_rim(patches: [Patch]) -> Int {
+  patches.flat_map(grid.neighbors).map(patch => natural_ground[patch]).min()
+    else panic("a trap has a rim")
+}
