@@ -1,0 +1,83 @@
+// All that one storm would do to one layout.
+import ./drainage { Drainage, Sink }
+import ./earthworks
+import ./grid { Patch }
+import ./layout { Layout }
+import ./pieces { Piece }
+import ./runoff { Balance, Rain }
+import ./survey
+import ./terrain { Exit }
+
+pub data Forecast { layout: Layout, rain: Rain, drainage: Drainage, balance: Balance }
+
+pub fn Forecast.new(layout: Layout, rain: Rain) -> Forecast {
+  drainage = survey.drainage_of(earthworks.ground_with(layout))
+  balance = runoff.balance_of(drainage, rain)
+  Forecast { layout, rain, drainage, balance }
+}
+
+// Where a patch's runoff ends up. If it `spills`, it's caught, but the ponds overflow to that exit.
+pub type Fate = held | spills(Exit) | escapes(Exit)
+
+pub fn Forecast.fate_of(self, patch: Patch) -> Fate {
+  first = @drainage.sinks[patch]
+  :exit(exit) = @last_stop(first) else return :held
+  if first is :pond(_) { :spills(exit) } else { :escapes(exit) }
+}
+
+// Follows the overflow until it comes to an exit, or to a pond that keeps it.
+pub fn Forecast.last_stop(self, first: Sink) -> Sink {
+  var sink = first
+  while sink is :pond(index) and @is_spilling(index) { sink = @drainage.ponds[index].spills_to }
+  sink
+}
+
+pub fn Forecast.is_spilling(self, pond: Size) -> Bool { @balance.fills[pond].spilled > 0 }
+
+// The patches that the storm's last raindrop would cross, if it fell on `start`.
+pub fn Forecast.trace(self, start: Patch) -> List<Patch> {
+  var path: List<Patch> = [start]
+  loop {
+    here = path[path.size - 1]
+    if @drainage.next[here] is some(next) {
+      path.push(next)
+    } else if @drainage.sinks[here] is :pond(index) and @is_spilling(index) {
+      path.extend(@drainage.ponds[index].way_out[1..])
+    } else {
+      return path
+    }
+  }
+}
+
+// How many liters run over each patch.
+pub fn Forecast.flows(self) -> List<Int> {
+  var liters = List.filled(grid.patch_count, 0)
+  for patch in reverse @drainage.uphill_order {
+    liters[patch] += runoff.liters_shed(patch, @rain)
+    if @drainage.next[patch] is some(next) {
+      liters[next] += liters[patch]
+    } else if @drainage.sinks[patch] is :pond(index) {
+      liters[@drainage.ponds[index].lip()] += @balance.fills[index].spilled
+    }
+  }
+
+  liters
+}
+
+// Removing a piece gives the very forecast of a layout that never had it, whatever was placed
+// before it or since. Nothing calls this, and it's here for its claim.
+pub fn removal_leaves_no_trace(
+  take layout: Layout,
+  never_had_it: Layout,
+  position: Size,
+  piece: Piece,
+  rain: Rain,
+) -> Bool {
+  require position <= never_had_it.pieces.size
+  proved require layout.pieces
+    == never_had_it.pieces[..position] + [piece] + never_had_it.pieces[position..]
+  claim result
+
+  layout.remove(position)
+  Forecast(layout, rain) == Forecast(never_had_it, rain)
+}
