@@ -24,7 +24,7 @@ test "a trap holds a shower, and spills a deluge onward" {
 }
 
 test "a lower trap catches what an upper one spills" {
-  forecast = Forecast(layout_of([trap(85, 55), trap(93, 61)]), 60)
+  forecast = Forecast(layout_of([trap(85, 55), trap(93, 61)]), 45)
   expect forecast.is_spilling(1) and not forecast.is_spilling(0)
   expect forecast.fate_of(patch_near(75, 45)) == :held
   expect forecast.trace(patch_near(75, 45)).last() == patch_near(93, 61)

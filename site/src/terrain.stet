@@ -1,4 +1,4 @@
-// The made-up site before any digging: a hill with a gully toward each of four neighbors, and a
+// The made-up site before any digging: a hill with gullies toward its four neighbors, and a
 // haul road up its south ridge.
 import ./geometry { Point }
 import ./grid { Patch }
@@ -21,13 +21,14 @@ pub const road_half_width = 4.0
 
 // Each gully is a line from its mouth up to its head.
 const gullies: List<List<Point>> = [
-  [Point(108, 72), Point(92, 59), Point(80, 52), Point(68, 36)],
-  [Point(116, 8), Point(92, 13), Point(78, 11), Point(64, 14)],
-  [Point(22, 82), Point(27, 62), Point(34, 51), Point(35, 42)],
+  [Point(102, 67), Point(92, 59), Point(80, 52), Point(70, 40), Point(60, 33)],
+  [Point(102, 67), Point(92, 59), Point(78, 59), Point(66, 61)],
+  [Point(124, 6), Point(92, 13), Point(78, 11), Point(64, 14)],
+  [Point(21, 86), Point(27, 62), Point(32, 53), Point(33, 49)],
   [Point(-18, 30), Point(6, 26), Point(17, 19), Point(30, 15)],
 ]
 
-const stockpile = Point(88, 33)
+const stockpile = Point(87, 28)
 
 // The height of each patch, in millimeters.
 pub const natural_ground: List<Int> = grid.all_patches.map(patch => {
@@ -43,7 +44,7 @@ pub fn is_road(patch: Patch) -> Bool { road_patches[patch] }
 // What lies beyond the fence on this patch's side of the site.
 pub fn exit_beside(patch: Patch) -> Exit {
   Point { x, y } = grid.center_of(patch)
-  if x > 80.0 and y > 33.0 { return :creek }
+  if x > 80.0 and y > 30.0 { return :creek }
   if y > 56.0 { return :drain }
   if x > 48.0 { :wetland } else { :gardens }
 }
@@ -52,7 +53,7 @@ pub fn exit_beside(patch: Patch) -> Exit {
 // sheds rain to both sides.
 fn height_at(point: Point) -> F64 {
   away = point.offset_from(road).away
-  graded = 45.8 - 0.045 * point.y - 0.045 * away
+  graded = 45.8 - 0.045 * point.y - 0.03 * away - 0.02 * (point.x - 52.0)
   blend = ((away - road_half_width) / 14.0).clamp(0.0, 1.0)
   graded + (hillside_at(point) - graded) * blend * blend * (3.0 - 2.0 * blend)
 }

@@ -1,0 +1,43 @@
+// Ways for page tests to work the map, and to read back what it draws.
+import test_tabs { BrowserTab, css }
+import ./geometry { Point }
+import ./terrain { Exit }
+
+fn read_point(word: Str) -> Point? {
+  (x, some(y)) = word.cut(',') else return none
+  Point(try x.to_float(), try y.to_float())
+}
+
+// The points of a path, with a list for each stroke of the pen.
+pub fn strokes(tab: BrowserTab, selector: Str) -> List<List<Point>> {
+  path = tab.attribute(css(selector), "d") else panic("that isn't a path")
+  path.split('M').list()[1..].map(stroke => stroke.split(' ').list().filter_map(read_point))
+}
+
+// A point is inside a shape if a line going east from it crosses the outline an odd number of
+// times.
+pub fn covers(tab: BrowserTab, selector: Str, x: F64, y: F64) -> Bool {
+  var is_inside = false
+  for points in strokes(tab, selector) {
+    for i in 1..points.size {
+      (a, b) = (points[i - 1], points[i])
+      if (a.y > y) != (b.y > y) and x < a.x + (y - a.y) / (b.y - a.y) * (b.x - a.x) {
+        is_inside = not is_inside
+      }
+    }
+  }
+
+  is_inside
+}
+
+// Names all the tints that are drawn over a point, which should be just one.
+pub fn tint_at(tab: BrowserTab, x: F64, y: F64) -> Text {
+  var names = List<Text>()
+  if covers(tab, ".tint.held", x, y) { names.push("held") }
+  for exit in Exit.all {
+    if covers(tab, ".to-{exit.name} .tint.escapes", x, y) { names.push(exit.name) }
+    if covers(tab, ".to-{exit.name} .tint.spills", x, y) { names.push("striped {exit.name}") }
+  }
+
+  names.join(" and ")
+}

@@ -1,0 +1,25 @@
+// The map, with its layers from the bottom up.
+import ./forecast { Forecast }
+import ./frame
+import ./grid
+import ./scenery
+import ./tints { Tints }
+
+pub view SiteMap(forecast: Forecast) {
+  <svg
+    id="map"
+    viewBox="{frame.left} {frame.top} {frame.width} {frame.height}"
+    role="img"
+    aria-label="Site map"
+  >
+    <clipPath id="inside-fence"><rect width={grid.site_width} height={grid.site_height}/></clipPath>
+    <scenery.Surroundings/>
+    <g clip-path="url(#inside-fence)">
+      <rect width={grid.site_width} height={grid.site_height} fill="white"/>
+      <Tints forecast={forecast}/>
+      <scenery.Contours/>
+    </g>
+    <scenery.Road/>
+    <scenery.Fence/>
+  </svg>
+}
