@@ -21,3 +21,25 @@
 .to-wetland { --tint: #ffc6e3; --strong: #9c1260; }
 .to-drain { --tint: #ffdb66; --strong: #735200; }
 .to-gardens { --tint: #bfb0ff; --strong: #4a2bb5; }
+
+body { background: white; color: var(--ink); line-height: 1.2; font-variant-numeric: tabular-nums; }
+
+/* Every button is big enough for a glove, and the chosen one is solid black. */
+button {
+  min-width: 64px;
+  min-height: 64px;
+  padding: 4px 10px;
+  border: 3px solid var(--ink);
+  background: white;
+  color: var(--ink);
+  font-size: 1.1rem;
+  font-weight: 800;
+  line-height: 1.15;
+  touch-action: manipulation;
+}
+
+button svg { width: 26px; height: 26px; stroke-width: 2.4; }
+button:active { background: var(--signal); }
+button[aria-pressed="true"] { background: var(--ink); color: var(--signal); }
+button:disabled { border-style: dashed; opacity: 0.5; }
+:focus-visible { outline: 4px solid var(--water); outline-offset: 1px; }

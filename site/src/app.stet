@@ -1,8 +1,33 @@
+// Before the Rain: a site map that shows where muddy water would escape in tonight's storm.
+import icons { Icon }
 import ./forecast { Forecast }
 import ./layout { Layout }
-import ./runoff { Storm }
+import ./panels
+import ./report
 import ./site_map { SiteMap }
+import ./weather
+
+live forecast = Forecast(Layout(), weather.rain)
 
 view Page() {
-  <main><SiteMap forecast={Forecast(Layout(), Storm.heavy.rain)}/></main>
+  <main class="light">
+    <Headline/>
+    <SiteMap forecast={@forecast}/>
+    <aside>
+      <hgroup>
+        <h1><Icon name={icons.cloud_rain}/>"Before the Rain"</h1>
+        <p>"A rough guide on a made-up site, not an engineer’s design."</p>
+      </hgroup>
+      <panels.StormPicker/>
+      <panels.RainAccount forecast={@forecast}/>
+    </aside>
+  </main>
+}
+
+view Headline() {
+  live worst = @forecast.balance.worst_exit()
+
+  <header class="headline to-{(@worst else :creek).name}" class.all-held={@worst is none}>
+    <p id="headline" role="status">{report.headline(@forecast)}</p>
+  </header>
 }

@@ -1,4 +1,4 @@
-import test_tabs { open_tab }
+import test_tabs { css, open_tab }
 import ./driving { tint_at }
 
 with test_tabs
@@ -7,4 +7,25 @@ test "each corner of the bare site has the tint of its own exit" {
   tab = open_tab("/")
   expect [tint_at(tab, 1, 1), tint_at(tab, 99, 1)] == ["gardens", "wetland"]
   expect [tint_at(tab, 1, 69), tint_at(tab, 99, 69)] == ["drain", "creek"]
+}
+
+test "the page calls itself a rough guide, and names the worst escape" {
+  tab = open_tab("/")
+  expect tab.has_text(css("hgroup"), "A rough guide")
+  expect tab.texts(css("#headline"))
+    == ["Worst escape: 39.9 m³ of muddy water runs straight into the creek."]
+  expect tab.texts(css(".exit.worst")) == ["Creek 39.9 m³"]
+}
+
+test "the chosen storm's rain is all accounted for, even after a reload" {
+  tab = open_tab("/")
+  tab.click("Steady 20 mm")
+  if each(false, true) { tab.reload() }
+  expect tab.texts(css(".storms [aria-pressed=true]")) == ["Steady 20 mm"]
+
+  // 20 mm on 7,000 m² is 140 m³, and the four exits add up to 66.5.
+  expect tab.texts(css("#account h2, #account dl div"))
+    == ["Rain on site 140.0 m³", "Soaks in 73.5 m³", "Held 0.0 m³", "Leaves site 66.5 m³"]
+  expect tab.texts(css(".exit"))
+    == ["Creek 20.3 m³", "Wetland 11.7 m³", "Storm drain 18.0 m³", "Gardens 16.5 m³"]
 }

@@ -1,5 +1,10 @@
 // The part of the world that the map shows, in meters: the site, and a margin for its neighbors.
+import ./geometry { Point }
+
 pub const left = -19.0
-pub const top = -4.0
+pub const top = -3.0
 pub const width = 138.0
-pub const height = 88.0
+pub const height = 87.0
+
+pub fn percent_across(point: Point) -> F64 { (point.x - left) / width * 100.0 }
+pub fn percent_down(point: Point) -> F64 { (point.y - top) / height * 100.0 }

@@ -1,7 +1,6 @@
 path { fill: none; stroke-linejoin: round; }
 text { text-anchor: middle; dominant-baseline: central; font-weight: 700; }
 
-.grass { fill: #e4e9d8; }
 .marsh { fill: #cfe2dc; }
 .reed { stroke: #3d6b58; stroke-width: 0.3; stroke-linecap: round; }
 .street { stroke: #70757b; stroke-width: 8; stroke-linecap: round; }

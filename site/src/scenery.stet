@@ -6,8 +6,8 @@ import ./paths
 import ./terrain
 
 const creek = paths.curve([
-  Point(124, 30), Point(110, 38), Point(112, 52), Point(107, 68), Point(97, 77), Point(84, 78),
-  Point(80, 90),
+  Point(220, 20), Point(150, 38), Point(124, 30), Point(110, 38), Point(112, 52), Point(107, 68),
+  Point(97, 77), Point(84, 78), Point(80, 90), Point(90, 150),
 ])
 
 const road = paths.straight(terrain.road)
@@ -17,7 +17,7 @@ const trees = [
 ]
 
 const reeds = [
-  Point(104, 2), Point(110, 0), Point(115, 3), Point(105, 21), Point(111, 23), Point(116, 20),
+  Point(104, 2), Point(110, 0), Point(115, 3), Point(112, 7), Point(116, 11), Point(124, 14),
 ]
 
 // There's a contour every 25 cm, and a heavy one at each whole meter.
@@ -47,8 +47,7 @@ fn label_near(meters: Int, wanted: Point) -> HeightLabel {
 }
 
 pub view Surroundings() {
-  <rect class="grass" x="-30" y="-20" width="160" height="120"/>
-  <path class="marsh" d="M 60,-8 Q 70,0 100,0 L 100,24 Q 110,30 124,24 V -8 Z"/>
+  <path class="marsh" d="M 50,-70 Q 36,0 70,0 H 100 V 26 Q 110,30 124,24 T 220,10 V -70 Z"/>
   for i, reed in reeds key i {
     <path
       class="reed"
@@ -57,7 +56,7 @@ pub view Surroundings() {
   }
   <path class="creek-bank" d={creek}/>
   <path class="creek" d={creek}/>
-  for top in [4, 38, 54] {
+  for top in [-4, 10, 43, 57] {
     <path
       class="house"
       d="M -17,{top} h 8 v 10 h -8 z l 4,3 m 0,0 l 4,-3 m -4,3 v 4 m 0,0 l -4,3 m 4,-3 l 4,3"
@@ -79,8 +78,8 @@ pub view Road() {
   <path class="road" d={road}/>
   <path class="road-middle" d={road}/>
   <text class="road-name" transform="translate(52.1 40.2) rotate(63.4)">"HAUL ROAD"</text>
-  <path class="street" d="M -30,78 H 68"/>
-  <path class="road-middle" d="M -30,78 H 68"/>
+  <path class="street" d="M -130,78 H 68"/>
+  <path class="road-middle" d="M -130,78 H 68"/>
 }
 
 pub view Fence() {

@@ -3,9 +3,19 @@ import ./forecast { Forecast }
 import ./frame
 import ./grid
 import ./scenery
+import ./signs
 import ./tints { Tints }
 
 pub view SiteMap(forecast: Forecast) {
+  <div class="map-window">
+    <div class="map-sheet">
+      <Drawing forecast={forecast}/>
+      <signs.ExitSigns balance={forecast.balance}/>
+    </div>
+  </div>
+}
+
+view Drawing(forecast: Forecast) {
   <svg
     id="map"
     viewBox="{frame.left} {frame.top} {frame.width} {frame.height}"

@@ -1,0 +1,36 @@
+// The panels beside the map.
+import ./figures { Figures, show_tenths }
+import ./forecast { Forecast }
+import ./runoff { Storm }
+import ./weather
+
+pub view StormPicker() {
+  <section aria-labelledby="storm-title">
+    <h2 id="storm-title">"Tonight’s storm"</h2>
+    <div class="storms">
+      for storm in Storm.all {
+        <button aria-pressed={storm == weather.storm} on.click={weather.choose(storm)}>
+          "{storm.label} " <small>"{storm.rain} mm"</small>
+        </button>
+      }
+    </div>
+  </section>
+}
+
+pub view RainAccount(forecast: Forecast) {
+  live shown = Figures(forecast.balance, forecast.rain)
+
+  <section id="account">
+    <h2>"Rain on site " <span>{show_tenths(@shown.fallen)}</span></h2>
+    <div class="bar" aria-hidden="true">
+      <div class="soaked" style.flex-grow={@shown.soaked}></div>
+      <div class="held" style.flex-grow={@shown.held}></div>
+      <div class="escaped" style.flex-grow={@shown.escaped}></div>
+    </div>
+    <dl>
+      <div><dt><i class="soaked"></i>"Soaks in"</dt><dd>{show_tenths(@shown.soaked)}</dd></div>
+      <div><dt><i class="held"></i>"Held"</dt><dd>{show_tenths(@shown.held)}</dd></div>
+      <div><dt><i class="escaped"></i>"Leaves site"</dt><dd>{show_tenths(@shown.escaped)}</dd></div>
+    </dl>
+  </section>
+}

@@ -1,0 +1,48 @@
+// Puts a forecast into words.
+import ./drainage { Pond }
+import ./figures { show_liters }
+import ./forecast { Forecast }
+import ./grid
+import ./layout { Layout }
+import ./terrain { Exit }
+
+pub fn headline(forecast: Forecast) -> Text {
+  exit = forecast.balance.worst_exit() else return "No muddy water leaves the site."
+  liters = forecast.balance.escaped_to(exit)
+  water = "Worst escape: {show_liters(liters)} of muddy water"
+  pond = biggest_spill(forecast, exit) else return "{water} runs straight into {exit.phrase}."
+  if forecast.balance.fills[pond].spilled * 2 <= liters { return "{water} reaches {exit.phrase}." }
+  "{water} reaches {exit.phrase}, mostly spilling from {pond_name(forecast, pond)}."
+}
+
+fn biggest_spill(forecast: Forecast, exit: Exit) -> Size? {
+  var biggest: Size? = none, most = 0
+  for i, pond in forecast.drainage.ponds {
+    spilled = forecast.balance.fills[i].spilled
+    if pond.spills_to == :exit(exit) and spilled > most { (biggest, most) = (i, spilled) }
+  }
+
+  biggest
+}
+
+pub fn piece_name(layout: Layout, position: Int) -> Text {
+  "{layout.pieces[position].kind().label} {layout.number_of(position)}"
+}
+
+fn pond_name(forecast: Forecast, pond: Size) -> Text {
+  piece_name(forecast.layout, maker_of(forecast.layout, forecast.drainage.ponds[pond]))
+}
+
+// The position of the piece that a pond is named after. That's a trap if there's one in it, and
+// otherwise whichever piece runs along the most of it.
+pub fn maker_of(layout: Layout, pond: Pond) -> Int {
+  reach = Set.of(pond.patches.flat_map(grid.neighbors))
+  positions = List.filled_by(layout.pieces.size, position => position)
+  maker = positions.max_by(position => {
+    piece = layout.pieces[position]
+    is_trap_in_it = piece is :trap(center) and pond.patches.has(center.patch())
+    (is_trap_in_it, piece.footprint().count(patch => reach.has(patch)), -position)
+  })
+
+  maker else panic("the bare site has no ponds")
+}

@@ -1,0 +1,24 @@
+import ./samples { berm, ditch, layout_of, trap }
+
+expect headline(Forecast(Layout(), 0)) == "No muddy water leaves the site."
+
+expect headline(Forecast(Layout(), 35))
+  == "Worst escape: 39.9 m³ of muddy water runs straight into the creek."
+
+expect headline(Forecast(layout_of([trap(95, 63)]), 35))
+  == "Worst escape: 35.2 m³ of muddy water runs straight into the storm drain."
+
+test "the headline blames a trap only if most of the escape spills from it" {
+  others = [trap(27, 67), trap(3, 25), trap(97, 11)]
+  expect headline(Forecast(layout_of(others + [trap(97, 63)]), 60))
+    == "Worst escape: 43.8 m³ of muddy water reaches the creek, mostly spilling from Trap 4."
+  high_up = Forecast(layout_of(others + [trap(79, 51)]), 60)
+  expect high_up.balance.fills.all(fill => fill.spilled > 0)
+  expect headline(high_up) == "Worst escape: 43.8 m³ of muddy water reaches the creek."
+}
+
+test "a pond is named after its trap, or else the piece that holds it back" {
+  expect pond_name(Forecast(layout_of([ditch(49, 67, 27, 63), trap(27, 63)]), 35), 0) == "Trap 1"
+  expect pond_name(Forecast(layout_of([berm(41, 9, 47, 9), berm(15, 59, 41, 65)]), 35), 0)
+    == "Berm 2"
+}
