@@ -1,6 +1,7 @@
 // Before the Rain: a site map that shows where muddy water would escape in tonight's storm.
 import icons { Icon }
 import ./forecast { Forecast }
+import ./hand
 import ./layout { Layout }
 import ./panels
 import ./report
@@ -13,6 +14,9 @@ view Page() {
   <main class="light">
     <Headline/>
     <SiteMap forecast={@forecast}/>
+    <p id="prompt" role="status">
+      if hand.raindrop is some(start) { {report.raindrop_story(@forecast, start.patch())} }
+    </p>
     <aside>
       <hgroup>
         <h1><Icon name={icons.cloud_rain}/>"Before the Rain"</h1>

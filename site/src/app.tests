@@ -1,5 +1,6 @@
 import test_tabs { css, open_tab }
-import ./driving { tint_at }
+import ./driving { prompt, strokes, tint_at, touch }
+import ./geometry { Point }
 
 with test_tabs
 
@@ -28,4 +29,22 @@ test "the chosen storm's rain is all accounted for, even after a reload" {
     == ["Rain on site 140.0 m³", "Soaks in 73.5 m³", "Held 0.0 m³", "Leaves site 66.5 m³"]
   expect tab.texts(css(".exit"))
     == ["Creek 20.3 m³", "Wetland 11.7 m³", "Storm drain 18.0 m³", "Gardens 16.5 m³"]
+}
+
+test "a touch traces a raindrop downhill to the fence" {
+  tab = open_tab("/")
+  touch(tab, 75, 45)
+  trail = strokes(tab, ".trail")[0]
+  expect trail[0] == Point(75, 45) and trail[trail.size - 1].x == 101.0
+  expect prompt(tab) == "This raindrop runs straight into the creek."
+  touch(tab, 21, 11)
+  expect prompt(tab) == "This raindrop runs straight into the gardens next door."
+}
+
+test "the streams swell with the storm" {
+  tab = open_tab("/")
+  tab.click("Shower 10 mm")
+  expect strokes(tab, ".size-stream").is_empty()
+  tab.click("Deluge 60 mm")
+  expect strokes(tab, ".size-torrent").size >= 4
 }

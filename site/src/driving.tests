@@ -41,3 +41,10 @@ pub fn tint_at(tab: BrowserTab, x: F64, y: F64) -> Text {
 
   names.join(" and ")
 }
+
+pub fn touch(tab: BrowserTab, x: F64, y: F64) {
+  tab.finger_down(css("#map"), x, y)
+  tab.finger_up()
+}
+
+pub fn prompt(tab: BrowserTab) -> Text { tab.texts(css("#prompt")).join("") }

@@ -8,3 +8,7 @@ pub const height = 87.0
 
 pub fn percent_across(point: Point) -> F64 { (point.x - left) / width * 100.0 }
 pub fn percent_down(point: Point) -> F64 { (point.y - top) / height * 100.0 }
+
+pub fn point_of(event: PointerEvent) -> Point {
+  Point(left + event.x / event.width * width, top + event.y / event.height * height)
+}

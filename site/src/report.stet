@@ -2,7 +2,7 @@
 import ./drainage { Pond }
 import ./figures { show_liters }
 import ./forecast { Forecast }
-import ./grid
+import ./grid { Patch }
 import ./layout { Layout }
 import ./terrain { Exit }
 
@@ -23,6 +23,22 @@ fn biggest_spill(forecast: Forecast, exit: Exit) -> Size? {
   }
 
   biggest
+}
+
+pub fn raindrop_story(forecast: Forecast, start: Patch) -> Text {
+  var sink = forecast.drainage.sinks[start], passed = List<Text>()
+  while sink is :pond(pond) and forecast.is_spilling(pond) {
+    name = pond_name(forecast, pond)
+    if not passed.has(name) { passed.push(name) }
+    sink = forecast.drainage.ponds[pond].spills_to
+  }
+
+  spills = if passed.is_empty() { "" } else { "spills from {passed.join(", then ")}, and " }
+  match sink {
+    :pond(pond) => "This raindrop {spills}is held by {pond_name(forecast, pond)}."
+    :exit(exit) if passed.is_empty() => "This raindrop runs straight into {exit.phrase}."
+    :exit(exit) => "This raindrop {spills}reaches {exit.phrase}."
+  }
 }
 
 pub fn piece_name(layout: Layout, position: Int) -> Text {

@@ -1,4 +1,4 @@
-import ./samples { berm, ditch, layout_of, trap }
+import ./samples { berm, ditch, layout_of, patch_near, trap }
 
 expect headline(Forecast(Layout(), 0)) == "No muddy water leaves the site."
 
@@ -21,4 +21,13 @@ test "a pond is named after its trap, or else the piece that holds it back" {
   expect pond_name(Forecast(layout_of([ditch(49, 67, 27, 63), trap(27, 63)]), 35), 0) == "Trap 1"
   expect pond_name(Forecast(layout_of([berm(41, 9, 47, 9), berm(15, 59, 41, 65)]), 35), 0)
     == "Berm 2"
+}
+
+test "a raindrop's story names each pond on its way" {
+  (layout, start) = (layout_of([trap(85, 55), trap(95, 63)]), patch_near(75, 45))
+  expect raindrop_story(Forecast(layout, 10), start) == "This raindrop is held by Trap 1."
+  expect raindrop_story(Forecast(layout, 45), start)
+    == "This raindrop spills from Trap 1, and is held by Trap 2."
+  expect raindrop_story(Forecast(layout, 60), start)
+    == "This raindrop spills from Trap 1, then Trap 2, and reaches the creek."
 }

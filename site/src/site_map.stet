@@ -2,9 +2,11 @@
 import ./forecast { Forecast }
 import ./frame
 import ./grid
+import ./hand
 import ./scenery
 import ./signs
 import ./tints { Tints }
+import ./water
 
 pub view SiteMap(forecast: Forecast) {
   <div class="map-window">
@@ -21,6 +23,7 @@ view Drawing(forecast: Forecast) {
     viewBox="{frame.left} {frame.top} {frame.width} {frame.height}"
     role="img"
     aria-label="Site map"
+    on.pointerdown={hand.press(frame.point_of(event))}
   >
     <clipPath id="inside-fence"><rect width={grid.site_width} height={grid.site_height}/></clipPath>
     <scenery.Surroundings/>
@@ -31,5 +34,8 @@ view Drawing(forecast: Forecast) {
     </g>
     <scenery.Road/>
     <scenery.Fence/>
+    <water.Streams forecast={forecast}/>
+    <water.Ponds forecast={forecast}/>
+    if hand.raindrop is some(start) { <water.Raindrop forecast={forecast} start={start}/> }
   </svg>
 }
