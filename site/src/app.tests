@@ -14,8 +14,8 @@ test "the page calls itself a rough guide, and names the worst escape" {
   tab = open_tab("/")
   expect tab.has_text(css("hgroup"), "A rough guide")
   expect tab.texts(css("#headline"))
-    == ["Worst escape: 39.9 m³ of muddy water runs straight into the creek."]
-  expect tab.texts(css(".exit.worst")) == ["Creek 39.9 m³"]
+    == ["Worst escape: 39.5 m³ of muddy water runs straight into the creek."]
+  expect tab.texts(css(".exit.worst")) == ["Creek 39.5 m³"]
 }
 
 test "the chosen storm's rain is all accounted for, even after a reload" {
@@ -24,11 +24,11 @@ test "the chosen storm's rain is all accounted for, even after a reload" {
   if each(false, true) { tab.reload() }
   expect tab.texts(css(".storms [aria-pressed=true]")) == ["Steady 20 mm"]
 
-  // 20 mm on 7,000 m² is 140 m³, and the four exits add up to 66.5.
+  // 20 mm on 7,000 m² is 140 m³, and the four exits add up to 66.4.
   expect tab.texts(css("#account h2, #account dl div"))
-    == ["Rain on site 140.0 m³", "Soaks in 73.5 m³", "Held 0.0 m³", "Leaves site 66.5 m³"]
+    == ["Rain on site 140.0 m³", "Soaks in 73.6 m³", "Held 0.0 m³", "Leaves site 66.4 m³"]
   expect tab.texts(css(".exit"))
-    == ["Creek 20.3 m³", "Wetland 11.7 m³", "Storm drain 18.0 m³", "Gardens 16.5 m³"]
+    == ["Creek 20.1 m³", "Wetland 11.7 m³", "Storm drain 18.1 m³", "Gardens 16.5 m³"]
 }
 
 test "a touch traces a raindrop downhill to the fence" {

@@ -3,18 +3,18 @@ import ./samples { berm, ditch, layout_of, patch_near, trap }
 expect headline(Forecast(Layout(), 0)) == "No muddy water leaves the site."
 
 expect headline(Forecast(Layout(), 35))
-  == "Worst escape: 39.9 m³ of muddy water runs straight into the creek."
+  == "Worst escape: 39.5 m³ of muddy water runs straight into the creek."
 
 expect headline(Forecast(layout_of([trap(95, 63)]), 35))
-  == "Worst escape: 35.2 m³ of muddy water runs straight into the storm drain."
+  == "Worst escape: 35.5 m³ of muddy water runs straight into the storm drain."
 
 test "the headline blames a trap only if most of the escape spills from it" {
   others = [trap(27, 67), trap(3, 25), trap(97, 11)]
   expect headline(Forecast(layout_of(others + [trap(97, 63)]), 60))
-    == "Worst escape: 43.8 m³ of muddy water reaches the creek, mostly spilling from Trap 4."
+    == "Worst escape: 43.1 m³ of muddy water reaches the creek, mostly spilling from Trap 4."
   high_up = Forecast(layout_of(others + [trap(79, 51)]), 60)
   expect high_up.balance.fills.all(fill => fill.spilled > 0)
-  expect headline(high_up) == "Worst escape: 43.8 m³ of muddy water reaches the creek."
+  expect headline(high_up) == "Worst escape: 43.1 m³ of muddy water reaches the creek."
 }
 
 test "a pond is named after its trap, or else the piece that holds it back" {

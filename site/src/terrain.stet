@@ -53,7 +53,7 @@ pub fn exit_beside(patch: Patch) -> Exit {
 // sheds rain to both sides.
 fn height_at(point: Point) -> F64 {
   away = point.offset_from(road).away
-  graded = 45.8 - 0.045 * point.y - 0.03 * away - 0.02 * (point.x - 52.0)
+  graded = 45.8 - 0.045 * point.y - 0.04 * away - 0.01 * (point.x - 52.0)
   blend = ((away - road_half_width) / 14.0).clamp(0.0, 1.0)
   graded + (hillside_at(point) - graded) * blend * blend * (3.0 - 2.0 * blend)
 }
