@@ -2,21 +2,20 @@
 import icons { Icon }
 import ./forecast { Forecast }
 import ./hand
-import ./layout { Layout }
 import ./panels
 import ./report
 import ./site_map { SiteMap }
+import ./toolbar { Prompt, Toolbar }
 import ./weather
 
-live forecast = Forecast(Layout(), weather.rain)
+live forecast = Forecast(hand.preview, weather.rain)
 
 view Page() {
   <main class="light">
     <Headline/>
     <SiteMap forecast={@forecast}/>
-    <p id="prompt" role="status">
-      if hand.raindrop is some(start) { {report.raindrop_story(@forecast, start.patch())} }
-    </p>
+    <Prompt forecast={@forecast}/>
+    <Toolbar/>
     <aside>
       <hgroup>
         <h1><Icon name={icons.cloud_rain}/>"Before the Rain"</h1>
@@ -24,6 +23,7 @@ view Page() {
       </hgroup>
       <panels.StormPicker/>
       <panels.RainAccount forecast={@forecast}/>
+      <panels.DiggerTime layout={hand.preview}/>
     </aside>
   </main>
 }

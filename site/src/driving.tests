@@ -1,5 +1,5 @@
 // Ways for page tests to work the map, and to read back what it draws.
-import test_tabs { BrowserTab, css }
+import test_tabs { BrowserTab, css, open_tab }
 import ./geometry { Point }
 import ./terrain { Exit }
 
@@ -48,3 +48,30 @@ pub fn touch(tab: BrowserTab, x: F64, y: F64) {
 }
 
 pub fn prompt(tab: BrowserTab) -> Text { tab.texts(css("#prompt")).join("") }
+
+pub fn drag(tab: BrowserTab, x1: F64, y1: F64, x2: F64, y2: F64) {
+  tab.finger_down(css("#map"), x1, y1)
+  tab.finger_move(css("#map"), x2, y2)
+  tab.finger_up()
+}
+
+pub fn tags(tab: BrowserTab) -> List<Text> { tab.texts(css(".tag")) }
+
+// All that the page says and draws about the layout and its water, to compare with another time.
+pub fn readings(tab: BrowserTab) -> List<Text> {
+  shapes = [
+    ".tint.held",
+    ".to-creek .tint.escapes",
+    ".to-creek .tint.spills",
+    ".size-trickle",
+    ".ponds",
+  ]
+  tab.texts(css("#headline, .sign, #account, #digger"))
+    + shapes.filter_map(shape => tab.attribute(css(shape), "d"))
+}
+
+pub fn open_with(tool: Str) -> BrowserTab {
+  tab = open_tab("/")
+  tab.click(tool)
+  tab
+}

@@ -12,3 +12,7 @@ pub fn percent_down(point: Point) -> F64 { (point.y - top) / height * 100.0 }
 pub fn point_of(event: PointerEvent) -> Point {
   Point(left + event.x / event.width * width, top + event.y / event.height * height)
 }
+
+pub fn shows(point: Point) -> Bool {
+  left <= point.x <= left + width and top <= point.y <= top + height
+}

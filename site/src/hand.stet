@@ -1,8 +1,97 @@
-// What the foreman is doing on the map.
+// What the foreman is doing on the map. Nothing is built until his finger lifts.
+import ./frame
 import ./geometry { Point }
+import ./gesture { Stroke, Tool }
 import ./grid { Spot }
+import ./layout { Layout }
+import ./pieces { Piece }
+import ./plan
+import ./report
+
+pub data Notice { text: Text, is_refusal: Bool = false }
+
+data Press { pointer: Int, stroke: Stroke }
+
+pub var tool = Tool.raindrop
+pub var peg: Spot? = none
 
 // The raindrop stays where it was put, so that its path follows each change to the layout.
 pub var raindrop: Spot? = none
 
-pub fn press(point: Point) { @raindrop = Spot.nearest(point) }
+// What came of the last thing that he did.
+pub var notice: Notice? = none
+
+var held: Press? = none
+
+pub live draft: Piece? = if @held is some(held) {
+  gesture.piece_for(@tool, held.stroke, @peg, plan.current)
+} else {
+  none
+}
+
+// The layout as it would be if he lifted his finger now.
+pub live preview = with_draft(plan.current, @draft)
+
+fn with_draft(take layout: Layout, draft: Piece?) -> Layout {
+  if draft is some(piece) {
+    // The prompt says why a draft is refused.
+    layout.place(piece) catch _ {}
+  }
+
+  layout
+}
+
+pub fn choose(chosen: Tool) {
+  let_go()
+  @tool = chosen
+}
+
+pub fn let_go() { (@held, @peg, @notice) = (none, none, none) }
+
+fn is_following(pointer: Int) -> Bool { @held?.pointer == pointer }
+
+pub fn press(pointer: Int, point: Point) {
+  // A second finger, or the side of a glove, doesn't disturb the first.
+  if @held is not none and not is_following(pointer) { return }
+  (@held, @notice) = (none, none)
+  if not gesture.is_near_site(point) { return refuse("That’s outside the fence.") }
+  @held = Press { pointer, stroke: Stroke { from: point, to: point } }
+  slide(pointer, point)
+}
+
+pub fn slide(pointer: Int, point: Point) {
+  if not is_following(pointer) { return }
+  if edit @held is some(held) { held.stroke.to = point }
+  if @tool == :raindrop { @raindrop = Spot.nearest(point) }
+}
+
+pub fn cancel(pointer: Int) {
+  if is_following(pointer) { @held = none }
+}
+
+// Sliding right off the map before lifting calls the whole thing off.
+pub fn lift(pointer: Int, point: Point) {
+  if not is_following(pointer) { return }
+  slide(pointer, point)
+  if not frame.shows(point) {
+    (@peg, @raindrop) = (none, none)
+  } else if @draft is some(piece) {
+    build(piece)
+  } else if @tool is :berm | :ditch {
+    @peg = if @peg is none { gesture.snapped(point, plan.current) } else { none }
+  }
+
+  @held = none
+}
+
+fn build(piece: Piece) {
+  @peg = none
+  plan.place(piece) catch reason {
+    return refuse("{report.refusal(reason)} Nothing was changed.")
+  }
+
+  name = report.piece_name(plan.current, plan.current.pieces.size - 1)
+  @notice = Notice { text: "{name} added: {report.size_and_time(piece)}." }
+}
+
+fn refuse(text: Str) { @notice = Notice { text, is_refusal: true } }

@@ -14,3 +14,4 @@ i { width: 20px; height: 20px; border: 2px solid var(--ink); border-radius: 4px;
 .soaked { background: #e3d3b4; }
 .held { background: var(--held-tint); }
 .escaped { background: var(--mud); }
+.time-left { background: repeating-linear-gradient(-45deg, var(--signal) 0 12px, var(--ink) 12px 18px); }

@@ -1,6 +1,8 @@
 // The panels beside the map.
 import ./figures { Figures, show_tenths }
 import ./forecast { Forecast }
+import ./layout { Layout, afternoon_minutes }
+import ./report
 import ./runoff { Storm }
 import ./weather
 
@@ -32,5 +34,17 @@ pub view RainAccount(forecast: Forecast) {
       <div><dt><i class="held"></i>"Held"</dt><dd>{show_tenths(@shown.held)}</dd></div>
       <div><dt><i class="escaped"></i>"Leaves site"</dt><dd>{show_tenths(@shown.escaped)}</dd></div>
     </dl>
+  </section>
+}
+
+pub view DiggerTime(layout: Layout) {
+  live left = layout.minutes_left()
+
+  <section id="digger">
+    <h2>"Digger " <span>"{report.duration(@left)} left"</span></h2>
+    <div class="bar" aria-hidden="true">
+      <div class="time-left" style.flex-grow={@left}></div>
+      <div style.flex-grow={afternoon_minutes - @left}></div>
+    </div>
   </section>
 }

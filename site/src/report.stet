@@ -3,7 +3,8 @@ import ./drainage { Pond }
 import ./figures { show_liters }
 import ./forecast { Forecast }
 import ./grid { Patch }
-import ./layout { Layout }
+import ./layout { Layout, Refusal }
+import ./pieces { Piece }
 import ./terrain { Exit }
 
 pub fn headline(forecast: Forecast) -> Text {
@@ -43,6 +44,39 @@ pub fn raindrop_story(forecast: Forecast, start: Patch) -> Text {
 
 pub fn piece_name(layout: Layout, position: Int) -> Text {
   "{layout.pieces[position].kind().label} {layout.number_of(position)}"
+}
+
+pub fn size_and_time(piece: Piece) -> Text {
+  side = pieces.trap_meters
+  size = if piece is :trap(_) { "{side} × {side} m" } else { "{piece.meters()} m" }
+  "{size}, {duration(piece.minutes())}"
+}
+
+pub fn duration(minutes: Int) -> Text {
+  match (minutes / 60, minutes % 60) {
+    (0, rest) => "{rest} min"
+    (hours, 0) => "{hours} h"
+    (hours, rest) => "{hours} h {rest} min"
+  }
+}
+
+pub fn refusal(reason: Refusal) -> Text {
+  match reason {
+    :blocks_road => "That would block the haul road."
+    :already_there => "There’s one there already."
+    :out_of_time(needed, left) => "That takes {duration(needed)}, with only {duration(left)} left."
+  }
+}
+
+// The pond in a trap. There's none if a deep ditch drains it.
+pub fn pond_in(forecast: Forecast, piece: Piece) -> Size? {
+  :trap(center) = piece else return none
+  forecast.drainage.ponds.find_where(pond => pond.patches.has(center.patch()))
+}
+
+pub fn fullness(forecast: Forecast, pond: Size) -> Text {
+  if forecast.is_spilling(pond) { return "Spills" }
+  "{forecast.balance.fills[pond].held * 100 / forecast.drainage.ponds[pond].capacity}%"
 }
 
 fn pond_name(forecast: Forecast, pond: Size) -> Text {

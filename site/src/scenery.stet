@@ -33,7 +33,7 @@ const height_labels = [
   label_near(44, Point(38, 24)),
   label_near(43, Point(78, 24)),
   label_near(42, Point(90, 44)),
-  label_near(42, Point(4, 16)),
+  label_near(42, Point(14, 28)),
 ]
 
 fn contours_at(levels: [Int]) -> Text {

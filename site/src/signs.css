@@ -12,3 +12,19 @@
 .exit { padding: 0.25em 0.35em; border: 2px solid var(--ink); border-radius: 0.45em; background: var(--tint); }
 .exit strong { display: block; font-size: 1.25em; font-weight: 800; }
 .exit.worst { box-shadow: 0 0 0 0.2em var(--ink); }
+
+.tag { padding: 0.1em 0.25em; border-radius: 0.3em; background: var(--ink); color: white; font-size: max(10px, 1.9cqw); }
+
+.gauge {
+  position: absolute;
+  bottom: calc(50% + 2.5cqw);
+  left: 50%;
+  translate: -50%;
+  padding: 0.05em 0.25em;
+  border: 2px solid var(--ink);
+  border-radius: 0.3em;
+  background: white;
+  color: var(--ink);
+}
+
+.gauge.spilling { background: var(--alarm); color: white; }

@@ -1,14 +1,16 @@
 // The words that stand on the map. They're HTML, so that they stay readable when the map is small.
 import ./figures { show_liters }
+import ./forecast { Forecast }
 import ./frame
 import ./geometry { Point }
+import ./report
 import ./runoff { Balance }
 import ./terrain { Exit }
 
 table place_of(exit: Exit) -> Point {
   :creek   => Point(109.5, 52)
   :wetland => Point(109.5, 19)
-  :drain   => Point(12, 78)
+  :drain   => Point(41, 78.5)
   :gardens => Point(-9.5, 35)
 }
 
@@ -31,6 +33,20 @@ pub view ExitSigns(balance: Balance) {
       class.worst={balance.worst_exit() == exit}
     >
       "{exit.label} " <strong>{show_liters(balance.escaped_to(exit))}</strong>
+    </Sign>
+  }
+}
+
+pub view PieceTags(forecast: Forecast) {
+  for position, piece in forecast.layout.pieces key position {
+    [from, to] = piece.line()
+    <Sign at={from.toward(to, 0.5)} class="tag">
+      "{piece.kind().letter}{forecast.layout.number_of(position)} "
+      if report.pond_in(forecast, piece) is some(pond) {
+        <span class="gauge" class.spilling={forecast.is_spilling(pond)}>
+          {report.fullness(forecast, pond)}
+        </span>
+      }
     </Sign>
   }
 }

@@ -3,16 +3,19 @@ import ./forecast { Forecast }
 import ./frame
 import ./grid
 import ./hand
+import ./plan
 import ./scenery
 import ./signs
 import ./tints { Tints }
 import ./water
+import ./works
 
 pub view SiteMap(forecast: Forecast) {
   <div class="map-window">
     <div class="map-sheet">
       <Drawing forecast={forecast}/>
       <signs.ExitSigns balance={forecast.balance}/>
+      <signs.PieceTags forecast={forecast}/>
     </div>
   </div>
 }
@@ -23,7 +26,11 @@ view Drawing(forecast: Forecast) {
     viewBox="{frame.left} {frame.top} {frame.width} {frame.height}"
     role="img"
     aria-label="Site map"
-    on.pointerdown={hand.press(frame.point_of(event))}
+    on.pointerdown={if event.button == 0 { hand.press(event.id, frame.point_of(event)) }}
+    on.pointermove={hand.slide(event.id, frame.point_of(event))}
+    on.pointerup={hand.lift(event.id, frame.point_of(event))}
+    on.pointercancel={hand.cancel(event.id)}
+    on.contextmenu={event.prevent_default()}
   >
     <clipPath id="inside-fence"><rect width={grid.site_width} height={grid.site_height}/></clipPath>
     <scenery.Surroundings/>
@@ -35,7 +42,11 @@ view Drawing(forecast: Forecast) {
     <scenery.Road/>
     <scenery.Fence/>
     <water.Streams forecast={forecast}/>
-    <water.Ponds forecast={forecast}/>
+    <works.Works layout={plan.current}><water.Ponds forecast={forecast}/></works.Works>
+    if hand.draft is some(piece) {
+      <works.Draft piece={piece} is_refused={plan.current.refusal(piece) is not none}/>
+    }
     if hand.raindrop is some(start) { <water.Raindrop forecast={forecast} start={start}/> }
+    if hand.peg is some(spot) { <works.Peg spot={spot}/> }
   </svg>
 }

@@ -1,0 +1,44 @@
+// What a finger on the map means. Distances are in meters, and allow for a glove.
+import ./geometry { Point }
+import ./grid { Spot }
+import ./layout { Layout }
+import ./pieces { Piece }
+
+pub table Tool | label: Str | hint: Str {
+  raindrop     | "Raindrop" | "Touch any spot to trace a raindrop, then pick a tool to catch it."
+  berm         | "Berm"     | "A berm turns or dams water. Tap each end, or drag."
+  ditch        | "Ditch"    | "A ditch carries water to its lower end. Tap each end, or drag."
+  trap         | "Trap"     | "A trap holds about 29 m³. Tap a stream to dig one."
+}
+
+// A finger that moves less than this has only tapped, so it's also the shortest line.
+const wobble = 4.0
+const snap_reach = 4.0
+const fence_reach = 5.0
+
+// Where a finger came down, and where it is now.
+pub data Stroke { from: Point, to: Point }
+
+pub fn is_near_site(point: Point) -> Bool {
+  point.distance_to(Spot.nearest(point).center()) <= fence_reach
+}
+
+// The piece that lifting the finger would ask for. A `peg` marks a line's first end.
+pub fn piece_for(tool: Tool, stroke: Stroke, peg: Spot?, layout: Layout) -> Piece? {
+  (from, to) = (peg else snapped(stroke.from, layout), snapped(stroke.to, layout))
+  has_two_ends = peg is not none or stroke.from.distance_to(stroke.to) >= wobble
+  is_line = has_two_ends and from.center().distance_to(to.center()) >= wobble
+  match tool {
+    :trap => pieces.trap_near(Spot.nearest(stroke.to))
+    :berm if is_line => Piece.berm(from, to)
+    :ditch if is_line => Piece.ditch(from, to)
+    else => none
+  }
+}
+
+// A line's end jumps to a nearby trap or another line's end, so that no gap is left by accident.
+pub fn snapped(point: Point, layout: Layout) -> Spot {
+  ends = layout.pieces.flat_map(piece => [piece.ends().0, piece.ends().1])
+  near = ends.filter(end => end.center().distance_to(point) < snap_reach)
+  near.min_by(end => end.center().distance_to(point)) else Spot.nearest(point)
+}

@@ -1,0 +1,58 @@
+// The tools under the map, and the line that says what to do next.
+import icons { Icon }
+import ./forecast { Forecast }
+import ./gesture { Tool }
+import ./hand { Notice }
+import ./plan
+import ./report
+
+fn prompt_for(forecast: Forecast) -> Notice {
+  if hand.draft is some(piece) {
+    if plan.current.refusal(piece) is some(reason) {
+      return Notice { text: report.refusal(reason), is_refusal: true }
+    }
+
+    return Notice { text: "Lift to add this {piece.kind().name}: {report.size_and_time(piece)}." }
+  }
+
+  if hand.notice is some(notice) { return notice }
+  if hand.peg is not none {
+    return Notice { text: "Now tap the other end, or tap the peg to pull it out." }
+  }
+
+  if hand.tool == :raindrop and hand.raindrop is some(start) {
+    return Notice { text: report.raindrop_story(forecast, start.patch()) }
+  }
+
+  Notice { text: hand.tool.hint }
+}
+
+pub view Prompt(forecast: Forecast) {
+  live prompt = prompt_for(forecast)
+
+  <p id="prompt" role="status" class.refusal={@prompt.is_refusal}>{@prompt.text}</p>
+}
+
+pub view Toolbar() {
+  <div class="tools" role="group" aria-label="Tools">
+    for tool in Tool.all {
+      <button aria-pressed={tool == hand.tool} on.click={hand.choose(tool)}>
+        <ToolIcon tool={tool}/>{tool.label}
+      </button>
+    }
+  </div>
+}
+
+// Each piece's icon is a slice through the ground.
+view ToolIcon(tool: Tool) {
+  match tool {
+    :raindrop => <Icon name={icons.droplet}/>
+    :berm => <Slice outline="M1 18h4l4.5-10h5l4.5 10h4"/>
+    :ditch => <Slice outline="M1 7h5l6 12l6-12h5"/>
+    :trap => <Slice outline="M1 5h4v15h14V5h4M5 12q1.75-2 3.5 0t3.5 0t3.5 0t3.5 0"/>
+  }
+}
+
+view Slice(outline: Str) {
+  <svg class="slice" viewBox="0 0 24 24" aria-hidden="true"><path d={outline}/></svg>
+}

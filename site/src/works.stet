@@ -1,0 +1,47 @@
+// Draws the berms, ditches and traps.
+import ./grid { Spot }
+import ./layout { Layout }
+import ./paths
+import ./pieces { Kind, Piece }
+
+// Ditches go over berms, as they do when the ground is dug. The children are the standing water,
+// which covers the end of a ditch but not the rim of a trap.
+pub view Works(layout: Layout, children: view()) {
+  <g id="works">
+    <Layer layout={layout} kind={:berm}/>
+    <Layer layout={layout} kind={:ditch}/>
+    children()
+    <Layer layout={layout} kind={:trap}/>
+  </g>
+}
+
+view Layer(layout: Layout, kind: Kind) {
+  for i, piece in layout.pieces key i {
+    if piece.kind() == kind { <Shape piece={piece}/> }
+  }
+}
+
+pub view Draft(piece: Piece, is_refused: Bool) {
+  <g id="draft" class.refused={is_refused}><Shape piece={piece}/></g>
+}
+
+pub view Peg(spot: Spot) {
+  <g id="peg" transform="translate({spot.center().x} {spot.center().y})">
+    <circle r="1.6"/>
+    <path d="M 0,0 V -7 l 4.5,1.6 l -4.5,1.6"/>
+  </g>
+}
+
+view Shape(piece: Piece) {
+  <g class="piece-{piece.kind().name}">
+    <path class="edge" d={outline(piece)}/>
+    <path class="body" d={outline(piece)}/>
+    <path class="marks" d={outline(piece)}/>
+  </g>
+}
+
+fn outline(piece: Piece) -> Text {
+  :trap(center) = piece else return paths.straight(piece.line())
+  side = pieces.trap_meters
+  "M {paths.pair(center.center())} m -{side / 2} -{side / 2} h {side} v {side} h -{side} Z"
+}
