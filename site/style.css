@@ -43,3 +43,9 @@ button:active { background: var(--signal); }
 button[aria-pressed="true"] { background: var(--ink); color: var(--signal); }
 button:disabled { border-style: dashed; opacity: 0.5; }
 :focus-visible { outline: 4px solid var(--water); outline-offset: 1px; }
+
+dialog { width: min(30rem, 100vw); border: 3px solid var(--ink); background: white; color: var(--ink); font-weight: 600; }
+dialog header { display: flex; align-items: center; justify-content: space-between; }
+dialog h2 { margin: 0; font-size: 1.6rem; font-weight: 800; }
+dialog h3 { margin: 0; font-size: 1.15rem; font-weight: 800; }
+dialog p { color: inherit; font-size: 1rem; line-height: 1.3; }

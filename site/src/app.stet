@@ -2,11 +2,16 @@
 import icons { Icon }
 import ./forecast { Forecast }
 import ./hand
+import ./job_list { JobList }
 import ./panels
 import ./report
 import ./site_map { SiteMap }
 import ./toolbar { Prompt, Toolbar }
 import ./weather
+
+type Sheet = | jobs
+
+var sheet: Sheet? = none
 
 live forecast = Forecast(hand.preview, weather.rain)
 
@@ -23,8 +28,14 @@ view Page() {
       </hgroup>
       <panels.StormPicker/>
       <panels.RainAccount forecast={@forecast}/>
-      <panels.DiggerTime layout={hand.preview}/>
+      <div class="digger">
+        <panels.DiggerTime layout={hand.preview}/>
+        <div class="pair">
+          <button on.click={@sheet = :jobs}>"Job list"</button>
+        </div>
+      </div>
     </aside>
+    if @sheet == :jobs { <JobList forecast={@forecast} on.close={@sheet = none}/> }
   </main>
 }
 

@@ -9,11 +9,13 @@ pub table Tool | label: Str | hint: Str {
   berm         | "Berm"     | "A berm turns or dams water. Tap each end, or drag."
   ditch        | "Ditch"    | "A ditch carries water to its lower end. Tap each end, or drag."
   trap         | "Trap"     | "A trap holds about 29 m³. Tap a stream to dig one."
+  remove       | "Remove"   | "Tap a berm, a ditch or a trap to take it out."
 }
 
 // A finger that moves less than this has only tapped, so it's also the shortest line.
 const wobble = 4.0
 const snap_reach = 4.0
+const pick_reach = 4.0
 const fence_reach = 5.0
 
 // Where a finger came down, and where it is now.
@@ -41,4 +43,15 @@ pub fn snapped(point: Point, layout: Layout) -> Spot {
   ends = layout.pieces.flat_map(piece => [piece.ends().0, piece.ends().1])
   near = ends.filter(end => end.center().distance_to(point) < snap_reach)
   near.min_by(end => end.center().distance_to(point)) else Spot.nearest(point)
+}
+
+// The piece that a finger is on. A trap wins over the lines that end in it.
+pub fn piece_near(point: Point, layout: Layout) -> Piece? {
+  near = layout.pieces.filter(piece => gap(point, piece) <= pick_reach)
+  near.min_by(piece => gap(point, piece))
+}
+
+fn gap(point: Point, piece: Piece) -> F64 {
+  width = if piece is :trap(_) { pieces.trap_meters } else { grid.patch_meters }
+  point.offset_from(piece.line()).away - F64(width) / 2.0
 }

@@ -32,6 +32,8 @@ pub live draft: Piece? = if @held is some(held) {
 // The layout as it would be if he lifted his finger now.
 pub live preview = with_draft(plan.current, @draft)
 
+pub live can_undo = @peg is not none or plan.can_undo
+
 fn with_draft(take layout: Layout, draft: Piece?) -> Layout {
   if draft is some(piece) {
     // The prompt says why a draft is refused.
@@ -79,6 +81,8 @@ pub fn lift(pointer: Int, point: Point) {
     build(piece)
   } else if @tool is :berm | :ditch {
     @peg = if @peg is none { gesture.snapped(point, plan.current) } else { none }
+  } else if @tool == :remove {
+    remove_near(point)
   }
 
   @held = none
@@ -92,6 +96,30 @@ fn build(piece: Piece) {
 
   name = report.piece_name(plan.current, plan.current.pieces.size - 1)
   @notice = Notice { text: "{name} added: {report.size_and_time(piece)}." }
+}
+
+fn remove_near(point: Point) {
+  remove(
+    gesture.piece_near(point, plan.current) else return refuse("There’s nothing there to remove.")
+  )
+}
+
+pub fn remove(piece: Piece) {
+  plan.remove(piece)
+  freed = report.duration(piece.minutes())
+  @notice = Notice { text: "{piece.kind().label} removed, which frees {freed}." }
+}
+
+pub fn clear() {
+  let_go()
+  plan.clear()
+  @notice = Notice { text: "The site is bare again. Undo brings it all back." }
+}
+
+// A line that's half laid is the first thing to go.
+pub fn undo() {
+  if @peg is none and @draft is none { plan.undo_last() }
+  let_go()
 }
 
 fn refuse(text: Str) { @notice = Notice { text, is_refusal: true } }

@@ -1,6 +1,6 @@
 // Puts a forecast into words.
 import ./drainage { Pond }
-import ./figures { show_liters }
+import ./figures { show_liters, show_tenths, tenths }
 import ./forecast { Forecast }
 import ./grid { Patch }
 import ./layout { Layout, Refusal }
@@ -50,6 +50,41 @@ pub fn size_and_time(piece: Piece) -> Text {
   side = pieces.trap_meters
   size = if piece is :trap(_) { "{side} × {side} m" } else { "{piece.meters()} m" }
   "{size}, {duration(piece.minutes())}"
+}
+
+const ninths = [
+  ["North-west", "North", "North-east"],
+  ["West", "Middle", "East"],
+  ["South-west", "South", "South-east"],
+]
+
+pub fn whereabouts(piece: Piece) -> Text {
+  [from, to] = piece.line()
+  middle = grid.Spot.nearest(from.toward(to, 0.5))
+  ninths[(middle.row - 1) * 3 / grid.site_rows][(middle.column - 1) * 3 / grid.site_columns]
+}
+
+// What the ponds that are named after a piece do with their water. A spill from one of them into
+// another hasn't left the piece.
+pub fn performance(forecast: Forecast, position: Int) -> Text {
+  ponds = forecast.drainage.ponds
+  makers = ponds.map(pond => maker_of(forecast.layout, pond))
+  if pond_in(forecast, forecast.layout.pieces[position]) is some(pond)
+      and makers[pond] != position {
+    return "Fills as one with {pond_name(forecast, pond)}."
+  }
+
+  var held = 0, spilled = 0
+  for i, fill in forecast.balance.fills {
+    if makers[i] != position { continue }
+    held += tenths(fill.held)
+    stays = ponds[i].spills_to is :pond(next) and makers[next] == position
+    if not stays { spilled += tenths(fill.spilled) }
+  }
+
+  if held == 0 { return "Holds no water of its own." }
+  if spilled == 0 { return "Holds {show_tenths(held)}." }
+  "Holds {show_tenths(held)} and spills {show_tenths(spilled)}."
 }
 
 pub fn duration(minutes: Int) -> Text {

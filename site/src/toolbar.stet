@@ -40,6 +40,9 @@ pub view Toolbar() {
         <ToolIcon tool={tool}/>{tool.label}
       </button>
     }
+    <button disabled={not hand.can_undo} on.click={hand.undo()}>
+      <Icon name={icons.undo_2}/>"Undo"
+    </button>
   </div>
 }
 
@@ -47,6 +50,7 @@ pub view Toolbar() {
 view ToolIcon(tool: Tool) {
   match tool {
     :raindrop => <Icon name={icons.droplet}/>
+    :remove => <Icon name={icons.eraser}/>
     :berm => <Slice outline="M1 18h4l4.5-10h5l4.5 10h4"/>
     :ditch => <Slice outline="M1 7h5l6 12l6-12h5"/>
     :trap => <Slice outline="M1 5h4v15h14V5h4M5 12q1.75-2 3.5 0t3.5 0t3.5 0t3.5 0"/>

@@ -1,0 +1,45 @@
+// The afternoon's jobs, to read out to the digger's driver.
+import icons { Icon }
+import widgets/dialog
+import ./forecast { Forecast }
+import ./hand
+import ./layout { afternoon_minutes }
+import ./report
+
+pub view JobList(forecast: Forecast, on.close) {
+  live jobs = forecast.layout.pieces
+  live used = afternoon_minutes - forecast.layout.minutes_left()
+
+  <dialog.Sheet side={:right} aria-label="Job list" on.close={on.close()}>
+    <header>
+      <h2>"Job list"</h2>
+      <button on.click={on.close()}>"Close"</button>
+    </header>
+    <ul id="jobs" tabindex="-1">
+      for position, piece in @jobs key position {
+        name = report.piece_name(forecast.layout, position)
+        <li>
+          <div>
+            <h3>"{name}: {report.size_and_time(piece)}"</h3>
+            <p>"{report.whereabouts(piece)}. {report.performance(forecast, position)}"</p>
+          </div>
+          // The next row moves up under a double tap, and mustn't go too.
+          <button
+            aria-label="Remove {name}"
+            on.click={if event.click_count < 2 { hand.remove(piece) }}
+          >
+            <Icon name={icons.trash}/>
+          </button>
+        </li>
+      }
+    </ul>
+    if @jobs.is_empty() {
+      <p>"No jobs yet. Pick Berm, Ditch or Trap, and tap the map."</p>
+    } else {
+      <p id="job-total">
+        "That’s {report.duration(@used)} of the digger’s {report.duration(afternoon_minutes)}."
+      </p>
+      <button on.click={hand.clear()}>"Clear the site"</button>
+    }
+  </dialog.Sheet>
+}

@@ -1,0 +1,81 @@
+// Page tests of taking pieces away: by the Remove tool, by Undo and from the job list.
+import json
+import test_tabs { css, open_tab }
+import ./driving { drag, open_with, prompt, readings, tags, touch }
+import ./samples { layout_of, trap }
+
+with test_tabs
+
+test "removing a piece shows just what a site that never had it shows" {
+  tab = open_with("Trap")
+  touch(tab, 85, 55)
+  touch(tab, 95, 63)
+  other = open_tab("/", browser: "another tablet")
+  other.click("Trap")
+  touch(other, 95, 63)
+  expect readings(tab) != readings(other)
+  tab.click("Remove")
+  touch(tab, 82, 51)
+  expect prompt(tab) == "Trap removed, which frees 35 min." and readings(tab) == readings(other)
+}
+
+test "Remove takes the trap and not its ditch, and nothing from bare ground" {
+  tab = open_with("Ditch")
+  drag(tab, 49, 67, 27, 63)
+  tab.click("Trap")
+  touch(tab, 27, 63)
+  tab.click("Remove")
+  touch(tab, 81, 21)
+  expect prompt(tab) == "There’s nothing there to remove." and tags(tab).size == 2
+  touch(tab, 29, 63)
+  expect tags(tab) == ["D1"]
+}
+
+test "Undo takes back a peg and then each change, and a refusal isn't one" {
+  tab = open_with("Berm")
+  bare = readings(tab)
+  expect tab.is_disabled("Undo")
+  drag(tab, 15, 59, 41, 65)
+  drag(tab, 41, 41, 71, 41)
+  touch(tab, 21, 21)
+  tab.click("Undo")
+  expect tab.count(css("#peg")) == 0 and tags(tab) == ["B1"]
+  tab.click("Undo")
+  expect readings(tab) == bare and tab.is_disabled("Undo")
+}
+
+test "Undo never erases another tab's work" {
+  tab = open_with("Trap")
+  touch(tab, 95, 63)
+  both = json.encode(layout_of([trap(95, 63), trap(27, 63)]))
+  tab.store(:local, "layout", both, is_heard: each(true, false))
+  if tab.is_enabled("Undo") { tab.click("Undo") }
+  expect tags(tab).size == 2 and tab.stored(:local, "layout") == both
+}
+
+test "the job list says where each piece goes and what it does, and can remove it" {
+  tab = open_with("Trap")
+  touch(tab, 95, 63)
+  tab.click("Berm")
+  drag(tab, 27, 3, 27, 9)
+  tab.click("Job list")
+  expect tab.texts(css("#jobs li, #job-total")) == [
+    "Trap 1: 6 × 6 m, 35 min South-east. Holds 28.8 m³ and spills 10.6 m³.",
+    "Berm 1: 6 m, 3 min North-west. Holds no water of its own.",
+    "That’s 38 min of the digger’s 4 h.",
+  ]
+  tab.double_click("Remove Trap 1")
+  expect tab.texts(css("#jobs h3")) == ["Berm 1: 6 m, 3 min"]
+}
+
+test "clearing the site can be undone" {
+  tab = open_with("Trap")
+  touch(tab, 95, 63)
+  before = readings(tab)
+  tab.click("Job list")
+  tab.click("Clear the site")
+  expect tab.is_visible("No jobs yet. Pick Berm, Ditch or Trap, and tap the map.")
+  tab.click("Close")
+  tab.click("Undo")
+  expect readings(tab) == before
+}
