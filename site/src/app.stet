@@ -15,6 +15,12 @@ var sheet: Sheet? = none
 
 live forecast = Forecast(hand.preview, weather.rain)
 
+fn open(chosen: Sheet) {
+  weather.stop()
+  hand.let_go()
+  @sheet = chosen
+}
+
 view Page() {
   <main class="light">
     <Headline/>
@@ -31,7 +37,7 @@ view Page() {
       <div class="digger">
         <panels.DiggerTime layout={hand.preview}/>
         <div class="pair">
-          <button on.click={@sheet = :jobs}>"Job list"</button>
+          <button on.click={open(:jobs)}>"Job list"</button>
         </div>
       </div>
     </aside>
@@ -43,6 +49,12 @@ view Headline() {
   live worst = @forecast.balance.worst_exit()
 
   <header class="headline to-{(@worst else :creek).name}" class.all-held={@worst is none}>
-    <p id="headline" role="status">{report.headline(@forecast)}</p>
+    <p id="headline" role="status" aria-busy={weather.is_playing}>
+      if weather.is_playing and @worst is none {
+        "Nothing has escaped yet."
+      } else {
+        {report.headline(@forecast)}
+      }
+    </p>
   </header>
 }

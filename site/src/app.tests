@@ -1,5 +1,5 @@
-import test_tabs { css, open_tab }
-import ./driving { prompt, strokes, tint_at, touch }
+import test_tabs { becomes_true, css, open_tab, wait }
+import ./driving { open_with, prompt, readings, strokes, tags, tint_at, touch }
 import ./geometry { Point }
 
 with test_tabs
@@ -47,4 +47,25 @@ test "the streams swell with the storm" {
   expect strokes(tab, ".size-stream").is_empty()
   tab.click("Deluge 60 mm")
   expect strokes(tab, ".size-torrent").size >= 4
+}
+
+test "watching it rain fills a trap until it spills" {
+  tab = open_with("Trap")
+  touch(tab, 95, 63)
+  at_the_end = readings(tab)
+  tab.click("Watch it rain")
+  expect tags(tab) == ["T1 0%"] and tab.texts(css("#headline")) == ["Nothing has escaped yet."]
+  expect becomes_true(6s, () => tab.texts(css(".play")) == ["Skip 20 of 35 mm"])
+  expect tags(tab) == ["T1 69%"] and tab.texts(css("#account h2")) == ["Rain on site 140.0 m³"]
+  if each(true, false) { wait(5s) } else { tab.click(css(".play")) }
+  expect readings(tab) == at_the_end and tab.is_visible("Watch it rain")
+}
+
+test "picking another storm ends the one that's playing" {
+  tab = open_tab("/")
+  tab.click("Watch it rain")
+  wait(4s)
+  tab.click("Shower 10 mm")
+  expect tab.texts(css("#account h2")) == ["Rain on site 70.0 m³"]
+    and tab.is_visible("Watch it rain")
 }

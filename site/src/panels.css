@@ -9,6 +9,7 @@ i { width: 20px; height: 20px; border: 2px solid var(--ink); border-radius: 4px;
 .storms { display: grid; grid-template-columns: 1fr 1fr; gap: 8px; }
 .storms button { flex-direction: column; gap: 0; }
 .storms small { color: inherit; font-size: 0.95rem; font-weight: 600; }
+.storms .play { grid-column: 1 / -1; flex-direction: row; gap: 8px; background: var(--signal); }
 
 .bar { display: flex; height: 22px; overflow: hidden; border: 2px solid var(--ink); border-radius: 6px; }
 .soaked { background: #e3d3b4; }

@@ -1,4 +1,5 @@
 // The panels beside the map.
+import icons { Icon }
 import ./figures { Figures, show_tenths }
 import ./forecast { Forecast }
 import ./layout { Layout, afternoon_minutes }
@@ -15,8 +16,21 @@ pub view StormPicker() {
           "{storm.label} " <small>"{storm.rain} mm"</small>
         </button>
       }
+      <PlayButton/>
     </div>
   </section>
+}
+
+view PlayButton() {
+  <button class="play" on.click={if weather.is_playing { weather.stop() } else { weather.play() }}>
+    if weather.is_playing {
+      <Icon name={icons.skip_forward}/>
+      "Skip "
+      <small>"{weather.rain} of {weather.storm.rain} mm"</small>
+    } else {
+      <Icon name={icons.play}/>"Watch it rain"
+    }
+  </button>
 }
 
 pub view RainAccount(forecast: Forecast) {

@@ -1,5 +1,6 @@
 /* The map keeps the shape that frame.stet gives it, and its scenery runs on to fill the window. */
 .map-window {
+  position: relative;
   grid-area: map;
   container-type: size;
   display: grid;
@@ -12,3 +13,19 @@
 
 .map-sheet { position: relative; container-type: inline-size; width: min(100cqw, 100cqh * 138 / 87); }
 svg { display: block; width: 100%; overflow: visible; touch-action: none; }
+
+.rainfall {
+  position: absolute;
+  inset: -160px 0 0;
+  background: url(./rain.svg) 0 0 / 160px 160px;
+  pointer-events: none;
+  animation: fall 0.4s linear infinite;
+}
+
+@keyframes fall {
+  to { translate: 0 160px; }
+}
+
+@media (prefers-reduced-motion: reduce) {
+  .rainfall { display: none; }
+}

@@ -8,6 +8,7 @@ import ./scenery
 import ./signs
 import ./tints { Tints }
 import ./water
+import ./weather
 import ./works
 
 pub view SiteMap(forecast: Forecast) {
@@ -17,6 +18,7 @@ pub view SiteMap(forecast: Forecast) {
       <signs.ExitSigns balance={forecast.balance}/>
       <signs.PieceTags forecast={forecast}/>
     </div>
+    if weather.is_playing { <div class="rainfall"></div> }
   </div>
 }
 

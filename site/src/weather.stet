@@ -1,10 +1,32 @@
-// Tonight's storm, which is saved in the browser.
+// Tonight's storm, which is saved in the browser, and can be played from its first drop.
 import storage
 import ./runoff { Rain, Storm }
 
-live saved = storage.slot("storm", Storm.heavy)
+const playing_time = 8s
+
+live saved = storage.slot("storm", Storm.heavy, on.outside_change: stop())
+
+var fallen: Rain = 0
 
 pub live storm = @saved.value
-pub live rain: Rain = @storm.rain
+pub live is_playing = play.running
 
-pub fn choose(chosen: Storm) { @saved.set(chosen) }
+// The rain that the page accounts for: all of the storm's, or what has fallen so far.
+pub live rain: Rain = if @is_playing { @fallen } else { @storm.rain }
+
+pub fn choose(chosen: Storm) {
+  stop()
+  @saved.set(chosen)
+}
+
+pub action play() {
+  restart if running
+
+  depth = @storm.rain
+  for millimeters in 0..=depth {
+    @fallen = millimeters
+    await sleep(playing_time / depth)
+  }
+}
+
+pub fn stop() { play.stop() }
