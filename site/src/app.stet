@@ -2,14 +2,16 @@
 import icons { Icon }
 import ./forecast { Forecast }
 import ./hand
+import ./help { Help }
 import ./job_list { JobList }
+import ./keyboard
 import ./panels
 import ./report
 import ./site_map { SiteMap }
 import ./toolbar { Prompt, Toolbar }
 import ./weather
 
-type Sheet = | jobs
+type Sheet = jobs | help
 
 var sheet: Sheet? = none
 
@@ -22,7 +24,7 @@ fn open(chosen: Sheet) {
 }
 
 view Page() {
-  <main class="light">
+  <main class="light" on.keydown={keyboard.press_anywhere(event)}>
     <Headline/>
     <SiteMap forecast={@forecast}/>
     <Prompt forecast={@forecast}/>
@@ -38,10 +40,12 @@ view Page() {
         <panels.DiggerTime layout={hand.preview}/>
         <div class="pair">
           <button on.click={open(:jobs)}>"Job list"</button>
+          <button on.click={open(:help)}>"Help"</button>
         </div>
       </div>
     </aside>
     if @sheet == :jobs { <JobList forecast={@forecast} on.close={@sheet = none}/> }
+    if @sheet == :help { <Help on.close={@sheet = none}/> }
   </main>
 }
 

@@ -28,3 +28,8 @@
 }
 
 .gauge.spilling { background: var(--alarm); color: white; }
+
+.key { display: grid; gap: 0.2em; padding: 0.3em; border: 2px solid var(--ink); border-radius: 0.45em; background: white; font-size: max(8px, 1.85cqw); }
+.key div { display: flex; align-items: center; gap: 0.3em; }
+.key i { width: 1.2em; height: 1.2em; border: 1px solid var(--ink); background: var(--held-tint); }
+.key .striped { background: repeating-linear-gradient(-45deg, var(--held-tint) 0 0.3em, var(--tint) 0.3em 0.6em); }

@@ -50,3 +50,11 @@ pub view PieceTags(forecast: Forecast) {
     </Sign>
   }
 }
+
+// The exits' signs explain the other tints.
+pub view Key() {
+  <Sign at={Point(102, 78)} class="key">
+    <div><i></i>"Held on site"</div>
+    <div><i class="striped to-creek"></i>"Caught, then spills"</div>
+  </Sign>
+}

@@ -29,3 +29,8 @@ svg { display: block; width: 100%; overflow: visible; touch-action: none; }
 @media (prefers-reduced-motion: reduce) {
   .rainfall { display: none; }
 }
+
+.crosshair { display: none; fill: none; stroke: var(--ink); stroke-width: 0.6; filter: drop-shadow(0 0 0.3px white); }
+svg:focus-visible { outline-offset: -4px; }
+svg:focus-visible .crosshair { display: inline; }
+svg:focus:not(:focus-visible) { outline: none; }

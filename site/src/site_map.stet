@@ -3,6 +3,8 @@ import ./forecast { Forecast }
 import ./frame
 import ./grid
 import ./hand
+import ./keyboard
+import ./paths
 import ./plan
 import ./scenery
 import ./signs
@@ -16,6 +18,7 @@ pub view SiteMap(forecast: Forecast) {
     <div class="map-sheet">
       <Drawing forecast={forecast}/>
       <signs.ExitSigns balance={forecast.balance}/>
+      <signs.Key/>
       <signs.PieceTags forecast={forecast}/>
     </div>
     if weather.is_playing { <div class="rainfall"></div> }
@@ -26,12 +29,14 @@ view Drawing(forecast: Forecast) {
   <svg
     id="map"
     viewBox="{frame.left} {frame.top} {frame.width} {frame.height}"
-    role="img"
+    role="application"
+    tabindex="0"
     aria-label="Site map"
     on.pointerdown={if event.button == 0 { hand.press(event.id, frame.point_of(event)) }}
     on.pointermove={hand.slide(event.id, frame.point_of(event))}
     on.pointerup={hand.lift(event.id, frame.point_of(event))}
     on.pointercancel={hand.cancel(event.id)}
+    on.keydown={keyboard.press_on_map(event)}
     on.contextmenu={event.prevent_default()}
   >
     <clipPath id="inside-fence"><rect width={grid.site_width} height={grid.site_height}/></clipPath>
@@ -50,5 +55,9 @@ view Drawing(forecast: Forecast) {
     }
     if hand.raindrop is some(start) { <water.Raindrop forecast={forecast} start={start}/> }
     if hand.peg is some(spot) { <works.Peg spot={spot}/> }
+    <path
+      class="crosshair"
+      d="M {paths.pair(keyboard.crosshair.center())} m -4,0 h 3 m 2,0 h 3 m -4,-4 v 3 m 0,2 v 3"
+    />
   </svg>
 }

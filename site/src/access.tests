@@ -1,0 +1,64 @@
+// Page tests that it can be worked by a glove, a mouse or a keyboard, on any screen.
+import test_tabs { css, open_blank_tab, open_tab }
+import ./driving { open_with, prompt, strokes, tags, touch }
+import ./geometry { Point }
+
+with test_tabs
+
+test "the keys alone can lay a berm and undo it" {
+  tab = open_tab("/")
+  tab.focus(css("#map"))
+  for key in ["2", "enter", "escape", "up", "enter", "shift+right", "down", "enter"] {
+    tab.press(key)
+  }
+
+  expect strokes(tab, "#works .body") == [[Point(75, 43), Point(85, 45)]]
+  tab.press("ctrl+z")
+  expect tags(tab).is_empty()
+}
+
+test "a mouse builds only while its button is down, and Escape calls off the drag" {
+  tab = open_with("Ditch")
+  tab.point_at(css("#map"), 31, 11)
+  tab.point_at(css("#map"), 11, 41)
+  tab.pointer_down()
+  tab.point_at(css("#map"), 31, 41)
+  expect prompt(tab) == "Lift to add this ditch: 20 m, 20 min."
+  is_called_off = each(true, false)
+  if is_called_off { tab.press("escape") }
+  tab.pointer_up()
+  expect tags(tab).is_empty() == is_called_off
+}
+
+test "every button fits a glove, and new words never move the map" {
+  set_time_limit(120s)
+  (width, height) = each((1024, 700), (820, 1180), (390, 800))
+  tab = open_with("Trap")
+  tab.resize(width, height)
+  expect tab.bounding_boxes(css("button")).all(box => box.width >= 64.0 and box.height >= 64.0)
+  expect not tab.overflows_horizontally(css("html"))
+  before = tab.bounding_box(css("#map"))
+  touch(tab, 95, 63)
+  touch(tab, 57, 59)
+  expect tab.bounding_box(css("#map")) == before
+}
+
+test "the help gives the model's assumptions" {
+  tab = open_with("Help")
+  expect tab.has_text(css("dialog"), "Bare soil soaks up the first 5 mm and sheds 60% of the rest.")
+  tab.click("Close")
+  expect tab.count(css("dialog")) == 0
+}
+
+test "a saved layout that blocks the road isn't loaded" {
+  tab = open_blank_tab()
+  (column, loaded) = each((29, 0), (14, 1))
+  tab.store(:local, "layout", `{"pieces":[{"trap":{"row":30,"column":` + "{column}}}]}")
+  tab.visit("/")
+  expect tags(tab).size == loaded
+}
+
+test "pressing things at random never breaks the page" {
+  set_time_limit(120s)
+  open_with("Trap").run_random_steps(40)
+}

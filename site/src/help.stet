@@ -1,0 +1,45 @@
+// How to read the map, and what the model assumes. Its numbers come from the model itself.
+import widgets/dialog
+import widgets/shortcuts
+import ./earthworks
+import ./grid
+import ./keyboard
+import ./runoff { Surface }
+
+pub view Help(on.close) {
+  <dialog.Sheet side={:right} aria-label="Help" on.close={on.close()}>
+    <header>
+      <h2>"Help"</h2>
+      <button on.click={on.close()}>"Close"</button>
+    </header>
+    <Topic title="Reading the map">
+      "Ground has the color of the sign that its runoff reaches. Green ground is held on site. "
+      "Striped ground is caught, but overflows to the place with the stripe’s color. "
+      "Brown lines are muddy streams, and wider ones carry more."
+    </Topic>
+    <Topic title="Catching the water">
+      "Dig a trap low on a wide stream, and steer the rest to it with berms and ditches. "
+      "Keep your finger down to try a piece, and lift to build it. "
+      "Slide off the map to change your mind. The haul road has to stay open."
+    </Topic>
+    <Topic title="Only a rough guide">
+      "Each {grid.patch_meters} m patch drains down its steepest slope, and hollows fill before they spill. "
+      "Bare soil soaks up the first {Surface.soil.soaks_first} mm and sheds {Surface.soil.sheds_percent}% of the rest. "
+      "The road soaks up {Surface.road.soaks_first} mm and sheds {Surface.road.sheds_percent}%. "
+      "A berm is {earthworks.berm_height / 10} cm high, a ditch is at least {earthworks.ditch_depth / 10} cm deep, "
+      "and a trap is {earthworks.trap_depth / 10} cm deep. "
+      "Nothing washes out or silts up, and no water comes in from next door."
+    </Topic>
+    <Topic title="With a keyboard">
+      "Tab to the map. The arrows move a crosshair, faster with Shift, and Enter taps."
+    </Topic>
+    <shortcuts.Sheet commands={keyboard.commands}/>
+  </dialog.Sheet>
+}
+
+view Topic(title: Str, children: view()) {
+  <div>
+    <h3>{title}</h3>
+    <p>children()</p>
+  </div>
+}
