@@ -13,14 +13,13 @@
   --water: #0a4fc4;
   --mud: #5c300c;
   --held-tint: #8fe3d0;
-  --held-strong: #00614f;
 }
 
-/* Each exit has a tint for the ground that drains to it, and a strong color for words and edges. */
-.to-creek { --tint: #ff8f78; --strong: #a81800; }
-.to-wetland { --tint: #ffc6e3; --strong: #9c1260; }
-.to-drain { --tint: #ffdb66; --strong: #735200; }
-.to-gardens { --tint: #bfb0ff; --strong: #4a2bb5; }
+/* Each exit has a tint for the ground that drains to it. */
+.to-creek { --tint: #ff8f78; }
+.to-wetland { --tint: #ffc6e3; }
+.to-drain { --tint: #ffdb66; }
+.to-gardens { --tint: #bfb0ff; }
 
 body { background: white; color: var(--ink); line-height: 1.2; font-variant-numeric: tabular-nums; }
 
@@ -49,3 +48,4 @@ dialog header { display: flex; align-items: center; justify-content: space-betwe
 dialog h2 { margin: 0; font-size: 1.6rem; font-weight: 800; }
 dialog h3 { margin: 0; font-size: 1.15rem; font-weight: 800; }
 dialog p { color: inherit; font-size: 1rem; line-height: 1.3; }
+dialog kbd { border-color: var(--ink); color: var(--ink); }

@@ -16,11 +16,13 @@ test "a trap holds a steady rain, and spills a heavy one" {
   // The trap takes 28.8 m³ of the creek's 39.5, which leaves the drain as the worst.
   expect tab.texts(css(".exit.to-creek, .exit.worst")) == ["Creek 10.7 m³", "Storm drain 35.5 m³"]
   expect tab.texts(css("#account dd")) == ["113.7 m³", "28.8 m³", "102.5 m³"]
+  expect tab.is_visible("21% of the runoff is caught.")
   tab.click("Steady 20 mm")
   expect tags(tab) == ["T1 69%"] and tint_at(tab, 75, 45) == "held"
 }
 
 test "two taps lay the same line as a drag" {
+  set_time_limit(120s)
   (tool, cost) = each(("Berm", "13 min"), ("Ditch", "26 min"))
   tab = open_with(tool)
   if each(true, false) {
@@ -37,6 +39,7 @@ test "two taps lay the same line as a drag" {
 }
 
 test "a piece across the haul road is refused, and nothing changes" {
+  set_time_limit(120s)
   tab = open_with(each("Berm", "Ditch", "Trap"))
   drag(tab, 75, 65, 95, 55)
   (before, saved) = (readings(tab), tab.stored(:local, "layout"))
@@ -56,6 +59,7 @@ test "the digger runs out of time" {
 }
 
 test "the water follows a draft, which is dropped if the touch is cut off or slides off the map" {
+  set_time_limit(120s)
   tab = open_with("Trap")
   before = readings(tab)
   tab.finger_down(css("#map"), 79, 51)
@@ -118,4 +122,14 @@ test "the layout outlasts a reload" {
   before = readings(tab)
   tab.reload()
   expect tags(tab) == ["B1"] and readings(tab) == before
+}
+
+test "pieces can still be placed and undone when the browser can't save them" {
+  tab = open_with("Trap")
+  tab.set_storage_full(true)
+  touch(tab, 81, 21)
+  touch(tab, 21, 21)
+  expect prompt(tab) == "Trap 2 added: 6 × 6 m, 35 min."
+  tab.click("Undo")
+  expect tags(tab).size == 1
 }

@@ -21,6 +21,11 @@ pub fn Figures.new(balance: Balance, rain: Rain) -> Figures {
   Figures { fallen, soaked: fallen - held - escaped, held, escaped }
 }
 
+// This rounds down, so it's never 100 while anything escapes.
+pub fn Figures.percent_caught(self) -> Int {
+  if @held == 0 { 0 } else { @held * 100 / (@held + @escaped) }
+}
+
 pub fn show_tenths(count: Int) -> Text { "{count / 10}.{count % 10} m³" }
 pub fn show_liters(liters: Int) -> Text { show_tenths(tenths(liters)) }
 

@@ -11,6 +11,8 @@ import ./terrain { Exit }
 pub data Forecast { layout: Layout, rain: Rain, drainage: Drainage, balance: Balance }
 
 pub fn Forecast.new(layout: Layout, rain: Rain) -> Forecast {
+  claim result.balance.total() == rain * 7000
+
   drainage = survey.drainage_of(earthworks.ground_with(layout))
   balance = runoff.balance_of(drainage, rain)
   Forecast { layout, rain, drainage, balance }
@@ -26,7 +28,7 @@ pub fn Forecast.fate_of(self, patch: Patch) -> Fate {
 }
 
 // Follows the overflow until it comes to an exit, or to a pond that keeps it.
-pub fn Forecast.last_stop(self, first: Sink) -> Sink {
+fn Forecast.last_stop(self, first: Sink) -> Sink {
   var sink = first
   while sink is :pond(index) and @is_spilling(index) { sink = @drainage.ponds[index].spills_to }
   sink

@@ -3,6 +3,7 @@ h2, dl > div { display: flex; justify-content: space-between; gap: 8px; margin: 
 h2 { font-size: 1.05rem; font-weight: 800; }
 dl { display: grid; gap: 2px; margin: 0; }
 dt, dd { margin: 0; font-size: 1.05rem; font-weight: 700; color: var(--ink); }
+p { margin: 0; font-size: 0.95rem; font-weight: 700; }
 dt { display: flex; align-items: center; gap: 8px; }
 i { width: 20px; height: 20px; border: 2px solid var(--ink); border-radius: 4px; }
 

@@ -24,9 +24,9 @@ pub view StormPicker() {
 view PlayButton() {
   <button class="play" on.click={if weather.is_playing { weather.stop() } else { weather.play() }}>
     if weather.is_playing {
+      "{weather.rain} of {weather.storm.rain} mm "
       <Icon name={icons.skip_forward}/>
-      "Skip "
-      <small>"{weather.rain} of {weather.storm.rain} mm"</small>
+      <small>"Skip"</small>
     } else {
       <Icon name={icons.play}/>"Watch it rain"
     }
@@ -48,6 +48,7 @@ pub view RainAccount(forecast: Forecast) {
       <div><dt><i class="held"></i>"Held"</dt><dd>{show_tenths(@shown.held)}</dd></div>
       <div><dt><i class="escaped"></i>"Leaves site"</dt><dd>{show_tenths(@shown.escaped)}</dd></div>
     </dl>
+    <p>"{@shown.percent_caught()}% of the runoff is caught."</p>
   </section>
 }
 

@@ -69,11 +69,6 @@ pub fn whereabouts(piece: Piece) -> Text {
 pub fn performance(forecast: Forecast, position: Int) -> Text {
   ponds = forecast.drainage.ponds
   makers = ponds.map(pond => maker_of(forecast.layout, pond))
-  if pond_in(forecast, forecast.layout.pieces[position]) is some(pond)
-      and makers[pond] != position {
-    return "Fills as one with {pond_name(forecast, pond)}."
-  }
-
   var held = 0, spilled = 0
   for i, fill in forecast.balance.fills {
     if makers[i] != position { continue }
@@ -82,9 +77,18 @@ pub fn performance(forecast: Forecast, position: Int) -> Text {
     if not stays { spilled += tenths(fill.spilled) }
   }
 
-  if held == 0 { return "Holds no water of its own." }
+  if held == 0 {
+    return supporting_role(forecast, forecast.layout.pieces[position])
+  }
+
   if spilled == 0 { return "Holds {show_tenths(held)}." }
   "Holds {show_tenths(held)} and spills {show_tenths(spilled)}."
+}
+
+fn supporting_role(forecast: Forecast, piece: Piece) -> Text {
+  pond = forecast.drainage.ponds.find_where(pond => contact(piece, pond) > 0)
+    else return "Holds no water of its own."
+  "Works with {pond_name(forecast, pond)}."
 }
 
 pub fn duration(minutes: Int) -> Text {
@@ -121,13 +125,18 @@ fn pond_name(forecast: Forecast, pond: Size) -> Text {
 // The position of the piece that a pond is named after. That's a trap if there's one in it, and
 // otherwise whichever piece runs along the most of it.
 pub fn maker_of(layout: Layout, pond: Pond) -> Int {
-  reach = Set.of(pond.patches.flat_map(grid.neighbors))
   positions = List.filled_by(layout.pieces.size, position => position)
   maker = positions.max_by(position => {
     piece = layout.pieces[position]
     is_trap_in_it = piece is :trap(center) and pond.patches.has(center.patch())
-    (is_trap_in_it, piece.footprint().count(patch => reach.has(patch)), -position)
+    (is_trap_in_it, contact(piece, pond), -position)
   })
 
   maker else panic("the bare site has no ponds")
+}
+
+// How many of a piece's patches are in a pond or beside it.
+fn contact(piece: Piece, pond: Pond) -> Int {
+  reach = Set.of(pond.patches.flat_map(grid.neighbors))
+  piece.footprint().count(patch => reach.has(patch))
 }

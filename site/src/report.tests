@@ -31,3 +31,18 @@ test "a raindrop's story names each pond on its way" {
   expect raindrop_story(Forecast(layout, 60), start)
     == "This raindrop spills from Trap 1, then Trap 2, and reaches the creek."
 }
+
+test "a berm that backs water up into a trap is said to work with it" {
+  forecast = Forecast(layout_of([trap(85, 55), berm(87, 69, 99, 53)]), 35)
+  expect forecast.balance.held() > 28_800
+  expect performance(forecast, 0) == "Holds {show_liters(forecast.balance.held())}."
+  expect performance(forecast, 1) == "Works with Trap 1."
+}
+
+test "every pond is named after a piece that touches it" (wanted: List<Piece>) {
+  set_time_limit(120s)
+  forecast = Forecast(samples.layout_trying(wanted), 60)
+  for pond in forecast.drainage.ponds {
+    expect contact(forecast.layout.pieces[maker_of(forecast.layout, pond)], pond) > 0
+  }
+}

@@ -4,6 +4,7 @@ text { text-anchor: middle; dominant-baseline: central; font-weight: 700; }
 .marsh { fill: #cfe2dc; }
 .reed { stroke: #3d6b58; stroke-width: 0.3; stroke-linecap: round; }
 .street { stroke: #70757b; stroke-width: 8; stroke-linecap: round; }
+.grate { fill: #d9dcdf; stroke: var(--ink); stroke-width: 0.45; }
 .creek-bank { stroke: #2c6ba3; stroke-width: 5.6; }
 .creek { stroke: #a5d1f2; stroke-width: 4.8; }
 .house { fill: #faf6ec; stroke: #5b5648; stroke-width: 0.3; }

@@ -13,7 +13,10 @@ const creek = paths.curve([
 const road = paths.straight(terrain.road)
 
 const trees = [
-  Point(-5, 4), Point(-4, 47), Point(-6, 63), Point(105, 30), Point(115, 75), Point(108, 80),
+  Point(-5, 4), Point(-4, 47), Point(-6, 63), Point(105, 30), Point(122, 66), Point(127, 71),
+  Point(14, -9),
+  Point(21, -12),
+  Point(62, 90),
 ]
 
 const reeds = [
@@ -80,6 +83,10 @@ pub view Road() {
   <text class="road-name" transform="translate(52.1 40.2) rotate(63.4)">"HAUL ROAD"</text>
   <path class="street" d="M -130,78 H 68"/>
   <path class="road-middle" d="M -130,78 H 68"/>
+  <path
+    class="grate"
+    d="M 24.5,74.3 h 5 v 2.6 h -5 Z m 1.25,0 v 2.6 m 1.25,0 v -2.6 m 1.25,0 v 2.6"
+  />
 }
 
 pub view Fence() {

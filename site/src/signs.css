@@ -1,7 +1,7 @@
 .sign {
   position: absolute;
   translate: -50% -50%;
-  font-size: max(10px, 2.2cqw);
+  font-size: max(9px, 2.2cqw);
   font-weight: 800;
   line-height: 1.1;
   text-align: center;
@@ -27,6 +27,7 @@
   color: var(--ink);
 }
 
+.at-top .gauge { top: calc(50% + 2.5cqw); bottom: auto; }
 .gauge.spilling { background: var(--alarm); color: white; }
 
 .key { display: grid; gap: 0.2em; padding: 0.3em; border: 2px solid var(--ink); border-radius: 0.45em; background: white; font-size: max(8px, 1.85cqw); }

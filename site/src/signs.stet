@@ -10,7 +10,7 @@ import ./terrain { Exit }
 table place_of(exit: Exit) -> Point {
   :creek   => Point(109.5, 52)
   :wetland => Point(109.5, 19)
-  :drain   => Point(41, 78.5)
+  :drain   => Point(41.5, 78)
   :gardens => Point(-9.5, 35)
 }
 
@@ -40,7 +40,7 @@ pub view ExitSigns(balance: Balance) {
 pub view PieceTags(forecast: Forecast) {
   for position, piece in forecast.layout.pieces key position {
     [from, to] = piece.line()
-    <Sign at={from.toward(to, 0.5)} class="tag">
+    <Sign at={from.toward(to, 0.5)} class="tag" class.at-top={from.y < 6.0}>
       "{piece.kind().letter}{forecast.layout.number_of(position)} "
       if report.pond_in(forecast, piece) is some(pond) {
         <span class="gauge" class.spilling={forecast.is_spilling(pond)}>

@@ -14,7 +14,7 @@
 
 #prompt.refusal { background: var(--alarm); color: white; }
 
-.tools { grid-area: tools; display: grid; grid-template-columns: repeat(6, 1fr); gap: 10px; padding: 4px 12px 12px; }
+.tools { grid-area: tools; display: grid; grid-template-columns: repeat(6, 1fr); gap: 10px; padding: 6px 12px 10px; }
 .tools button { flex-direction: column; gap: 2px; min-height: 72px; padding-inline: 0; }
 .slice { fill: none; stroke: currentColor; stroke-linecap: round; stroke-linejoin: round; }
 
