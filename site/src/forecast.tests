@@ -97,3 +97,11 @@ test "removing a piece is the same as never placing it" (
   layout.remove(position)
   expect Forecast(layout, rain) == Forecast(layout_of(others), rain)
 }
+
+test "a crowded site still matches the slow model, and its road stays dry" (seed: u32, rain: Rain) {
+  set_time_limit(120s)
+  forecast = Forecast(samples.crowded_layout(seed), rain)
+  expect forecast.drainage.uphill_order.sorted() == grid.site_patches
+  expect forecast.balance == slow_balance(forecast.drainage, rain)
+  expect not forecast.drainage.ponds.any(pond => pond.patches.any(terrain.is_road))
+}

@@ -1,5 +1,6 @@
 // Short ways for tests to write pieces and layouts. Places are in meters, and the centers of
 // patches are at odd numbers.
+import random
 import ./geometry { Point }
 import ./grid { Patch, Spot }
 import ./layout { Layout }
@@ -26,4 +27,20 @@ pub fn layout_trying(wanted: [Piece]) -> Layout {
   }
 
   layout
+}
+
+// A whole afternoon of short pieces, which meet and cross far more often than generated ones do.
+pub fn crowded_layout(seed: u32) -> Layout {
+  var dice = random.new(seed), wanted = List<Piece>()
+  for _ in 0..30 {
+    (x, y) = (dice.float() * 100.0, dice.float() * 70.0)
+    (end_x, end_y) = (x + dice.float() * 40.0 - 20.0, y + dice.float() * 40.0 - 20.0)
+    wanted.push(match dice.below(7) {
+      0 => trap(x, y)
+      1 | 2 => ditch(x, y, end_x, end_y)
+      else => berm(x, y, end_x, end_y)
+    })
+  }
+
+  layout_trying(wanted)
 }

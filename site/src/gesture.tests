@@ -1,0 +1,24 @@
+import ./samples { berm, ditch, layout_of, spot, trap }
+
+fn stroke(x1: F64, y1: F64, x2: F64, y2: F64) -> Stroke {
+  Stroke { from: Point(x1, y1), to: Point(x2, y2) }
+}
+
+test "a line needs two ends that are apart, and stops at the fence" {
+  expect piece_for(:berm, stroke(11.9, 11, 14.1, 11), none, Layout()) is none
+  expect piece_for(:berm, stroke(11, 11, 15, 11), none, Layout()) == berm(11, 11, 15, 11)
+  expect piece_for(:ditch, stroke(5, 5, -9, 5), spot(21, 21), Layout()) == ditch(21, 21, 1, 5)
+}
+
+test "an end joins the nearest of the ends within reach" {
+  layout = layout_of([berm(11, 11, 21, 11), berm(25, 11, 35, 11)])
+  expect snapped(Point(23.5, 12), layout) == spot(25, 11)
+  expect snapped(Point(21, 15), layout) == spot(21, 15)
+}
+
+test "a piece can be picked from a little way off, anywhere along it" {
+  layout = layout_of([berm(11, 11, 35, 11), trap(21, 25)])
+  expect piece_near(Point(21, 15), layout) == berm(11, 11, 35, 11)
+  expect piece_near(Point(21, 17), layout) is none
+  expect piece_near(Point(21, 19), layout) == trap(21, 25)
+}
