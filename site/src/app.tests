@@ -1,4 +1,4 @@
-import test_tabs { becomes_true, css, open_tab, wait }
+import test_tabs { BoundingBox, becomes_true, css, open_tab, wait }
 import ./driving { open_with, prompt, readings, strokes, tags, tint_at, touch }
 import ./geometry { Point }
 
@@ -69,4 +69,33 @@ test "picking another storm ends the one that's playing" {
   tab.click("Shower 10 mm")
   expect tab.texts(css("#account h2")) == ["Rain on site 70.0 m³"]
     and tab.is_visible("Watch it rain")
+}
+
+test "the bars, the banner's color and a trap's tag agree with the figures" {
+  tab = open_with("Trap")
+  touch(tab, 95, 63)
+  expect tab.count(css(".headline.to-drain")) == 1
+  rain = tab.bounding_boxes(css("#account .bar div")).map(box => box.width)
+  for i, volume in [113.7, 28.8, 102.5] {
+    expect (rain[i] / rain.sum() * 245.0).is_near(volume, 0.5)
+  }
+
+  time = tab.bounding_boxes(css("#digger .bar div")).map(box => box.width)
+  expect (time[0] / time.sum() * 240.0).is_near(205.0, 0.5)
+  expect tab.bounding_box(css(".tag")).overlaps(tab.bounding_box(css(".piece-trap")))
+}
+
+test "the arrows at the fence point off the site" {
+  tab = open_tab("/")
+  fence = tab.bounding_box(css(".fence"))
+  for arrow in tab.bounding_boxes(css(".outfall")) {
+    middle = BoundingBox {
+      x: arrow.x + arrow.width / 2.0,
+      y: arrow.y + arrow.height / 2.0,
+      width: 0.1,
+      height: 0.1,
+    }
+
+    expect not middle.overlaps(fence)
+  }
 }
