@@ -133,3 +133,12 @@ test "pieces can still be placed and undone when the browser can't save them" {
   tab.click("Undo")
   expect tags(tab).size == 1
 }
+
+test "a berm's tag makes way for a trap at its middle" {
+  tab = open_with("Berm")
+  drag(tab, 7, 69, 49, 69)
+  tab.click("Trap")
+  touch(tab, 27, 67)
+  boxes = tab.bounding_boxes(css(".tag"))
+  expect not boxes[0].overlaps(boxes[1])
+}

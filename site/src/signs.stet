@@ -3,6 +3,7 @@ import ./figures { show_liters }
 import ./forecast { Forecast }
 import ./frame
 import ./geometry { Point }
+import ./layout { Layout }
 import ./report
 import ./runoff { Balance }
 import ./terrain { Exit }
@@ -37,10 +38,27 @@ pub view ExitSigns(balance: Balance) {
   }
 }
 
-pub view PieceTags(forecast: Forecast) {
-  for position, piece in forecast.layout.pieces key position {
+// A line's tag goes as near to its middle as it can while keeping clear of traps and other tags.
+fn tag_places(layout: Layout) -> List<Point> {
+  traps = layout.pieces.filter(piece => piece is :trap(_)).map(piece => piece.line()[0])
+  var places = List<Point>()
+  for piece in layout.pieces {
     [from, to] = piece.line()
-    <Sign at={from.toward(to, 0.5)} class="tag" class.at-top={from.y < 6.0}>
+    taken = traps + places
+    choices = [0.5, 0.7, 0.3, 0.85, 0.15].map(share => from.toward(to, share))
+    clear = choices.first_where(choice => taken.all(other => other.distance_to(choice) > 8.0))
+    places.push(clear else choices[0])
+  }
+
+  places
+}
+
+pub view PieceTags(forecast: Forecast) {
+  live places = tag_places(forecast.layout)
+
+  for position, piece in forecast.layout.pieces key position {
+    at = @places[position]
+    <Sign at={at} class="tag" class.at-top={at.y < 6.0}>
       "{piece.kind().letter}{forecast.layout.number_of(position)} "
       if report.pond_in(forecast, piece) is some(pond) {
         <span class="gauge" class.spilling={forecast.is_spilling(pond)}>
