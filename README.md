@@ -34,6 +34,7 @@ These are proved for every layout and storm. A proof says nothing of a call that
   dug. That the right patches count as the road's, or as a piece's, is only tested.
 - **A refused placement leaves the layout as it was.** A piece is refused exactly when it touches the
   road, repeats a line, is a trap that overlaps a trap, or would take the digger past four hours.
+  Spotting a repeat or an overlap, and timing a piece, are only tested.
 - **Removing a piece gives exactly the forecast of a layout that never had it.**
 - **No exit gets more water than the one that's picked as the worst.**
 
