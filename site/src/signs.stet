@@ -40,14 +40,15 @@ pub view ExitSigns(balance: Balance) {
 
 // A line's tag goes as near to its middle as it can while keeping clear of traps and other tags.
 fn tag_places(layout: Layout) -> List<Point> {
-  traps = layout.pieces.filter(piece => piece is :trap(_)).map(piece => piece.line()[0])
+  var taken = layout.pieces.filter(piece => piece is :trap(_)).map(piece => piece.line()[0])
   var places = List<Point>()
   for piece in layout.pieces {
     [from, to] = piece.line()
-    taken = traps + places
     choices = [0.5, 0.7, 0.3, 0.85, 0.15].map(share => from.toward(to, share))
     clear = choices.first_where(choice => taken.all(other => other.distance_to(choice) > 8.0))
-    places.push(clear else choices[0])
+    place = clear else choices[0]
+    places.push(place)
+    taken.push(place)
   }
 
   places
