@@ -58,6 +58,17 @@ test "a saved layout that blocks the road isn't loaded" {
   expect tags(tab).size == loaded
 }
 
+test "a saved layout with the same trap twice isn't loaded, and is kept aside" {
+  tab = open_blank_tab()
+  twice = `{"pieces":[{"trap":{"column":14,"row":30}},{"trap":{"column":14,"row":30}}]}`
+  tab.store(:local, "layout", twice)
+  tab.visit("/")
+  expect tags(tab).is_empty()
+  tab.click("Trap")
+  touch(tab, 27, 59)
+  expect tags(tab).size == 1 and tab.stored(:local, "layout.unread") == twice
+}
+
 test "pressing things at random never breaks the page" {
   set_time_limit(120s)
   open_with("Trap").run_random_steps(40)

@@ -22,3 +22,12 @@ test "a piece can be picked from a little way off, anywhere along it" {
   expect piece_near(Point(21, 17), layout) is none
   expect piece_near(Point(21, 19), layout) == trap(21, 25)
 }
+
+test "a finger can't ask for a line that's too short to be read back" {
+  peg = spot(21, 21)
+  for patch in grid.site_patches {
+    end = grid.center_of(patch)
+    is_asked_for = piece_for(:berm, Stroke { from: end, to: end }, peg, Layout()) is not none
+    expect is_asked_for == (Layout().refusal(:berm(peg, Spot.nearest(end))) != :too_short)
+  }
+}

@@ -4,20 +4,34 @@ import ./pieces { Piece }
 import ./terrain
 
 pub const afternoon_minutes = 240
+pub const shortest_line_meters = 4
 
-pub type Refusal = blocks_road | already_there | out_of_time(needed: Int, left: Int)
+pub type Refusal = blocks_road | too_short | already_there | out_of_time(needed: Int, left: Int)
 
 // A layout is only its pieces. It has no ids, totals or dug ground that could remember one that
-// has been removed.
+// has been removed. Saved text is tested against these claims as it's read, so they have to rule
+// out all that `place` refuses.
 pub type Layout { pub readonly pieces: List<Piece> }
   claim every piece in @pieces { not touches_road(piece) }
+  claim every piece in @pieces { not is_too_short(piece) }
   claim @pieces.sum(piece => piece.minutes()) <= afternoon_minutes
+  // Nothing is refused for this. It follows, since the shortest berm takes two minutes.
+  claim @pieces.size <= 120
+  // allow(slow-guard): The claim above keeps the list short.
+  claim every later in 0..@pieces.size {
+    every earlier in 0..later { not repeats(@pieces[later], @pieces[earlier]) }
+  }
 
 pub Layout is Json
 
 pub fn Layout.new() -> Layout { Layout { pieces: [] } }
 
 pub fn touches_road(piece: Piece) -> Bool { piece.footprint().any(terrain.is_road) }
+
+// A line of no length would take no time, so an afternoon could have any number of them.
+fn is_too_short(piece: Piece) -> Bool {
+  piece is not :trap(_) and piece.meters() < shortest_line_meters
+}
 
 pub fn Layout.minutes_left(self) -> Int {
   claim 0 <= result <= afternoon_minutes
@@ -34,16 +48,25 @@ fn repeats(piece: Piece, other: Piece) -> Bool {
   piece.kind() == other.kind() and piece.ends() == other.ends()
 }
 
+pub spec fn Layout.has_room_for(self, piece: Piece) -> Bool {
+  not touches_road(piece)
+    and not is_too_short(piece)
+    and (every other in @pieces { not repeats(piece, other) })
+    and @pieces.sum(other => other.minutes()) + piece.minutes() <= 4 * 60
+}
+
 pub fn Layout.refusal(self, piece: Piece) -> Refusal? {
+  claim (result is none) == @has_room_for(piece)
+
   if touches_road(piece) { return :blocks_road }
+  if is_too_short(piece) { return :too_short }
   if @pieces.any(other => repeats(piece, other)) { return :already_there }
   if piece.minutes() > @minutes_left() { return :out_of_time(piece.minutes(), @minutes_left()) }
   none
 }
 
 pub fn Layout.place(edit self, piece: Piece) fails Refusal {
-  spec is_new = every other in old @pieces { not repeats(piece, other) }
-  claim succeeds == (not touches_road(piece) and is_new and piece.minutes() <= old @minutes_left())
+  claim succeeds == old @has_room_for(piece)
   claim if fails { identical(self, old self) } else { @pieces == old @pieces + [piece] }
 
   if @refusal(piece) is some(reason) { fail reason }

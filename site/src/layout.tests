@@ -1,3 +1,5 @@
+import ./grid { Spot }
+import ./pieces { Kind }
 import ./samples { berm, ditch, layout_of, layout_trying, trap }
 
 test "nothing can go on the road or across it" {
@@ -25,6 +27,11 @@ test "the same work isn't done twice, but pieces may meet" {
   expect List.filled_by(4, position => layout.number_of(position)) == [1, 1, 2, 1]
 }
 
+test "a line is at least 4 m long" {
+  var layout = layout_of([berm(11, 11, 15, 11), ditch(11, 21, 11, 25)])
+  expect layout.place(each(berm(21, 21, 21, 21), ditch(21, 21, 23, 23))) fails Refusal.too_short
+}
+
 test "the afternoon can be used to its last minute, and removing gives time back" {
   var layout = layout_of(List.filled_by(6, i => trap(11, F64(11 + 8 * i))))
   expect layout.place(trap(81, 11)) fails Refusal.out_of_time(35, 30)
@@ -32,6 +39,12 @@ test "the afternoon can be used to its last minute, and removing gives time back
   expect layout.minutes_left() == 0
   layout.remove(2)
   expect layout.minutes_left() == 35
+}
+
+test "an afternoon of the shortest berms can be placed and read back" {
+  stubs = List.filled_by(120, i => (F64(1 + i % 6 * 6), F64(1 + i / 6 * 2)))
+  layout = layout_of(stubs.map(((x, y)) => berm(x, y, x + 4.0, y)))
+  expect layout.minutes_left() == 0 and json.try_decode<Layout>(json.encode(layout)) == layout
 }
 
 test "a layout reads back as it was saved" (wanted: List<Piece>) {
@@ -48,4 +61,45 @@ test "saved text can't bring in a layout that breaks the rules" {
   expect not is_read(`[{"trap":{"column":1,"row":2}}]`)
   expect not is_read(json.encode([trap(57, 59)]))
   expect not is_read(json.encode(List.filled_by(7, i => trap(11, F64(11 + 8 * i)))))
+}
+
+test "saved text can't bring in the same work twice" {
+  (first, second) = each(
+    (trap(27, 61), trap(27, 61)),
+    (trap(27, 61), trap(31, 65)),
+    (berm(11, 11, 21, 21), berm(21, 21, 11, 11)),
+    (ditch(11, 11, 21, 21), ditch(11, 11, 21, 21)),
+  )
+  expect is_read(json.encode([first, trap(81, 11)]))
+  expect not is_read(json.encode([first, trap(81, 11), second]))
+}
+
+test "saved text can't bring in berms that take no time, alike or not" {
+  stubs = List
+    .filled_by(500, i => Spot { column: 1 + i % 20, row: 1 + i / 20 })
+    .map(spot => Piece.berm(spot, spot))
+  expect not is_read(json.encode(each(List.filled(500, stubs[0]), stubs, List.filled(1, stubs[0]))))
+}
+
+// In so small a corner, the pieces often repeat, overlap, have no length or touch the road.
+type Nudge = Int where 0 <= it <= 4
+
+fn beside_the_road(kind: Kind, x1: Nudge, x2: Nudge, y2: Nudge) -> Piece {
+  (from, to) = (Spot { column: 22 + x1, row: 28 }, Spot { column: 23 + x2, row: 28 + y2 })
+  match kind {
+    :berm => :berm(from, to)
+    :ditch => :ditch(from, to)
+    :trap => pieces.trap_near(from)
+  }
+}
+
+test "saved pieces are read exactly when they could have been placed" (
+  choices: List<(Kind, Nudge, Nudge, Nudge)>,
+) {
+  wanted = choices.map(((kind, x1, x2, y2)) => beside_the_road(kind, x1, x2, y2))
+  var layout = Layout()
+  for piece in wanted {
+    expect is_read(json.encode(layout.pieces + [piece])) == (layout.refusal(piece) is none)
+    layout.place(piece) catch _ { continue }
+  }
 }

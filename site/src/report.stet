@@ -3,7 +3,7 @@ import ./drainage { Pond }
 import ./figures { show_liters, show_tenths, tenths }
 import ./forecast { Forecast }
 import ./grid { Patch }
-import ./layout { Layout, Refusal }
+import ./layout { Layout, Refusal, shortest_line_meters }
 import ./pieces { Piece }
 import ./terrain { Exit }
 
@@ -102,6 +102,7 @@ pub fn duration(minutes: Int) -> Text {
 pub fn refusal(reason: Refusal) -> Text {
   match reason {
     :blocks_road => "That would block the haul road."
+    :too_short => "A line has to be at least {shortest_line_meters} m long."
     :already_there => "There’s one there already."
     :out_of_time(needed, left) => "That takes {duration(needed)}, with only {duration(left)} left."
   }
