@@ -8,10 +8,21 @@ import ./runoff { Balance, Rain }
 import ./survey
 import ./terrain { Exit }
 
-pub data Forecast { layout: Layout, rain: Rain, drainage: Drainage, balance: Balance }
+// Only this file can make or change one, so no view can pair a layout with another one's water.
+pub type Forecast {
+  pub readonly layout: Layout,
+  pub readonly rain: Rain,
+  pub readonly drainage: Drainage,
+  pub readonly balance: Balance,
+}
+  claim @drainage == survey.drainage_of(earthworks.ground_with(@layout))
+  claim @balance == runoff.balance_of(@drainage, @rain)
+  claim @balance.accounts_for(@rain)
+  claim @balance.fills.size == @drainage.ponds.size
+  claim every i, pond in @drainage.ponds { @balance.fills[i].fits(pond.capacity) }
 
 pub fn Forecast.new(layout: Layout, rain: Rain) -> Forecast {
-  claim result.balance.total() == rain * 7000
+  claim result.layout == layout and result.rain == rain
 
   drainage = survey.drainage_of(earthworks.ground_with(layout))
   balance = runoff.balance_of(drainage, rain)

@@ -46,6 +46,9 @@ pub fn balance_of(drainage: Drainage, rain: Rain) -> Balance {
   claim result.total() == rain * 7000
   claim result.is_never_negative()
 
+  // The total can't be met by calling runoff soaked in.
+  claim result.soaked == rain * 7000 - grid.site_patches.sum(patch => liters_shed(patch, rain))
+
   // No pond holds more than it can, and none spills until it's full.
   claim every i, pond in drainage.ponds { result.fills[i].fits(pond.capacity) }
 
@@ -57,6 +60,8 @@ pub fn balance_of(drainage: Drainage, rain: Rain) -> Balance {
 
   for done, patch in grid.site_patches {
     invariant balance.total() == rain * grid.patch_area * done
+    invariant balance.soaked
+      == balance.total() - grid.site_patches[..done].sum(earlier => liters_shed(earlier, rain))
 
     shed = liters_shed(patch, rain)
     balance.soaked += rain * grid.patch_area - shed
@@ -105,6 +110,10 @@ pub spec fn Balance.is_never_negative(self) -> Bool {
   @soaked >= 0
     and (every fill in @fills { fill.held >= 0 and fill.spilled >= 0 })
     and (every liters in @escaped { liters >= 0 })
+}
+
+pub spec fn Balance.accounts_for(self, rain: Rain) -> Bool {
+  @total() == rain * 7000 and @is_never_negative() and @escaped.size == Exit.all.size
 }
 
 pub spec fn Fill.fits(self, capacity: Int) -> Bool {
