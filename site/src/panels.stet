@@ -34,7 +34,7 @@ view PlayButton() {
 }
 
 pub view RainAccount(forecast: Forecast) {
-  live shown = Figures(forecast.balance, forecast.rain)
+  live shown = Figures(forecast)
 
   <section id="account">
     <h2>"Rain on site " <span>{show_tenths(@shown.fallen)}</span></h2>

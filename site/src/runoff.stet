@@ -23,7 +23,7 @@ pub table Surface | soaks_first: Rain | sheds_percent: u8 {
 }
 
 pub fn liters_shed(patch: Patch, rain: Rain) -> Int {
-  claim 0 <= result <= rain * grid.patch_area
+  claim 0 <= result <= rain * grid.patch_area - least_soaked(rain)
 
   surface = if terrain.is_road(patch) { Surface.road } else { Surface.soil }
   max(rain - surface.soaks_first, 0) * grid.patch_area * surface.sheds_percent / 100
@@ -48,6 +48,7 @@ pub fn balance_of(drainage: Drainage, rain: Rain) -> Balance {
 
   // The total can't be met by calling runoff soaked in.
   claim result.soaked == rain * 7000 - grid.site_patches.sum(patch => liters_shed(patch, rain))
+  claim result.soaked >= least_soaked(rain) * 1750
 
   // No pond holds more than it can, and none spills until it's full.
   claim every i, pond in drainage.ponds { result.fills[i].fits(pond.capacity) }
@@ -62,6 +63,7 @@ pub fn balance_of(drainage: Drainage, rain: Rain) -> Balance {
     invariant balance.total() == rain * grid.patch_area * done
     invariant balance.soaked
       == balance.total() - grid.site_patches[..done].sum(earlier => liters_shed(earlier, rain))
+    invariant balance.soaked >= least_soaked(rain) * done
 
     shed = liters_shed(patch, rain)
     balance.soaked += rain * grid.patch_area - shed
@@ -113,8 +115,14 @@ pub spec fn Balance.is_never_negative(self) -> Bool {
 }
 
 pub spec fn Balance.accounts_for(self, rain: Rain) -> Bool {
-  @total() == rain * 7000 and @is_never_negative() and @escaped.size == Exit.all.size
+  @total() == rain * 7000
+    and @is_never_negative()
+    and @escaped.size == Exit.all.size
+    and @soaked >= least_soaked(rain) * 1750
 }
+
+// Even a patch of road takes in its first five liters, which leaves the figures room for rounding.
+pub spec fn least_soaked(rain: Rain) -> Int { min(rain * grid.patch_area, 5) }
 
 pub spec fn Fill.fits(self, capacity: Int) -> Bool {
   @held <= capacity and (@spilled == 0 or @held == capacity)
