@@ -6,10 +6,25 @@ import ./help { Help }
 import ./job_list { JobList }
 import ./keyboard
 import ./panels
+import ./plan
 import ./report
 import ./site_map { SiteMap }
 import ./toolbar { Prompt, Toolbar }
 import ./weather
+
+// Whichever handler changes the layout, it starts from the latest one, and goes through plan.stet.
+claim before plan.save(was, _) {
+  any plan.latest returned found { found == was }
+}
+
+claim never uses Storage.set except [plan.save, plan.undo_last, weather.choose]
+claim never uses plan.save except [plan.place, plan.remove, plan.clear]
+
+// Nothing is built until a finger lifts, and each other change has just one way in.
+claim never uses plan.place except [hand.lift]
+claim never uses plan.remove except [hand.remove]
+claim never uses plan.clear except [hand.clear]
+claim never uses plan.undo_last except [hand.undo]
 
 type Sheet = jobs | help
 

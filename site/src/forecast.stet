@@ -77,20 +77,17 @@ pub fn Forecast.flows(self) -> List<Int> {
   liters
 }
 
-// Removing a piece gives the very forecast of a layout that never had it, whatever was placed
-// before it or since. Nothing calls this, and it's here for its claim.
-pub fn removal_leaves_no_trace(
-  take layout: Layout,
+// Removing a piece as the page does gives the very forecast of a layout that never had it, whatever
+// was placed before it or since.
+pub proof fn removal_leaves_no_trace(
+  layout: Layout,
   never_had_it: Layout,
   position: Size,
   piece: Piece,
   rain: Rain,
-) -> Bool {
+) {
   require position <= never_had_it.pieces.size
-  proved require layout.pieces
+  require layout.pieces
     == never_had_it.pieces[..position] + [piece] + never_had_it.pieces[position..]
-  claim result
-
-  layout.remove(position)
-  Forecast(layout, rain) == Forecast(never_had_it, rain)
+  claim Forecast(layout.without(piece), rain) == Forecast(never_had_it, rain)
 }

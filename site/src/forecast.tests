@@ -93,7 +93,7 @@ test "removing a piece is the same as never placing it" (
   set_time_limit(120s)
   var layout = layout_trying([trap(91, 59)] + wanted), others = copy layout.pieces
   position = Int(pick) % others.size
-  _ = others.remove(position)
+  expect layout.without(others.remove(position)) == layout_of(others)
   layout.remove(position)
   expect Forecast(layout, rain) == Forecast(layout_of(others), rain)
 }

@@ -35,6 +35,12 @@ pub live preview = with_draft(plan.current, @draft)
 pub live can_undo = @peg is not none or plan.can_undo
 
 fn with_draft(take layout: Layout, draft: Piece?) -> Layout {
+  claim if draft is some(piece) and (old layout).has_room_for(piece) {
+    result.pieces == (old layout).pieces + [piece]
+  } else {
+    result == old layout
+  }
+
   if draft is some(piece) {
     // The prompt says why a draft is refused.
     layout.place(piece) catch _ {}
@@ -89,6 +95,9 @@ pub fn lift(pointer: Int, point: Point) {
 }
 
 fn build(piece: Piece) {
+  claim plan.place(piece) returned _ or (plan.place(piece) failed _ and refuse called)
+  claim never uses Storage.set except [plan.place]
+
   @peg = none
   plan.place(piece) catch reason {
     return refuse("{report.refusal(reason)} Nothing was changed.")
@@ -105,6 +114,9 @@ fn remove_near(point: Point) {
 }
 
 pub fn remove(piece: Piece) {
+  claim plan.remove(piece) called
+  claim never uses Storage.set except [plan.remove]
+
   plan.remove(piece)
   freed = report.duration(piece.minutes())
   @notice = Notice { text: "{piece.kind().label} removed, which frees {freed}." }

@@ -80,6 +80,24 @@ pub fn Layout.remove(edit self, position: Int) {
   _ = @pieces.remove(position)
 }
 
+pub spec fn Layout.all_but(self, gone: Piece) -> [Piece] { @pieces.filter(piece => piece != gone) }
+
+// The page removes a piece by what it is, which works since no two are alike.
+pub fn Layout.without(self, piece: Piece) -> Layout {
+  claim result.pieces == @all_but(piece)
+
+  var rest = copy self
+  if @pieces.find(piece) is some(position) { rest.remove(position) }
+  rest
+}
+
+// It has gained a piece that there was room for, lost one piece, or been cleared.
+pub spec fn Layout.is_one_change_from(self, was: Layout) -> Bool {
+  (@pieces.last() is some(added) and was.has_room_for(added) and @pieces == was.pieces + [added])
+    or (any gone in was.pieces { @pieces == was.all_but(gone) })
+    or (@pieces.is_empty() and not was.pieces.is_empty())
+}
+
 // Each kind is numbered from 1, in the order of placing.
 pub fn Layout.number_of(self, position: Int) -> Int {
   @pieces[..position].count(piece => piece.kind() == @pieces[position].kind()) + 1

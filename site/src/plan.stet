@@ -13,19 +13,29 @@ pub live current = @saved.value
 pub live can_undo = @history.can_undo()
 
 pub fn place(piece: Piece) fails Refusal {
-  var layout = latest()
+  claim any latest returned was { succeeds == was.has_room_for(piece) }
+  claim if succeeds {
+    any save(was, now) returned _ { now.pieces == was.pieces + [piece] }
+  }
+
+  was = latest()
+  var layout = copy was
   layout.place(piece)
-  save(layout)
+  save(was, layout)
 }
 
+// Another tab may have removed the piece already.
 pub fn remove(piece: Piece) {
-  var layout = latest()
-  layout.remove(layout.pieces.find(piece) else return)
-  save(layout)
+  claim (any save(was, now) returned _ { now.pieces == was.all_but(piece) })
+    or (any latest returned was { not was.pieces.has(piece) })
+
+  was = latest()
+  if was.pieces.has(piece) { save(was, was.without(piece)) }
 }
 
 pub fn clear() {
-  if not latest().pieces.is_empty() { save(Layout()) }
+  was = latest()
+  if not was.pieces.is_empty() { save(was, Layout()) }
 }
 
 pub fn undo_last() {
@@ -39,7 +49,10 @@ fn latest() -> Layout {
   @saved.value
 }
 
-fn save(layout: Layout) {
-  @history.record(@saved.value)
-  @saved.set(layout)
+fn save(was: Layout, now: Layout) {
+  // So a refused piece is never saved, and Undo never has a step that does nothing.
+  proved require now.is_one_change_from(was)
+
+  @history.record(was)
+  @saved.set(now)
 }
