@@ -1,0 +1,135 @@
+// Plays long sessions on the page and on a plain list, while another tab changes the layout too.
+// Proofs can't follow a var or the browser's storage, so this checks that they hold what was saved.
+import json
+import random
+import test_tabs { BrowserTab, css, open_tab }
+import ./driving { drag, prompt, tags, touch }
+import ./figures { show_liters }
+import ./forecast { Forecast }
+import ./layout { Layout }
+import ./pieces { Piece }
+import ./samples { berm, ditch, layout_of, trap }
+import ./terrain { Exit }
+
+with test_tabs
+
+// Jobs with the same `place` can't both be built. No line ends near enough to another to snap.
+data Job { piece: Piece, minutes: Int, place: Text }
+
+const jobs: List<Job> = [
+  Job { piece: trap(95, 63), minutes: 35, place: "creek" },
+  Job { piece: trap(91, 59), minutes: 35, place: "creek" },
+  Job { piece: trap(27, 63), minutes: 35, place: "drain" },
+  Job { piece: trap(57, 59), minutes: 35, place: "road" },
+  Job { piece: berm(11, 15, 11, 35), minutes: 10, place: "gardens" },
+  Job { piece: berm(11, 35, 11, 15), minutes: 10, place: "gardens" },
+  Job { piece: ditch(1, 3, 99, 3), minutes: 98, place: "north fence" },
+  Job { piece: ditch(1, 9, 99, 9), minutes: 98, place: "wetland" },
+]
+
+type Model { built: List<Job> = [], earlier: List<List<Job>> = [] }
+
+fn Model.allows(self, job: Job) -> Bool {
+  job.place != "road"
+    and @built.all(other => other.place != job.place)
+    and @built.sum(other => other.minutes) + job.minutes <= 240
+}
+
+fn Model.change_to(edit self, take built: List<Job>) {
+  @earlier.push(@built)
+  @built = built
+}
+
+fn Model.layout(self) -> Layout { layout_of(@built.map(job => job.piece)) }
+
+fn build(tab: BrowserTab, edit model: Model, job: Job) {
+  tab.click(job.piece.kind().label)
+  match job.piece {
+    :trap(spot) => touch(tab, spot.center().x, spot.center().y)
+    :berm(from, to) | :ditch(from, to) =>
+      drag(tab, from.center().x, from.center().y, to.center().x, to.center().y)
+  }
+
+  expect prompt(tab).ends_with("Nothing was changed.") != model.allows(job)
+  if model.allows(job) { model.change_to(model.built + [job]) }
+}
+
+fn remove(tab: BrowserTab, edit model: Model, take job: Job) {
+  [from, to] = job.piece.line()
+  tab.click("Remove")
+  touch(tab, from.toward(to, 0.5).x, from.toward(to, 0.5).y)
+  if model.built.has(job) { model.change_to(model.built.filter(other => other != job)) }
+}
+
+fn undo(tab: BrowserTab, edit model: Model) {
+  tab.press("ctrl+z")
+  if model.earlier.pop() is some(built) { model.built = built }
+}
+
+// The other tab builds the job, or takes it out if it's there.
+fn meddle(tab: BrowserTab, edit model: Model, job: Job, is_heard: Bool) {
+  if model.allows(job) {
+    model.built.push(job)
+  } else {
+    _ = model.built.remove(model.built.find(job) else return)
+  }
+
+  model.earlier.clear()
+  tab.store(:local, "layout", json.encode(model.layout()), is_heard: is_heard)
+}
+
+fn expect_to_match(tab: BrowserTab, model: Model) {
+  saved = tab.stored(:local, "layout") else json.encode(Layout())
+  expect json.try_decode<Layout>(saved) == model.layout()
+  expect tags(tab).size == model.built.size and tab.is_disabled("Undo") == model.earlier.is_empty()
+  balance = Forecast(model.layout(), 35).balance
+  expect tab.texts(css(".exit strong"))
+    == Exit.all.map(exit => show_liters(balance.escaped_to(exit)))
+}
+
+test "building, removing and undoing agree with a plain list, whatever another tab does" {
+  set_time_limit(240s)
+  var dice = random.new(each(1, 2, 3)), model = Model {}
+  tab = open_tab("/")
+  tab.focus(css("#map"))
+  for _ in 0..30 {
+    on_screen = copy model.built
+    if dice.below(5) == 0 {
+      // This tab only finds out when it next tries to change the layout.
+      meddle(tab, edit model, jobs[dice.below(jobs.size)], false)
+    }
+
+    match dice.below(6) {
+      0 => undo(tab, edit model)
+      1 if not on_screen.is_empty() =>
+        remove(tab, edit model, on_screen[dice.below(on_screen.size)])
+      else => build(tab, edit model, jobs[dice.below(jobs.size)])
+    }
+
+    expect_to_match(tab, model)
+    if dice.below(10) == 0 {
+      meddle(tab, edit model, jobs[dice.below(jobs.size)], true)
+      expect_to_match(tab, model)
+    }
+  }
+}
+
+test "a change that this tab slept through survives each thing that it does, and the Undo of that" {
+  set_time_limit(120s)
+  var model = Model {}
+  tab = open_tab("/")
+  build(tab, edit model, jobs[0])
+  meddle(tab, edit model, each(jobs[0], jobs[2]), false)
+  match each("build", "remove", "clear") {
+    "build" => build(tab, edit model, jobs[2])
+    "remove" => remove(tab, edit model, jobs[0])
+    else => {
+      for button in ["Job list", "Clear the site", "Close"] { tab.click(button) }
+      if not model.built.is_empty() { model.change_to([]) }
+    }
+  }
+
+  expect_to_match(tab, model)
+  undo(tab, edit model)
+  expect_to_match(tab, model)
+}
