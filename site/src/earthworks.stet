@@ -35,13 +35,23 @@ pub fn ground_with(layout: Layout) -> List<Int> {
   ground
 }
 
+spec fn differs_only_at(patches: [Patch], was: [Int], now: [Int]) -> Bool {
+  now.size == was.size and every patch: Patch {
+    patch >= now.size or patches.has(patch) or now[patch] == was[patch]
+  }
+}
+
 fn heap_up(edit ground: List<Int>, patches: [Patch]) {
+  claim differs_only_at(patches, old ground, ground)
+
   for patch in patches { ground[patch] = natural_ground[patch] + berm_height }
 }
 
 // The bed keeps falling from the higher end, and cuts through a rise as far as the digger can
 // reach.
 fn cut_ditch(edit ground: List<Int>, patches: [Patch]) {
+  claim differs_only_at(patches, old ground, ground)
+
   last = patches.size - 1
   runs_forward = natural_ground[patches[0]] >= natural_ground[patches[last]]
   var bed = Int.max_value()
@@ -57,6 +67,8 @@ fn cut_ditch(edit ground: List<Int>, patches: [Patch]) {
 
 // The floor is measured from the lowest point of the rim, so a trap holds as much on any slope.
 fn dig_trap(edit ground: List<Int>, patches: [Patch]) {
+  claim differs_only_at(patches, old ground, ground)
+
   floor = lowest_rim(patches) - trap_depth
   for patch in patches { ground[patch] = min(ground[patch], floor) }
 }

@@ -40,8 +40,22 @@ pub fn center_of(patch: Patch) -> Point {
   Point(F64(column_of(patch)) - 0.5, F64(row_of(patch)) - 0.5) * F64(patch_meters)
 }
 
+// Whether a patch is one of the nine that make a square around `center`.
+pub spec fn is_around(patch: Patch, center: Patch) -> Bool {
+  (column_of(patch) - column_of(center)).abs() <= 1 and (row_of(patch) - row_of(center)).abs() <= 1
+}
+
+// Each step crosses a side.
+pub spec fn steps_apart(a: Patch, b: Patch) -> Int {
+  (column_of(a) - column_of(b)).abs() + (row_of(a) - row_of(b)).abs()
+}
+
 // The patches that share a side or a corner with this one.
 pub fn neighbors(patch: Patch) -> List<Patch> {
+  claim every other: Patch {
+    result.has(other) == (other != patch and is_around(other, patch))
+  }
+
   var found = List<Patch>()
   for row in max(row_of(patch) - 1, 0)..min(row_of(patch) + 2, rows) {
     for column in max(column_of(patch) - 1, 0)..min(column_of(patch) + 2, columns) {

@@ -20,3 +20,16 @@ test "a line joins its ends with no gap, whichever way it's drawn" (from: Spot, 
     expect grid.center_of(patches[i - 1]).distance_to(grid.center_of(patches[i])) == 2.0
   }
 }
+
+test "measured in meters, each point of a drawn line is on one of its patches" (
+  from: Spot,
+  to: Spot,
+) {
+  centers = Piece.ditch(from, to).footprint().map(grid.center_of)
+  for step in 0..=200 {
+    point = from.center().toward(to.center(), F64(step) / 200.0)
+    expect centers.any(
+      center => max((point.x - center.x).abs(), (point.y - center.y).abs()) < 1.001
+    )
+  }
+}
