@@ -1,6 +1,7 @@
 import test_tabs { BoundingBox, becomes_true, css, open_tab, wait }
 import ./driving { open_with, prompt, readings, strokes, tags, tint_at, touch }
 import ./geometry { Point }
+import ./terrain
 
 with test_tabs
 
@@ -98,4 +99,10 @@ test "the arrows at the fence point off the site" {
 
     expect not middle.overlaps(fence)
   }
+}
+
+test "the road is drawn where it's kept clear, and as wide" {
+  tab = open_tab("/")
+  expect strokes(tab, ".road") == [terrain.road]
+  expect tab.attribute(css(".road"), "stroke-width") == "8"
 }

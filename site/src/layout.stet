@@ -1,5 +1,6 @@
 // The pieces on the site, and the rules for adding and removing them.
 import json { Json }
+import ./grid { Patch }
 import ./pieces { Piece }
 import ./terrain
 
@@ -26,7 +27,22 @@ pub Layout is Json
 
 pub fn Layout.new() -> Layout { Layout { pieces: [] } }
 
-pub fn touches_road(piece: Piece) -> Bool { piece.footprint().any(terrain.is_road) }
+pub fn touches_road(piece: Piece) -> Bool {
+  // No piece is refused for the road unless it really reaches it.
+  claim if result {
+    any patch: Patch {
+      piece.touches(patch) and terrain.is_within_4_meters_of_road(patch)
+    }
+  }
+
+  piece.footprint().any(terrain.is_road)
+}
+
+// The haul road's rule again, by distances alone, with neither `footprint` nor `is_road`.
+pub proof fn road_is_clear(layout: Layout, patch: Patch) {
+  require terrain.is_within_4_meters_of_road(patch)
+  claim every piece in layout.pieces { not piece.enters(patch) }
+}
 
 // A line of no length would take no time, so an afternoon could have any number of them.
 fn is_too_short(piece: Piece) -> Bool {
@@ -41,7 +57,17 @@ pub fn Layout.minutes_left(self) -> Int {
 
 // A glove often taps twice, and the second piece would use up time for nothing.
 fn repeats(piece: Piece, other: Piece) -> Bool {
+  claim result == match (piece, other) {
+    (:trap(_), :trap(_)) => any patch: Patch { piece.enters(patch) and other.enters(patch) }
+    (:berm(a, b), :berm(c, d)) | (:ditch(a, b), :ditch(c, d)) =>
+      (a, b) == (c, d) or (a, b) == (d, c)
+    else => false
+  }
+
   if (piece, other) is (:trap(a), :trap(b)) {
+    spec halfway = grid.patch_at((a.column + b.column) / 2, (a.row + b.row) / 2)
+    prove (piece.enters(halfway) and other.enters(halfway))
+      == ((a.column - b.column).abs() < 3 and (a.row - b.row).abs() < 3)
     return (a.column - b.column).abs() < 3 and (a.row - b.row).abs() < 3
   }
 

@@ -33,3 +33,16 @@ test "measured in meters, each point of a drawn line is on one of its patches" (
     )
   }
 }
+
+test "every line that fits the site is measured to the nearest meter, and timed by that" {
+  for column in 1..=grid.site_columns {
+    for row in 1..=grid.site_rows {
+      (from, to) = (Spot { column: 1, row }, Spot { column, row: 1 })
+      meters = Piece.berm(from, to).meters()
+      squared = 4 * ((column - 1).pow(2) + (row - 1).pow(2))
+      expect max(2 * meters - 1, 0).pow(2) <= 4 * squared < (2 * meters + 1).pow(2)
+      expect Piece.berm(from, to).minutes() == (meters + 1) / 2
+      expect Piece.ditch(to, from).minutes() == meters
+    }
+  }
+}

@@ -78,7 +78,7 @@ pub view Contours() {
 
 // The road is see-through, since its runoff has a tint too.
 pub view Road() {
-  <path class="road" d={road}/>
+  <path class="road" d={road} stroke-width={2.0 * terrain.road_half_width}/>
   <path class="road-middle" d={road}/>
   <text class="road-name" transform="translate(52.1 40.2) rotate(63.4)">"HAUL ROAD"</text>
   <path class="street" d="M -130,78 H 68"/>

@@ -35,11 +35,50 @@ pub const natural_ground: List<Int> = grid.all_patches.map(patch => {
   (height_at(grid.center_of(patch)) * 1000.0).round().to_int_clamped()
 })
 
-const road_patches: List<Bool> = grid.all_patches.map(patch => {
+// The build checks this for each patch, since a proof can't follow the floats that measure it.
+type RoadPatches = List<Bool>
+  where it.size == grid.patch_count
+    and every patch in 0..grid.patch_count { it[patch] == is_within_4_meters_of_road(patch) }
+
+const road_patches: RoadPatches = grid.all_patches.map(patch => {
   grid.center_of(patch).offset_from(road).away <= road_half_width
 })
 
-pub fn is_road(patch: Patch) -> Bool { road_patches[patch] }
+pub fn is_road(patch: Patch) -> Bool {
+  claim result == is_within_4_meters_of_road(patch)
+
+  road_patches[patch]
+}
+
+// This measures from a patch's middle to the center line again, for the claims. It uses whole
+// numbers, so nothing is rounded, and it mustn't share code with `road_patches`.
+pub fn is_within_4_meters_of_road(patch: Patch) -> Bool {
+  (x, y) = (2 * grid.column_of(patch) - 1, 2 * grid.row_of(patch) - 1)
+  road_legs.any(leg => leg.is_within(4, x, y))
+}
+
+// A straight part of the center line, which starts at (x, y) and runs so far east and south.
+data Leg { x: Int, y: Int, east: Int, south: Int }
+
+const road_legs: List<Leg> = List.filled_by(road.size - 1, i => {
+  (start, run) = (road[i], road[i + 1] - road[i])
+  Leg { x: whole(start.x), y: whole(start.y), east: whole(run.x), south: whole(run.y) }
+})
+
+fn whole(meters: F64) -> Int {
+  require meters == meters.round()
+
+  meters.to_int() else panic("the road is near the site")
+}
+
+fn Leg.is_within(self, reach: Int, x: Int, y: Int) -> Bool {
+  (east, south) = (x - @x, y - @y)
+  (along, aside) = (east * @east + south * @south, east * @south - south * @east)
+  length_squared = @east * @east + @south * @south
+  if along <= 0 { return east * east + south * south <= reach * reach }
+  if along < length_squared { return aside * aside <= reach * reach * length_squared }
+  (east - @east) * (east - @east) + (south - @south) * (south - @south) <= reach * reach
+}
 
 // What lies beyond the fence on this patch's side of the site.
 pub fn exit_beside(patch: Patch) -> Exit {
@@ -77,5 +116,18 @@ test "the road falls all the way to the gate" {
   for patch in grid.site_patches.filter(is_road) {
     expect grid.neighbors(patch)
       .any(next => is_road(next) and natural_ground[next] < natural_ground[patch])
+  }
+}
+
+test "a lane 5 m wide lies wholly on the road's patches, from the gate to the top" {
+  for i in 1..road.size {
+    for step in 0..=100 {
+      for degrees in 0..360 by 10 {
+        angle = F64(degrees).to_radians()
+        edge =
+          road[i - 1].toward(road[i], F64(step) / 100.0) + Point(angle.cos(), angle.sin()) * 2.5
+        expect edge.y > grid.site_height or is_road(grid.Spot.nearest(edge).patch())
+      }
+    }
   }
 }
