@@ -39,6 +39,14 @@ test "a berm that backs water up into a trap is said to work with it" {
   expect performance(forecast, 1) == "Works with Trap 1."
 }
 
+test "what spills from one of a berm's ponds into another isn't counted twice" {
+  forecast = Forecast(layout_of([berm(1, 5, 41, 15)]), 60)
+  expect forecast.balance.fills.map(fill => (fill.held, fill.spilled))
+    == [(2752, 8804), (4152, 7596)]
+  expect forecast.drainage.ponds[1].spills_to == :pond(0)
+  expect performance(forecast, 0) == "Holds 7.0 m³ and spills 8.9 m³."
+}
+
 test "every pond is named after a piece that touches it" (wanted: List<Piece>) {
   set_time_limit(120s)
   forecast = Forecast(samples.layout_trying(wanted), 60)

@@ -84,3 +84,47 @@ test "every patch drains to a neighbor, and never uphill unless it's under water
     }
   }
 }
+
+// The slow model's hollows, each as the patches under one sheet of water.
+fn hollows(ground: [Int], levels: [Int]) -> List<List<Patch>> {
+  var found = List<List<Patch>>()
+  var wet = Set.of(grid.site_patches.filter(patch => levels[patch] > ground[patch]))
+  for start in grid.site_patches {
+    var hollow = List<Patch>(), waiting: List<Patch> = [start]
+    while waiting.pop() is some(patch) {
+      if not wet.has(patch) { continue }
+      _ = wet.swap_remove(patch)
+      hollow.push(patch)
+      waiting.extend(grid.neighbors(patch))
+    }
+
+    if not hollow.is_empty() { found.push(hollow.sorted()) }
+  }
+
+  found
+}
+
+fn expect_every_pond_is_found(ground: [Int]) {
+  levels = standing_levels(ground)
+  large = hollows(ground, levels)
+    .filter(hollow => 4 * hollow.sum(patch => levels[patch] - ground[patch]) >= 1500)
+  expect drainage_of(ground).ponds.map(pond => pond.patches.sorted()).sorted() == large.sorted()
+}
+
+test "on a crowded site, the ponds are exactly the hollows of 1.5 m³ or more" (seed: u32) {
+  set_time_limit(120s)
+  expect_every_pond_is_found(ground_with(samples.crowded_layout(seed)))
+}
+
+test "a hollow as wide as the site is one pond" {
+  basin = grid.all_patches.map(patch => if grid.is_on_site(patch) { 40_000 } else { 40_100 })
+  expect drainage_of(basin).ponds.map(pond => pond.capacity) == [700_000]
+  expect_every_pond_is_found(basin)
+}
+
+test "a hollow of just 1.5 m³ is a pond, and one that's a millimeter shallower isn't" {
+  (depth, ponds) = each((375, 1), (374, 0))
+  var ground = List.filled(grid.patch_count, 40_000)
+  ground[patch_near(21, 21)] -= depth
+  expect drainage_of(ground).ponds.size == ponds
+}
