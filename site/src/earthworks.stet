@@ -18,6 +18,13 @@ pub fn ground_with(layout: Layout) -> List<Int> {
     if terrain.is_road(patch) { result[patch] == natural_ground[patch] }
   }
 
+  // Each job below changes only its piece's patches, and none of those is the road's.
+  prove every piece in layout.pieces {
+    every patch: Patch {
+      not (terrain.is_road(patch) and piece.footprint().has(patch))
+    }
+  }
+
   var ground = copy natural_ground
   for piece in layout.pieces {
     if piece is :berm(_, _) { heap_up(edit ground, piece.footprint()) }

@@ -113,7 +113,15 @@ pub fn Layout.without(self, piece: Piece) -> Layout {
   claim result.pieces == @all_but(piece)
 
   var rest = copy self
-  if @pieces.find(piece) is some(position) { rest.remove(position) }
+  if @pieces.find(piece) is some(position) {
+    // Since nothing repeats, the filter keeps all that's on either side.
+    prove every i, other in @pieces { i == position or other != piece }
+    prove @pieces[..position].filter(other => other != piece) == @pieces[..position]
+    prove @pieces[position + 1..].filter(other => other != piece) == @pieces[position + 1..]
+    prove @pieces == @pieces[..position] + [piece] + @pieces[position + 1..]
+    rest.remove(position)
+  }
+
   rest
 }
 

@@ -72,6 +72,7 @@ pub fn balance_of(drainage: Drainage, rain: Rain) -> Balance {
 
   // The upper ponds go first, so each has all of its water by the time that it spills.
   for i, pond in reverse drainage.ponds {
+    // Spilling only moves water.
     invariant balance.total() == rain * 7000
 
     arrived = balance.fills[i].held

@@ -10,19 +10,15 @@ proof fn miss_is_mirrored(patch: Patch, from: Spot, to: Spot) {
 
   require is_between(patch, from, to)
 
-  claim miss(patch, from, to) == 2 * (x * down - y * across).abs() - across - down by {
-    cases to.column < from.column
-    cases to.row < from.row
-  }
+  claim miss(patch, from, to) == 2 * (x * down - y * across).abs() - across - down
 }
 
+// Moving one patch along a diagonal changes `x * down - y * across` by `across + down`, which is
+// the whole width of the range that a touched patch can have.
 proof fn one_fits_each_diagonal(across: Int, down: Int, steps: Int, x: Int, other_x: Int) {
   require 2 * (x * down - (steps - x) * across).abs() < across + down
   require 2 * (other_x * down - (steps - other_x) * across).abs() <= across + down
   claim x == other_x
-
-  prove if x < other_x { (other_x - x - 1) * (across + down) >= 0 }
-  prove if x > other_x { (x - other_x - 1) * (across + down) >= 0 }
 }
 
 // Of the patches that are as many steps from its start, a line that enters one touches no other.
