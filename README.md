@@ -26,25 +26,47 @@ The layout and the storm are saved in the browser, but Undo's history isn't. Hel
 
 ## The rules that it keeps
 
-These are proved for every layout and storm. A proof says nothing of a call that panics.
+These are proved for every layout and storm, and each says where its proof stops. A proof says
+nothing of a call that panics or never ends.
 
 - **All the rain is accounted for.** Soaked in, held and escaped add up to what fell, to the liter,
-  and none is negative. No pond holds more than its capacity, or spills before it's full.
-- **Nothing blocks the haul road.** No piece covers a patch of it, and its ground is never raised or
-  dug. That the right patches count as the road's, or as a piece's, is only tested.
-- **A refused placement leaves the layout as it was.** A piece is refused exactly when it touches the
-  road, repeats a line, is a trap that overlaps a trap, or would take the digger past four hours.
-  Spotting a repeat or an overlap, and timing a piece, are only tested.
+  and none is negative. No pond holds more than its capacity, or spills before it's full. A
+  forecast's water always comes from its own layout and storm. Just how much a patch sheds, and that
+  the page forecasts the layout and storm that it shows, are only tested.
+- **The rounded figures add up too, and none is negative.** "Held" and "Leaves site" are never too
+  low. "Soaks in" is never too high, and is low by at most 99 liters for each pond and each of the
+  four exits. "Leaves site" is the sum of the exits' figures, and with up to 80 ponds, "Held" is the
+  sum of theirs. The share caught is never 100% while anything escapes. Writing the figures out is
+  only tested.
+- **Nothing blocks the haul road.** The road's patches are exactly those whose middle is within 4 m
+  of its center line, which the build checks for each patch. A trap's are its three by three. A
+  line's are all that it passes through, and no others but some whose corner it clips, with no gap.
+  No piece has a patch of the road, whose ground is never raised or dug. That these patches leave a
+  clear lane 5 m wide, and that no pond covers them, are only tested.
+- **A refused placement leaves the layout as it was.** A piece is refused exactly when it has a patch
+  of the road, is a line under 4 m, repeats a line, is a trap that shares a patch with a trap, or
+  would take the digger past four hours. The preview under a finger follows the same rule. Measuring
+  and timing a line are only tested, though for every length and slant that fits the site.
+- **No layout breaks those rules,** so none has more than 120 pieces. For a saved layout, they're
+  checked at run time, as it's read.
 - **Removing a piece gives exactly the forecast of a layout that never had it.**
+- **The page makes only those changes.** Placing saves the latest layout with that piece added,
+  unless it's refused, and removing saves it with just that piece gone. Undo aside, every save adds
+  one allowed piece, takes one out or clears the site, so a refused piece is never saved. The proof
+  stops at the call that saves, and assumes that pages run as Stet's experimental model says. That a
+  refusal makes no other change, that the browser then holds what was saved, which piece a touch
+  means, and Undo are only tested.
 - **No exit gets more water than the one that's picked as the worst.**
 
 The rest is only tested.
 
-- **Which way the water goes.** On generated layouts, the ponds' capacities and each exit's share
-  match slow models, a raindrop ends where its tint says, and no pond covers the road.
-- **All that the page shows and does.** Page tests read back the sentence, figures, bars, tints and
-  pieces. They also try cut-off touches, a second finger, double taps, another tab's changes, and
-  storage that's full or holds a layout that breaks a rule.
+- **How high and deep the pieces are,** and that they change no ground but their own.
+- **Which way the water goes.** On generated layouts, the ponds, their capacities and each exit's
+  share match slow models, and a raindrop ends where its tint says.
+- **All that the page draws and says.** Page tests read back the sentence, figures, bars, tints and
+  pieces. They also try cut-off touches, a second finger, double taps, and storage that's full or
+  holds a layout that breaks a rule. Long sessions of building, removing and undoing are compared
+  with a plain list, while another tab changes the layout too.
 
 ## Decisions that the brief left open
 
@@ -57,7 +79,10 @@ The rest is only tested.
 - A berm takes half a minute a meter, a ditch a minute, and a trap 35 minutes.
 - Some of the road's runoff always leaves by the gate, so no layout catches 100%.
 - Held and escaped volumes are shown rounded up to 0.1 m³, so that no leak reads as nothing. "Soaks
-  in" takes up the difference, so the figures add up as shown.
+  in" takes up the difference, so the figures add up as shown. If there were ever so many ponds
+  that it would go below zero, "Held" would be rounded up by less.
+- A saved layout that breaks a rule isn't loaded at all, and the site opens bare. At the next save,
+  its text is kept under the key "layout.unread".
 - Pieces are numbered in the order of placing, so removing Trap 1 renames Trap 2.
 
 ## The code
@@ -70,6 +95,8 @@ It's all in site/src, and each list is in the order to read it.
 | Words, shapes and gestures, also pure | figures, report, frame, outlines, paths, streams, gesture |
 | State | plan, weather, hand, keyboard |
 | Views | app, site_map, scenery, tints, water, works, signs, toolbar, panels, job_list, help |
+
+The claims about the whole page are at the top of app.stet, and proofs/ has the lemmas about lines.
 
 It uses Stet's look, icons, dialog, shortcuts and extra/undo. It leaves out these parts:
 
