@@ -1,6 +1,6 @@
 // Page tests that the foreman's work is still there when he comes back.
 import test_tabs { BrowserTab }
-import ./driving { open_with, tags, touch }
+import ./driving { drag, open_with, readings, tags, touch }
 
 with test_tabs
 
@@ -15,4 +15,24 @@ test "a trap outlasts a browser that's killed" {
   touch(tab, 95, 63)
   crash_and_reopen(tab)
   expect tags(tab) == ["T1 Spills"]
+}
+
+test "whatever he did last, the page reads the same after a crash" {
+  set_time_limit(120s)
+  tab = open_with("Ditch")
+  drag(tab, 15, 59, 41, 65)
+  drag(tab, 81, 11, 81, 21)
+  buttons: List<Text> = each(
+    ["Berm"],
+    ["Trap"],
+    ["Remove"],
+    ["Undo", "Raindrop"],
+    ["Deluge 60 mm", "Raindrop"],
+    ["Job list", "Clear the site", "Close", "Raindrop"],
+  )
+  for button in buttons { tab.click(button) }
+  drag(tab, 91, 11, 81, 15)
+  before = readings(tab)
+  crash_and_reopen(tab)
+  expect readings(tab) == before
 }
