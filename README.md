@@ -22,7 +22,8 @@ Chromium, with simulated touches. Nobody has yet tried it in real sun or a real 
 - **Remove** and **Undo** take pieces back, and the **job list** is for the digger's driver.
 - **Pick a storm,** and **Watch it rain** to see the traps fill and spill.
 
-The layout and the storm are saved in the browser, but Undo's history isn't. Help lists the keys.
+The layout and the storm are saved in the browser, and outlast a crash. Undo's history isn't saved.
+Help lists the keys.
 
 ## The rules that it keeps
 

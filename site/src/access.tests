@@ -1,5 +1,5 @@
 // Page tests that it can be worked by a glove, a mouse or a keyboard, on any screen.
-import test_tabs { css, open_blank_tab, open_tab }
+import test_tabs { css, open_tab }
 import ./driving { open_with, prompt, strokes, tags, touch }
 import ./geometry { Point }
 
@@ -51,22 +51,26 @@ test "the help gives the model's assumptions" {
 }
 
 test "a saved layout that blocks the road isn't loaded" {
-  tab = open_blank_tab()
+  tab = open_tab("/")
   (column, loaded) = each((29, 0), (14, 1))
-  tab.store(:local, "layout", `{"pieces":[{"trap":{"row":30,"column":` + "{column}}}]}")
-  tab.visit("/")
+  tab.store(
+    each(:unsent, :local),
+    "layout",
+    `{"pieces":[{"trap":{"row":30,"column":` + "{column}}}]}",
+  )
+  tab.reload()
   expect tags(tab).size == loaded
 }
 
 test "a saved layout with the same trap twice isn't loaded, and is kept aside" {
-  tab = open_blank_tab()
+  tab = open_tab("/")
   twice = `{"pieces":[{"trap":{"column":14,"row":30}},{"trap":{"column":14,"row":30}}]}`
-  tab.store(:local, "layout", twice)
-  tab.visit("/")
+  tab.store(:unsent, "layout", twice)
+  tab.reload()
   expect tags(tab).is_empty()
   tab.click("Trap")
   touch(tab, 27, 59)
-  expect tags(tab).size == 1 and tab.stored(:local, "layout.unread") == twice
+  expect tags(tab).size == 1 and tab.stored(:unsent, "layout.unread") == twice
 }
 
 test "pressing things at random never breaks the page" {

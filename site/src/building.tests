@@ -42,13 +42,13 @@ test "a piece across the haul road is refused, and nothing changes" {
   set_time_limit(120s)
   tab = open_with(each("Berm", "Ditch", "Trap"))
   drag(tab, 75, 65, 95, 55)
-  (before, saved) = (readings(tab), tab.stored(:local, "layout"))
+  (before, saved) = (readings(tab), tab.stored(:unsent, "layout"))
   tab.finger_down(css("#map"), 35, 55)
   tab.finger_move(css("#map"), 61, 55)
   expect tab.count(css("#draft.refused")) == 1 and readings(tab) == before
   tab.finger_up()
   expect prompt(tab) == "That would block the haul road. Nothing was changed."
-  expect readings(tab) == before and tab.stored(:local, "layout") == saved
+  expect readings(tab) == before and tab.stored(:unsent, "layout") == saved
 }
 
 test "the digger runs out of time" {
@@ -71,7 +71,7 @@ test "the water follows a draft, which is dropped if the touch is cut off or sli
     tab.finger_up()
   }
 
-  expect readings(tab) == before and tab.stored(:local, "layout") is none
+  expect readings(tab) == before and tab.stored(:unsent, "layout") is none
 }
 
 test "a second finger doesn't disturb the first" {

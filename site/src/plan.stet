@@ -6,8 +6,12 @@ import ./pieces { Piece }
 
 var history = History<Layout>.new()
 
-// Undo mustn't erase what was done in another tab.
-live saved = storage.slot("layout", Layout(), on.outside_change: @history.clear())
+// Earlier versions of the page saved here. It's only read, and stands in until the first save.
+live inherited = storage.slot("layout", Layout())
+
+// Only `:unsent` outlasts a browser that's killed. Undo mustn't erase what was done in another tab.
+live saved =
+  storage.slot("layout", @inherited.value, area: :unsent, on.outside_change: @history.clear())
 
 pub live current = @saved.value
 pub live can_undo = @history.can_undo()

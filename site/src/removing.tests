@@ -48,9 +48,9 @@ test "Undo never erases another tab's work" {
   tab = open_with("Trap")
   touch(tab, 95, 63)
   both = json.encode(layout_of([trap(95, 63), trap(27, 63)]))
-  tab.store(:local, "layout", both, is_heard: each(true, false))
+  tab.store(:unsent, "layout", both, is_heard: each(true, false))
   if tab.is_enabled("Undo") { tab.click("Undo") }
-  expect tags(tab).size == 2 and tab.stored(:local, "layout") == both
+  expect tags(tab).size == 2 and tab.stored(:unsent, "layout") == both
 }
 
 test "the job list says where each piece goes and what it does, and can remove it" {

@@ -1,5 +1,5 @@
 // Page tests that the foreman's work is still there when he comes back.
-import test_tabs { BrowserTab }
+import test_tabs { BrowserTab, open_blank_tab }
 import ./driving { drag, open_with, readings, tags, touch }
 
 with test_tabs
@@ -35,4 +35,18 @@ test "whatever he did last, the page reads the same after a crash" {
   before = readings(tab)
   crash_and_reopen(tab)
   expect readings(tab) == before
+}
+
+test "the layout and storm that an earlier version saved are carried on" {
+  tab = open_blank_tab()
+  tab.store(:local, "layout", `{"pieces":[{"trap":{"column":48,"row":32}}]}`)
+  tab.store(:local, "storm", `"steady"`)
+  tab.visit("/")
+  tab.click("Berm")
+  drag(tab, 11, 11, 21, 11)
+  tab.reload()
+  expect tags(tab) == ["T1 69%", "B1"]
+  for button in ["Job list", "Clear the site"] { tab.click(button) }
+  tab.reload()
+  expect tags(tab).is_empty()
 }

@@ -75,11 +75,11 @@ fn meddle(tab: BrowserTab, edit model: Model, job: Job, is_heard: Bool) {
   }
 
   model.earlier.clear()
-  tab.store(:local, "layout", json.encode(model.layout()), is_heard: is_heard)
+  tab.store(:unsent, "layout", json.encode(model.layout()), is_heard: is_heard)
 }
 
 fn expect_to_match(tab: BrowserTab, model: Model) {
-  saved = tab.stored(:local, "layout") else json.encode(Layout())
+  saved = tab.stored(:unsent, "layout") else json.encode(Layout())
   expect json.try_decode<Layout>(saved) == model.layout()
   expect tags(tab).size == model.built.size and tab.is_disabled("Undo") == model.earlier.is_empty()
   balance = Forecast(model.layout(), 35).balance

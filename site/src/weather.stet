@@ -4,7 +4,9 @@ import ./runoff { Rain, Storm }
 
 const playing_time = 8s
 
-live saved = storage.slot("storm", Storm.heavy, on.outside_change: stop())
+// It's kept as the layout is, in plan.stet.
+live inherited = storage.slot("storm", Storm.heavy)
+live saved = storage.slot("storm", @inherited.value, area: :unsent, on.outside_change: stop())
 
 var fallen: Rain = 0
 
