@@ -1,6 +1,6 @@
 // Page tests that the foreman's work is still there when he comes back.
-import test_tabs { BrowserTab, open_blank_tab }
-import ./driving { drag, open_with, readings, tags, touch }
+import test_tabs { BrowserTab, open_blank_tab, open_tab }
+import ./driving { drag, open_with, prompt, readings, tags, touch }
 
 with test_tabs
 
@@ -49,4 +49,13 @@ test "the layout and storm that an earlier version saved are carried on" {
   for button in ["Job list", "Clear the site"] { tab.click(button) }
   tab.reload()
   expect tags(tab).is_empty()
+}
+
+const unread_warning = "Your saved layout couldn’t be read, so it isn’t shown."
+
+test "he's told when his layout can't be read" {
+  tab = open_tab("/")
+  tab.store(:unsent, "layout", `{"pieces":[{"trap":{"col`)
+  tab.reload()
+  expect prompt(tab) == unread_warning
 }
