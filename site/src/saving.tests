@@ -1,6 +1,9 @@
 // Page tests that the foreman's work is still there when he comes back.
+import json
 import test_tabs { BrowserTab, open_blank_tab, open_tab }
 import ./driving { drag, open_with, prompt, readings, tags, touch }
+import ./layout { Layout }
+import ./pieces { Piece }
 
 with test_tabs
 
@@ -58,4 +61,23 @@ test "he's told when his layout can't be read" {
   tab.store(:unsent, "layout", `{"pieces":[{"trap":{"col`)
   tab.reload()
   expect prompt(tab) == unread_warning
+  tab.click("Trap")
+  touch(tab, 95, 63)
+  tab.click("Undo")
+  expect prompt(tab).starts_with("A trap holds")
+}
+
+test "whatever was saved, and wherever, all of it is shown or he's told" (
+  wanted: (Piece, Piece),
+  is_cut_short: Bool,
+  is_inherited: Bool,
+) {
+  set_time_limit(120s)
+  text = `{"pieces":` + json.encode([wanted.0, wanted.1]) + if is_cut_short { "" } else { "}" }
+  tab = open_tab("/")
+  tab.store(if is_inherited { :local } else { :unsent }, "layout", text)
+  tab.reload()
+  is_readable = json.try_decode<Layout>(text) is not none
+  expect tags(tab).size == if is_readable { 2 } else { 0 }
+  expect (prompt(tab) == unread_warning) != is_readable
 }
