@@ -82,8 +82,8 @@ The rest is only tested.
 - Held and escaped volumes are shown rounded up to 0.1 m³, so that no leak reads as nothing. "Soaks
   in" takes up the difference, so the figures add up as shown. If there were ever so many ponds
   that it would go below zero, "Held" would be rounded up by less.
-- A saved layout that breaks a rule isn't loaded at all, and the site opens bare. At the next save,
-  its text is kept under the key "layout.unread".
+- A saved layout that breaks a rule isn't loaded at all, and the page says so until the next save.
+  Its text is then kept under the key "layout.unread".
 - Pieces are numbered in the order of placing, so removing Trap 1 renames Trap 2.
 
 ## The code

@@ -15,6 +15,7 @@ live saved =
 
 pub live current = @saved.value
 pub live can_undo = @history.can_undo()
+pub live is_unreadable = @saved.is_unreadable or (@saved.found is none and @inherited.is_unreadable)
 
 pub fn place(piece: Piece) fails Refusal {
   claim any latest returned was { succeeds == was.has_room_for(piece) }

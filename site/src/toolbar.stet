@@ -24,6 +24,10 @@ fn prompt_for(forecast: Forecast) -> Notice {
     return Notice { text: report.raindrop_story(forecast, start.patch()) }
   }
 
+  if plan.is_unreadable {
+    return Notice { text: "Your saved layout couldn’t be read, so it isn’t shown.", is_refusal: true }
+  }
+
   Notice { text: hand.tool.hint }
 }
 
