@@ -1,6 +1,7 @@
 // Page tests that a touch does just what it seems to.
-import test_tabs { css }
-import ./driving { open_with, prompt, readings }
+import random
+import test_tabs { BrowserTab, css }
+import ./driving { open_with, prompt, readings, strokes, touch }
 
 with test_tabs
 
@@ -14,4 +15,22 @@ test "a line that's dragged off the map is no longer promised" {
   tab.finger_move(css("#map"), 81, -2)
   tab.finger_up()
   expect prompt(tab) == "Berm 1 added: 20 m, 10 min."
+}
+
+test "wherever a finger lifts, he gets just what was shown under it" {
+  set_time_limit(240s)
+  var dice = random.new(1)
+  tab = open_with("Raindrop")
+  touch(tab, 75, 45)
+  for turn in 0..18 {
+    tab.click(["Berm", "Ditch", "Trap"][turn % 3])
+    (x, y) = (dice.float() * 100.0, dice.float() * 70.0)
+    tab.finger_down(css("#map"), x, y)
+    tab.finger_move(css("#map"), x + dice.float() * 80.0 - 40.0, y + dice.float() * 120.0 - 60.0)
+    (shown, trail) = (readings(tab), strokes(tab, ".trail"))
+    is_promised = prompt(tab).starts_with("Lift to add")
+    tab.finger_up()
+    expect prompt(tab).contains("added") == is_promised
+    expect readings(tab) == shown and strokes(tab, ".trail") == trail
+  }
 }
