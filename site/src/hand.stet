@@ -23,7 +23,10 @@ pub var notice: Notice? = none
 
 var held: Press? = none
 
-pub live draft: Piece? = if @held is some(held) {
+// Sliding right off the map before lifting calls the whole thing off.
+pub live is_off_map = @held is some(held) and not frame.shows(held.stroke.to)
+
+pub live draft: Piece? = if @held is some(held) and not @is_off_map {
   gesture.piece_for(@tool, held.stroke, @peg, plan.current)
 } else {
   none
@@ -77,12 +80,12 @@ pub fn cancel(pointer: Int) {
   if is_following(pointer) { @held = none }
 }
 
-// Sliding right off the map before lifting calls the whole thing off.
 pub fn lift(pointer: Int, point: Point) {
   if not is_following(pointer) { return }
   slide(pointer, point)
-  if not frame.shows(point) {
-    (@peg, @raindrop) = (none, none)
+  if @is_off_map {
+    @peg = none
+    if @tool == :raindrop { @raindrop = none }
   } else if @draft is some(piece) {
     build(piece)
   } else if @tool is :berm | :ditch {

@@ -7,6 +7,7 @@ import ./plan
 import ./report
 
 fn prompt_for(forecast: Forecast) -> Notice {
+  if hand.is_off_map { return Notice { text: "You’re off the map. Lift to call it off." } }
   if hand.draft is some(piece) {
     if plan.current.refusal(piece) is some(reason) {
       return Notice { text: report.refusal(reason), is_refusal: true }

@@ -26,7 +26,7 @@ test "wherever a finger lifts, he gets just what was shown under it" {
     tab.click(["Berm", "Ditch", "Trap"][turn % 3])
     (x, y) = (dice.float() * 100.0, dice.float() * 70.0)
     tab.finger_down(css("#map"), x, y)
-    tab.finger_move(css("#map"), x + dice.float() * 80.0 - 40.0, y + dice.float() * 120.0 - 60.0)
+    tab.finger_move(css("#map"), x + dice.float() * 80.0 - 40.0, dice.float() * 115.0 - 18.0)
     (shown, trail) = (readings(tab), strokes(tab, ".trail"))
     is_promised = prompt(tab).starts_with("Lift to add")
     tab.finger_up()
