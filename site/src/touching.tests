@@ -1,7 +1,7 @@
 // Page tests that a touch does just what it seems to.
 import random
 import test_tabs { BrowserTab, css }
-import ./driving { open_with, prompt, readings, strokes, touch }
+import ./driving { drag, open_with, prompt, readings, strokes, tags, touch }
 
 with test_tabs
 
@@ -33,4 +33,14 @@ test "wherever a finger lifts, he gets just what was shown under it" {
     expect prompt(tab).contains("added") == is_promised
     expect readings(tab) == shown and strokes(tab, ".trail") == trail
   }
+}
+
+test "Remove takes the trap when it's touched on the side where its ditch comes in" {
+  tab = open_with("Trap")
+  touch(tab, 27, 63)
+  tab.click("Ditch")
+  drag(tab, 49, 67, 27, 63)
+  tab.click("Remove")
+  touch(tab, 29.5, 63.5)
+  expect tags(tab) == ["D1"]
 }
