@@ -47,6 +47,13 @@ pub fn snapped(point: Point, layout: Layout) -> Spot {
 
 // The piece that a finger is on. A trap wins over the lines that end in it.
 pub fn piece_near(point: Point, layout: Layout) -> Piece? {
+  claim if result is some(piece) { layout.pieces.has(piece) }
+  claim every piece in layout.pieces {
+    if piece is :trap(_) and is_near_site(point) and piece.enters(Spot.nearest(point).patch()) {
+      result == piece
+    }
+  }
+
   near = layout.pieces.filter(piece => gap(point, piece) <= pick_reach)
   near.min_by(piece => gap(point, piece))
 }
