@@ -55,8 +55,10 @@ nothing of a call that panics or never ends.
   unless it's refused, and removing saves it with just that piece gone. Undo aside, every save adds
   one allowed piece, takes one out or clears the site, so a refused piece is never saved. The proof
   stops at the call that saves, and assumes that pages run as Stet's experimental model says. That a
-  refusal makes no other change, that the browser then holds what was saved, which piece a touch
-  means, and Undo are only tested.
+  refusal makes no other change, that the browser then holds what was saved, and Undo are only
+  tested.
+- **A touch anywhere in a trap picks that trap to remove.** Which piece any other touch picks, and
+  where on the map a touch lands, are only tested.
 - **No exit gets more water than the one that's picked as the worst.**
 
 The rest is only tested.

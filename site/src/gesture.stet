@@ -54,6 +54,10 @@ pub fn piece_near(point: Point, layout: Layout) -> Piece? {
     }
   }
 
+  touched = Spot.nearest(point).patch()
+  trap = layout.pieces.first_where(piece => piece is :trap(_) and piece.footprint().has(touched))
+  if trap is some(found) and is_near_site(point) { return found }
+
   near = layout.pieces.filter(piece => gap(point, piece) <= pick_reach)
   near.min_by(piece => gap(point, piece))
 }
