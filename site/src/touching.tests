@@ -1,7 +1,8 @@
 // Page tests that a touch does just what it seems to.
 import random
-import test_tabs { BrowserTab, css }
+import test_tabs { BrowserTab, css, wait }
 import ./driving { drag, open_with, prompt, readings, strokes, tags, touch }
+import ./frame
 
 with test_tabs
 
@@ -43,4 +44,22 @@ test "Remove takes the trap when it's touched on the side where its ditch comes 
   tab.click("Remove")
   touch(tab, 29.5, 63.5)
   expect tags(tab) == ["D1"]
+}
+
+// Touches something on the map, so far across and down the box that it's drawn in.
+fn touch_part_of(tab: BrowserTab, selector: Str, across: F64, down: F64) {
+  (box, map) = (tab.bounding_box(css(selector)), tab.bounding_box(css("#map")))
+  touch(
+    tab,
+    frame.left + (box.x + box.width * across - map.x) / map.width * frame.width,
+    frame.top + (box.y + box.height * down - map.y) / map.height * frame.height,
+  )
+}
+
+test "tapping a peg's flag pulls it out" {
+  tab = open_with("Berm")
+  touch(tab, 21, 41)
+  wait(1s)
+  touch_part_of(tab, "#peg path", 0.3, 0.2)
+  expect tags(tab).is_empty() and tab.count(css("#peg")) == 0
 }
