@@ -63,3 +63,19 @@ test "tapping a peg's flag pulls it out" {
   touch_part_of(tab, "#peg path", 0.3, 0.2)
   expect tags(tab).is_empty() and tab.count(css("#peg")) == 0
 }
+
+test "any side of a peg pulls it out, even beside an end that a line would jump to" {
+  set_time_limit(120s)
+  tab = open_with("Ditch")
+  drag(tab, 25, 41, 41, 41)
+  for x in [20.5, 11.0] {
+    for degrees in 0..360 by 45 {
+      touch(tab, x, 41)
+      wait(1s)
+      angle = F64(degrees).to_radians()
+      touch_part_of(tab, "#peg", 0.5 + 0.4 * angle.cos(), 0.5 + 0.4 * angle.sin())
+      expect tags(tab) == ["D1"] and tab.count(css("#peg")) == 0
+      wait(1s)
+    }
+  }
+}
