@@ -17,6 +17,7 @@ const wobble = 4.0
 const snap_reach = 4.0
 const pick_reach = 4.0
 const fence_reach = 5.0
+pub const peg_radius = 3.0
 
 // Where a finger came down, and where it is now.
 pub data Stroke { from: Point, to: Point }
@@ -28,7 +29,12 @@ pub fn is_near_site(point: Point) -> Bool {
 // The piece that lifting the finger would ask for. A `peg` marks a line's first end.
 pub fn piece_for(tool: Tool, stroke: Stroke, peg: Spot?, layout: Layout) -> Piece? {
   (from, to) = (peg else snapped(stroke.from, layout), snapped(stroke.to, layout))
-  has_two_ends = peg is not none or stroke.from.distance_to(stroke.to) >= wobble
+  has_two_ends = if peg is some(spot) {
+    spot.center().distance_to(stroke.to) > peg_radius
+  } else {
+    stroke.from.distance_to(stroke.to) >= wobble
+  }
+
   is_line = has_two_ends and from.center().distance_to(to.center()) >= wobble
   match tool {
     :trap => pieces.trap_near(Spot.nearest(stroke.to))

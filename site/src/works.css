@@ -17,3 +17,4 @@ path { fill: none; stroke-linecap: round; stroke-linejoin: round; }
 #draft .piece-trap .marks { stroke: none; }
 
 #peg > * { fill: var(--signal); stroke: var(--ink); stroke-width: 0.5; }
+#peg > path { fill: var(--ink); }

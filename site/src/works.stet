@@ -1,4 +1,5 @@
 // Draws the berms, ditches and traps.
+import ./gesture
 import ./grid { Spot }
 import ./layout { Layout }
 import ./paths
@@ -27,8 +28,8 @@ pub view Draft(piece: Piece, is_refused: Bool) {
 
 pub view Peg(spot: Spot) {
   <g id="peg" transform="translate({spot.center().x} {spot.center().y})">
-    <circle r="1.6"/>
-    <path d="M 0,0 V -7 l 4.5,1.6 l -4.5,1.6"/>
+    <circle r={gesture.peg_radius}/>
+    <path d="M -0.8,1.8 V -1.7 l 2.4,1 l -2.4,1"/>
   </g>
 }
 
