@@ -79,3 +79,18 @@ test "any side of a peg pulls it out, even beside an end that a line would jump 
     }
   }
 }
+
+test "a glove that bounces removes just one piece" {
+  tab = open_with("Trap")
+  touch(tab, 27, 63)
+  tab.click("Ditch")
+  drag(tab, 49, 67, 27, 63)
+  is_on_map = each(true, false)
+  tab.click(if is_on_map { "Remove" } else { "Job list" })
+  for _ in 0..2 {
+    if is_on_map { touch(tab, 27, 63) } else { tab.tap(css("#jobs li:first-child button")) }
+    wait(150ms)
+  }
+
+  expect tags(tab) == ["D1"]
+}
