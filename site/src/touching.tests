@@ -1,6 +1,6 @@
 // Page tests that a touch does just what it seems to.
 import random
-import test_tabs { BrowserTab, css, wait }
+import test_tabs { BrowserTab, css, open_tab, wait }
 import ./driving { drag, open_with, prompt, readings, strokes, tags, touch }
 import ./frame
 
@@ -93,4 +93,28 @@ test "a glove that bounces removes just one piece" {
   }
 
   expect tags(tab) == ["D1"]
+}
+
+fn outcome(tab: BrowserTab) -> (List<Text>, Int, Text?) {
+  (tab.texts(css("#prompt, .tag")), tab.count(css("#peg")), tab.stored(:unsent, "layout"))
+}
+
+test "a glove that bounces on every tap does just what a steady hand does" {
+  set_time_limit(240s)
+  var dice = random.new(1)
+  (steady, gloved) = (open_tab("/"), open_tab("/", browser: "another tablet"))
+  for tool in ["Berm", "Ditch", "Trap", "Raindrop", "Remove"] {
+    steady.click(tool)
+    gloved.click(tool)
+    for _ in 0..4 {
+      // In this corner, the pieces often meet each other or the road.
+      (x, y) = (32.0 + dice.float() * 24.0, 48.0 + dice.float() * 16.0)
+      touch(steady, x, y)
+      touch(gloved, x, y)
+      wait(Duration.from_ms(dice.below(200)))
+      touch(gloved, x, y)
+      expect outcome(gloved) == outcome(steady)
+      wait(500ms)
+    }
+  }
 }
