@@ -86,6 +86,7 @@ The rest is only tested.
   that it would go below zero, "Held" would be rounded up by less.
 - A saved layout that breaks a rule isn't loaded at all, and the page says so until the next save.
   Its text is then kept under the key "layout.unread".
+- A second tap within 0.4 seconds and 4 m of the first is taken for a glove's bounce, and ignored.
 - Pieces are numbered in the order of placing, so removing Trap 1 renames Trap 2.
 
 ## The code

@@ -1,5 +1,5 @@
 // Page tests of placing pieces, and of the slips that a gloved hand makes.
-import test_tabs { css }
+import test_tabs { css, wait }
 import ./driving { covers, drag, open_with, prompt, readings, strokes, tags, tint_at, touch }
 import ./geometry { Point }
 
@@ -89,6 +89,7 @@ test "a wobbly tap sets a peg, and tapping it or changing tools pulls it out" {
   tab = open_with("Berm")
   drag(tab, 21, 41, 23, 43)
   expect tab.count(css("#peg")) == 1
+  wait(500ms)
   if each(true, false) { touch(tab, 21, 43) } else { tab.click("Ditch") }
   expect tab.count(css("#peg")) == 0 and tags(tab).is_empty()
 }
@@ -96,6 +97,9 @@ test "a wobbly tap sets a peg, and tapping it or changing tools pulls it out" {
 test "a double tap digs one trap, and a tap next door digs none" {
   tab = open_with("Trap")
   touch(tab, 21, 41)
+  touch(tab, 23, 41)
+  expect prompt(tab) == "Trap 1 added: 6 × 6 m, 35 min."
+  wait(500ms)
   touch(tab, 23, 41)
   expect prompt(tab) == "There’s one there already. Nothing was changed."
   touch(tab, -12, 15)

@@ -19,8 +19,13 @@ const pick_reach = 4.0
 const fence_reach = 5.0
 pub const peg_radius = 3.0
 
+// A glove often taps twice. A touch that comes this soon, in the same place, is only a bounce.
+pub const bounce_time = 400ms
+
 // Where a finger came down, and where it is now.
 pub data Stroke { from: Point, to: Point }
+
+pub fn is_same_place(a: Point, b: Point) -> Bool { a.distance_to(b) < wobble }
 
 pub fn is_near_site(point: Point) -> Bool {
   point.distance_to(Spot.nearest(point).center()) <= fence_reach
@@ -32,10 +37,10 @@ pub fn piece_for(tool: Tool, stroke: Stroke, peg: Spot?, layout: Layout) -> Piec
   has_two_ends = if peg is some(spot) {
     spot.center().distance_to(stroke.to) > peg_radius
   } else {
-    stroke.from.distance_to(stroke.to) >= wobble
+    not is_same_place(stroke.from, stroke.to)
   }
 
-  is_line = has_two_ends and from.center().distance_to(to.center()) >= wobble
+  is_line = has_two_ends and not is_same_place(from.center(), to.center())
   match tool {
     :trap => pieces.trap_near(Spot.nearest(stroke.to))
     :berm if is_line => Piece.berm(from, to)

@@ -10,7 +10,8 @@ import ./report
 
 pub data Notice { text: Text, is_refusal: Bool = false }
 
-data Press { pointer: Int, stroke: Stroke }
+// A bounce does nothing, unless it goes on to become a drag.
+data Press { pointer: Int, stroke: Stroke, is_bounce: Bool }
 
 pub var tool = Tool.raindrop
 pub var peg: Spot? = none
@@ -22,11 +23,12 @@ pub var raindrop: Spot? = none
 pub var notice: Notice? = none
 
 var held: Press? = none
+var just_lifted: Point? = none
 
 // Sliding right off the map before lifting calls the whole thing off.
 pub live is_off_map = @held is some(held) and not frame.shows(held.stroke.to)
 
-pub live draft: Piece? = if @held is some(held) and not @is_off_map {
+pub live draft: Piece? = if @held is some(held) and not (held.is_bounce or @is_off_map) {
   gesture.piece_for(@tool, held.stroke, @peg, plan.current)
 } else {
   none
@@ -57,22 +59,30 @@ pub fn choose(chosen: Tool) {
   @tool = chosen
 }
 
-pub fn let_go() { (@held, @peg, @notice) = (none, none, none) }
+pub fn let_go() {
+  (@held, @just_lifted, @peg, @notice) = (none, none, none, none)
+}
 
 fn is_following(pointer: Int) -> Bool { @held?.pointer == pointer }
 
-pub fn press(pointer: Int, point: Point) {
+pub fn press(pointer: Int, point: Point, can_bounce: Bool = true) {
   // A second finger, or the side of a glove, doesn't disturb the first.
   if @held is not none and not is_following(pointer) { return }
-  (@held, @notice) = (none, none)
+  @held = none
   if not gesture.is_near_site(point) { return refuse("That’s outside the fence.") }
-  @held = Press { pointer, stroke: Stroke { from: point, to: point } }
+  is_bounce = can_bounce and @just_lifted is some(last) and gesture.is_same_place(last, point)
+  @held = Press { pointer, stroke: Stroke { from: point, to: point }, is_bounce }
   slide(pointer, point)
 }
 
 pub fn slide(pointer: Int, point: Point) {
   if not is_following(pointer) { return }
-  if edit @held is some(held) { held.stroke.to = point }
+  if edit @held is some(held) {
+    if held.is_bounce and gesture.is_same_place(held.stroke.from, point) { return }
+    (held.stroke.to, held.is_bounce) = (point, false)
+  }
+
+  @notice = none
   if @tool == :raindrop { @raindrop = Spot.nearest(point) }
 }
 
@@ -83,6 +93,7 @@ pub fn cancel(pointer: Int) {
 pub fn lift(pointer: Int, point: Point) {
   if not is_following(pointer) { return }
   slide(pointer, point)
+  if @held?.is_bounce == true { return cancel(pointer) }
   if @is_off_map {
     @peg = none
     if @tool == :raindrop { @raindrop = none }
@@ -95,6 +106,15 @@ pub fn lift(pointer: Int, point: Point) {
   }
 
   @held = none
+  watch_for_bounce(point)
+}
+
+action watch_for_bounce(point: Point) {
+  restart if running
+
+  @just_lifted = point
+  await sleep(gesture.bounce_time)
+  @just_lifted = none
 }
 
 fn build(piece: Piece) {

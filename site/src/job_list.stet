@@ -2,13 +2,24 @@
 import icons { Icon }
 import widgets/dialog
 import ./forecast { Forecast }
+import ./gesture
 import ./hand
 import ./layout { afternoon_minutes }
+import ./pieces { Piece }
 import ./report
 
 pub view JobList(forecast: Forecast, on.close) {
   live jobs = forecast.layout.pieces
   live used = afternoon_minutes - forecast.layout.minutes_left()
+
+  // The next row moves up under a double tap, and mustn't go too. The browser only counts some of
+  // those as double clicks.
+  action remove(piece: Piece) {
+    skip if running
+
+    hand.remove(piece)
+    await sleep(gesture.bounce_time)
+  }
 
   <dialog.Sheet side={:right} aria-label="Job list" on.close={on.close()}>
     <header>
@@ -23,11 +34,7 @@ pub view JobList(forecast: Forecast, on.close) {
             <h3>"{name}: {report.size_and_time(piece)}"</h3>
             <p>"{report.whereabouts(piece)}. {report.performance(forecast, position)}"</p>
           </div>
-          // The next row moves up under a double tap, and mustn't go too.
-          <button
-            aria-label="Remove {name}"
-            on.click={if event.click_count < 2 { hand.remove(piece) }}
-          >
+          <button aria-label="Remove {name}" on.click={if event.click_count < 2 { remove(piece) }}>
             <Icon name={icons.trash}/>
           </button>
         </li>

@@ -7,7 +7,10 @@ import ./plan
 import ./report
 
 fn prompt_for(forecast: Forecast) -> Notice {
-  if hand.is_off_map { return Notice { text: "You’re off the map. Lift to call it off." } }
+  if hand.is_off_map {
+    return Notice { text: "You’re off the map. Lift to call it off." }
+  }
+
   if hand.draft is some(piece) {
     if plan.current.refusal(piece) is some(reason) {
       return Notice { text: report.refusal(reason), is_refusal: true }
@@ -26,7 +29,10 @@ fn prompt_for(forecast: Forecast) -> Notice {
   }
 
   if plan.is_unreadable {
-    return Notice { text: "Your saved layout couldn’t be read, so it isn’t shown.", is_refusal: true }
+    return Notice {
+      text: "Your saved layout couldn’t be read, so it isn’t shown.",
+      is_refusal: true,
+    }
   }
 
   Notice { text: hand.tool.hint }

@@ -118,3 +118,18 @@ test "a glove that bounces on every tap does just what a steady hand does" {
     }
   }
 }
+
+test "a drag can carry straight on from the last, and a second removal needs only a pause" {
+  tab = open_with("Berm")
+  drag(tab, 11, 41, 21, 41)
+  drag(tab, 21, 41, 21, 51)
+  expect tags(tab) == ["B1", "B2"]
+  is_on_map = each(true, false)
+  tab.click(if is_on_map { "Remove" } else { "Job list" })
+  for _ in 0..2 {
+    if is_on_map { touch(tab, 21, 41) } else { tab.tap("Remove Berm 1") }
+    wait(500ms)
+  }
+
+  expect tags(tab).is_empty()
+}
