@@ -23,6 +23,14 @@ test "a pond is named after its trap, or else the piece that holds it back" {
     == "Berm 2"
 }
 
+test "of two traps that share a pond, the one with the water in it is said to hold it" {
+  (forecast, start) = (Forecast(layout_of([trap(89, 57), trap(95, 61)]), 10), patch_near(75, 45))
+  expect forecast.trace(start).last() == patch_near(95, 61)
+  expect raindrop_story(forecast, start) == "This raindrop is held by Trap 2."
+  expect [0, 1].map(position => performance(forecast, position))
+    == ["Works with Trap 2.", "Holds 7.1 m³."]
+}
+
 test "a raindrop's story names each pond on its way" {
   (layout, start) = (layout_of([trap(85, 55), trap(95, 63)]), patch_near(75, 45))
   expect raindrop_story(Forecast(layout, 10), start) == "This raindrop is held by Trap 1."
