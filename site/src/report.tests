@@ -1,3 +1,5 @@
+import random
+import ./earthworks
 import ./samples { berm, ditch, layout_of, patch_near, trap }
 
 expect headline(Forecast(Layout(), 0)) == "No muddy water leaves the site."
@@ -60,5 +62,30 @@ test "every pond is named after a piece that touches it" (wanted: List<Piece>) {
   forecast = Forecast(samples.layout_trying(wanted), 60)
   for pond in forecast.drainage.ponds {
     expect contact(forecast.layout.pieces[maker_of(forecast.layout, pond)], pond) > 0
+  }
+}
+
+test "a pond is named after the trap where its raindrops end, or else its deepest" (seed: u32) {
+  set_time_limit(120s)
+  var dice = random.new(seed), wanted = List<Piece>()
+  (x, y) = (dice.float() * 100.0, dice.float() * 70.0)
+  for _ in 0..5 {
+    (near_x, near_y) = (x + dice.float() * 24.0 - 12.0, y + dice.float() * 24.0 - 12.0)
+    wanted.push(trap(near_x, near_y))
+    if dice.below(3) == 0 { wanted.push(ditch(x, y, near_x, near_y)) }
+  }
+
+  layout = samples.layout_trying(wanted)
+  ground = earthworks.ground_with(layout)
+  for pond in Forecast(layout, 10).drainage.ponds {
+    named = layout.pieces[maker_of(layout, pond)].footprint()
+    for piece in layout.pieces.filter(piece => piece is :trap(_)) {
+      floor = piece.footprint()
+      if floor.has(pond.bottom()) {
+        expect named == floor
+      } else if floor.all(patch => pond.patches.has(patch)) and not named.has(pond.bottom()) {
+        expect named.all(patch => floor.any(other => ground[patch] <= ground[other]))
+      }
+    }
   }
 }
