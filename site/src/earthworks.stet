@@ -80,7 +80,7 @@ fn dig_trap(edit ground: List<Int>, patches: [Patch]) {
   for patch in patches { ground[patch] = min(ground[patch], floor) }
 }
 
-fn lowest_rim(patches: [Patch]) -> Int {
+pub fn lowest_rim(patches: [Patch]) -> Int {
   patches.flat_map(grid.neighbors).map(patch => natural_ground[patch]).min()
     else panic("a trap has a rim")
 }

@@ -1,5 +1,6 @@
 // Puts a forecast into words.
 import ./drainage { Pond }
+import ./earthworks
 import ./figures { show_liters, show_tenths, tenths }
 import ./forecast { Forecast }
 import ./grid { Patch }
@@ -123,17 +124,21 @@ fn pond_name(forecast: Forecast, pond: Size) -> Text {
   piece_name(forecast.layout, maker_of(forecast.layout, forecast.drainage.ponds[pond]))
 }
 
-// The position of the piece that a pond is named after. That's a trap if there's one in it, and
-// otherwise whichever piece runs along the most of it.
+// The position of the piece that a pond is named after. That's the deepest trap in it, which fills
+// first, and otherwise whichever piece runs along the most of it.
 pub fn maker_of(layout: Layout, pond: Pond) -> Int {
   positions = List.filled_by(layout.pieces.size, position => position)
-  maker = positions.max_by(position => {
-    piece = layout.pieces[position]
-    is_trap_in_it = piece is :trap(center) and pond.patches.has(center.patch())
-    (is_trap_in_it, contact(piece, pond), -position)
+  traps = positions.filter(
+    position => layout.pieces[position] is :trap(center) and pond.patches.has(center.patch())
+  )
+  deepest = traps.min_by(position => {
+    floor = layout.pieces[position].footprint()
+    (not floor.has(pond.bottom()), earthworks.lowest_rim(floor))
   })
 
-  maker else panic("the bare site has no ponds")
+  if deepest is some(trap) { return trap }
+  positions.max_by(position => contact(layout.pieces[position], pond))
+    else panic("the bare site has no ponds")
 }
 
 // How many of a piece's patches are in a pond or beside it.

@@ -1,5 +1,4 @@
 import random
-import ./earthworks
 import ./samples { berm, ditch, layout_of, patch_near, trap }
 
 expect headline(Forecast(Layout(), 0)) == "No muddy water leaves the site."
