@@ -88,3 +88,13 @@ test "a pond is named after the trap where its raindrops end, or else its deepes
     }
   }
 }
+
+// Short ditches across the wetland's gully, from the fence up, each of which spills to the last.
+fn staircase(steps: Int) -> Layout {
+  layout_of(List.filled_by(steps, i => F64(99 - 4 * i)).map(x => ditch(x, 9, x, 15)))
+}
+
+test "a raindrop's story counts the middle of a long run of spills" {
+  expect raindrop_story(Forecast(staircase(9), 60), patch_near(55, 15))
+    == "This raindrop spills from Ditch 9, then 7 others, then Ditch 1, and reaches the wetland."
+}
