@@ -98,3 +98,17 @@ test "a raindrop's story counts the middle of a long run of spills" {
   expect raindrop_story(Forecast(staircase(9), 60), patch_near(55, 15))
     == "This raindrop spills from Ditch 9, then 7 others, then Ditch 1, and reaches the wetland."
 }
+
+// Their strips have set heights. On a phone, the story's has three lines of about 40 letters.
+test "however many pieces the water passes, the story and the headline fit their strips" (
+  seed: u32,
+) {
+  set_time_limit(120s)
+  for layout in [staircase(Int(seed) % 12), samples.crowded_layout(seed)] {
+    forecast = Forecast(layout, 60)
+    expect headline(forecast).char_count() <= 100
+    for pond in forecast.drainage.ponds {
+      expect raindrop_story(forecast, pond.bottom()).char_count() <= 110
+    }
+  }
+}
