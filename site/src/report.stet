@@ -35,6 +35,11 @@ pub fn raindrop_story(forecast: Forecast, start: Patch) -> Text {
     sink = forecast.drainage.ponds[pond].spills_to
   }
 
+  // The story has to fit the strip under the map.
+  if passed.size > 3 {
+    passed = [passed[0], "{passed.size - 2} others", passed[passed.size - 1]]
+  }
+
   spills = if passed.is_empty() { "" } else { "spills from {passed.join(", then ")}, and " }
   match sink {
     :pond(pond) => "This raindrop {spills}is held by {pond_name(forecast, pond)}."
