@@ -75,6 +75,10 @@ pub fn Piece.footprint(self) -> List<Patch> {
     if @enters(patch) { result.has(patch) }
   }
 
+  // Those two would allow a slanting berm whose patches meet only at their corners, and leak.
+  claim self is :trap(_)
+    or every i in 1..result.size { grid.steps_apart(result[i - 1], result[i]) == 1 }
+
   (from, to) = @ends()
   if self is :trap(_) { grid.neighbors(from.patch()) + [from.patch()] } else { walk(from, to) }
 }
