@@ -67,7 +67,13 @@ test "every pond is named after a piece that touches it" (wanted: List<Piece>) {
 test "a pond is named after the trap where its raindrops end, or else its deepest" (seed: u32) {
   set_time_limit(120s)
   var dice = random.new(seed), wanted = List<Piece>()
-  (x, y) = (dice.float() * 100.0, dice.float() * 70.0)
+  var x = dice.float() * 100.0, y = dice.float() * 70.0
+  if dice.below(2) == 0 {
+    // Behind this dam, the ditch can be deeper than any of the traps.
+    wanted = [berm(99, 45, 99, 69), berm(99, 69, 75, 69), ditch(97, 63, 83, 55)]
+    (x, y) = (83.0, 55.0)
+  }
+
   for _ in 0..5 {
     (near_x, near_y) = (x + dice.float() * 24.0 - 12.0, y + dice.float() * 24.0 - 12.0)
     wanted.push(trap(near_x, near_y))
