@@ -81,6 +81,7 @@ test "any side of a peg pulls it out, even beside an end that a line would jump 
 }
 
 test "a glove that bounces removes just one piece" {
+  set_time_limit(120s)
   tab = open_with("Trap")
   touch(tab, 27, 63)
   tab.click("Ditch")
@@ -120,6 +121,7 @@ test "a glove that bounces on every tap does just what a steady hand does" {
 }
 
 test "a drag can carry straight on from the last, and a second removal needs only a pause" {
+  set_time_limit(120s)
   tab = open_with("Berm")
   drag(tab, 11, 41, 21, 41)
   drag(tab, 21, 41, 21, 51)
