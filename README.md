@@ -11,6 +11,18 @@ Chromium, with simulated touches. Nobody has yet tried it in real sun or a real 
     stet test           # runs the tests, most of the page's in Chromium
     stet prove          # proves the claims
 
+## Open questions for the owner
+
+- **Should each dip of a hollow fill by itself?** Two traps that a level ditch joins fill as one
+  pond, so a raindrop can be drawn climbing out of one that isn't full. The totals aren't affected.
+  Filling them in turn would need ponds within ponds.
+- **Should a berm turn water on any slope?** It's 45 cm high, and a few patches in the north-east
+  corner fall by more, so a trickle can run straight over it there. It could be built up to suit.
+- **Should the road's shoulders be wholly clear?** The road is drawn 8 m wide, and a piece can reach
+  over its drawn edge, leaving a lane of at least 5 m. A wider rule would refuse some saved layouts.
+- **Is Undo enough of a safety net?** "Clear the site" doesn't ask first, and can't be undone after a
+  reload. There's no Redo, and the notice that storage is full stays away once it's dismissed.
+
 ## Using it
 
 - **Read the big sentence.** It names the worst escape: the place that gets the most muddy water.
@@ -57,8 +69,8 @@ nothing of a call that panics or never ends.
   stops at the call that saves, and assumes that pages run as Stet's experimental model says. That a
   refusal makes no other change, that the browser then holds what was saved, and Undo are only
   tested.
-- **A touch anywhere in a trap picks that trap to remove.** Which piece any other touch picks, and
-  where on the map a touch lands, are only tested.
+- **A touch anywhere in a trap picks that trap to remove.** Which patch a touch is on, whether it's
+  on the site at all, and which piece any other touch picks are only tested.
 - **No exit gets more water than the one that's picked as the worst.**
 
 The rest is only tested.
@@ -67,9 +79,10 @@ The rest is only tested.
 - **Which way the water goes.** On generated layouts, the ponds, their capacities and each exit's
   share match slow models, and a raindrop ends where its tint says.
 - **All that the page draws and says.** Page tests read back the sentence, figures, bars, tints and
-  pieces. They also try cut-off touches, a second finger, double taps, and storage that's full or
-  holds a layout that breaks a rule. Long sessions of building, removing and undoing are compared
-  with a plain list, while another tab changes the layout too.
+  pieces. They also try cut-off touches, a second finger, double taps, a simulated crash, and storage
+  that's full or holds a layout that breaks a rule. Long sessions of building, removing and undoing
+  are compared with a plain list, while another tab changes the layout too.
+- **That lifting a finger gives just what was shown under it.**
 
 ## Decisions that the brief left open
 
