@@ -11,18 +11,6 @@ Chromium, with simulated touches. Nobody has yet tried it in real sun or a real 
     stet test           # runs the tests, most of the page's in Chromium
     stet prove          # proves the claims
 
-## Open questions for the owner
-
-- **Should each dip of a hollow fill by itself?** Two traps that a level ditch joins fill as one
-  pond, so a raindrop can be drawn climbing out of one that isn't full. The totals aren't affected.
-  Filling them in turn would need ponds within ponds.
-- **Should a berm turn water on any slope?** It's 45 cm high, and a few patches in the north-east
-  corner fall by more, so a trickle can run straight over it there. It could be built up to suit.
-- **Should the road's shoulders be wholly clear?** The road is drawn 8 m wide, and a piece can reach
-  over its drawn edge, leaving a lane of at least 5 m. A wider rule would refuse some saved layouts.
-- **Is Undo enough of a safety net?** "Clear the site" doesn't ask first, and can't be undone after a
-  reload. There's no Redo, and the notice that storage is full stays away once it's dismissed.
-
 ## Using it
 
 - **Read the big sentence.** It names the worst escape: the place that gets the most muddy water.
@@ -34,8 +22,7 @@ Chromium, with simulated touches. Nobody has yet tried it in real sun or a real 
 - **Remove** and **Undo** take pieces back, and the **job list** is for the digger's driver.
 - **Pick a storm,** and **Watch it rain** to see the traps fill and spill.
 
-The layout and the storm are saved in the browser, and outlast a crash. Undo's history isn't saved.
-Help lists the keys.
+The layout and the storm are saved in the browser, and outlast a crash. Help lists the keys.
 
 ## The rules that it keeps
 
@@ -84,14 +71,25 @@ The rest is only tested.
   are compared with a plain list, while another tab changes the layout too.
 - **That lifting a finger gives just what was shown under it.**
 
+## Limits
+
+- A hollow with several dips fills as one pond, from its lowest point, so a raindrop can be drawn
+  climbing between them.
+- A berm is 45 cm high everywhere, so a trickle can cross it on steep ground. The ground falls that
+  steeply near (93, 3), near (37, 13) and around the stockpile at (87, 28), in meters east and south
+  of the north-west corner.
+- There's no Redo, and Undo's history isn't saved.
+- The tags of crowded pieces may overlap.
+- A glove's bounce is taken to come within 0.4 seconds, which is untried with a real glove.
+
 ## Decisions that the brief left open
 
 - The site is 100 m by 70 m, in 2 m patches. Soil soaks up 5 mm and sheds 60% of the rest, and the
   road soaks up 1 mm and sheds 90%. Each patch drains to its steepest neighbor.
 - Pieces only reshape the ground. So a berm below a trap makes it hold more, and a ditch out of one
   makes it hold less. A cut goes through a berm, whichever came first.
-- A hollow fills as one pond, from its lowest point, even if it has several dips. One that's under
-  1.5 m³ holds nothing. Nothing washes out or silts up, and what spills still counts as muddy.
+- A hollow that's under 1.5 m³ holds nothing. Nothing washes out or silts up, and what spills still
+  counts as muddy.
 - A berm takes half a minute a meter, a ditch a minute, and a trap 35 minutes.
 - Some of the road's runoff always leaves by the gate, so no layout catches 100%.
 - Held and escaped volumes are shown rounded up to 0.1 m³, so that no leak reads as nothing. "Soaks

@@ -50,9 +50,11 @@ test "every button fits a glove, and new words never move the map" {
   expect tab.bounding_box(css("#map")) == before
 }
 
-test "the help gives the model's assumptions" {
+test "the help gives the model's assumptions and limits" {
   tab = open_with("Help")
   expect tab.has_text(css("dialog"), "Bare soil soaks up the first 5 mm and sheds 60% of the rest.")
+  expect tab.has_text(css("dialog"), "fills as one pond, so a raindrop can be drawn climbing")
+  expect tab.has_text(css("dialog"), "45 cm high everywhere, so a trickle can cross it on steep")
   tab.click("Close")
   expect tab.count(css("dialog")) == 0
 }

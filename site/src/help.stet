@@ -30,6 +30,10 @@ pub view Help(on.close) {
       "and a trap is {earthworks.trap_depth / 10} cm deep. "
       "Nothing washes out or silts up, and no water comes in from next door."
     </Topic>
+    <Topic title="What may look odd">
+      "A hollow with several dips fills as one pond, so a raindrop can be drawn climbing between them. "
+      "A berm is {earthworks.berm_height / 10} cm high everywhere, so a trickle can cross it on steep ground."
+    </Topic>
     <Topic title="With a keyboard">
       "Tab to the map. The arrows move a crosshair, faster with Shift, and Enter taps."
     </Topic>
