@@ -75,3 +75,24 @@ pub fn open_with(tool: Str) -> BrowserTab {
   tab.click(tool)
   tab
 }
+
+pub table Held | width: Int | height: Int {
+  wide | 1024 | 768
+  tall | 768 | 1024
+}
+
+pub fn open_tablet(held: Held) -> BrowserTab {
+  tab = open_tab("/")
+  tab.resize(held.width, held.height)
+  tab
+}
+
+// There's one for each exit.
+pub const four_traps = [Point(93, 61), Point(27, 63), Point(5, 25), Point(95, 11)]
+
+pub fn dig(tab: BrowserTab, places: [Point]) {
+  tab.click("Trap")
+  for place in places { touch(tab, place.x, place.y) }
+}
+
+pub fn leaving(tab: BrowserTab) -> Text { tab.texts(css("#account dd"))[2] }

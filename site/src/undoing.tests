@@ -1,0 +1,34 @@
+// Page tests of how much Undo takes back, and what it says.
+import test_tabs { css, wait }
+import ./driving { Held, dig, four_traps, leaving, open_tablet, tags, touch }
+
+with test_tabs
+
+test "a bounce on Undo is ignored, but a later tap and the Undo key aren't" {
+  set_time_limit(120s)
+  tab = open_tablet(each(Held.wide, :tall))
+  dig(tab, four_traps)
+  tab.tap("Undo")
+  wait(150ms)
+  tab.tap("Undo")
+  expect tags(tab).map(tag => tag.first_bytes(2)) == ["T1", "T2", "T3"]
+  expect leaving(tab) == "50.3 m³" and tab.texts(css("#digger")) == ["Digger 2 h 15 min left"]
+  wait(500ms)
+  tab.tap("Undo")
+  expect tags(tab).size == 2 and leaving(tab) == "79.1 m³"
+  tab.press("ctrl+z")
+  tab.press("ctrl+z")
+  expect tags(tab).is_empty()
+}
+
+test "a bounce on Undo takes the peg, and leaves the trap" {
+  set_time_limit(120s)
+  tab = open_tablet(each(Held.wide, :tall))
+  dig(tab, four_traps[..1])
+  tab.click("Berm")
+  touch(tab, 21, 41)
+  tab.tap("Undo")
+  wait(150ms)
+  tab.tap("Undo")
+  expect tab.count(css("#peg")) == 0 and tags(tab) == ["T1 Spills"]
+}
