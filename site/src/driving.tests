@@ -1,5 +1,5 @@
 // Ways for page tests to work the map, and to read back what it draws.
-import test_tabs { BrowserTab, css, open_tab }
+import test_tabs { BoundingBox, BrowserTab, css, open_tab }
 import ./geometry { Point }
 import ./terrain { Exit }
 
@@ -44,6 +44,12 @@ pub fn tint_at(tab: BrowserTab, x: F64, y: F64) -> Text {
 
 pub fn touch(tab: BrowserTab, x: F64, y: F64) {
   tab.finger_down(css("#map"), x, y)
+  tab.finger_up()
+}
+
+// Taps where something was, whatever is there by now.
+pub fn tap_middle_of(tab: BrowserTab, box: BoundingBox) {
+  tab.finger_down(css("html"), box.x + box.width / 2.0, box.y + box.height / 2.0)
   tab.finger_up()
 }
 

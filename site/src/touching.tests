@@ -1,7 +1,10 @@
 // Page tests that a touch does just what it seems to.
 import random
 import test_tabs { BrowserTab, css, open_tab, wait }
-import ./driving { drag, open_with, prompt, readings, strokes, tags, touch }
+import ./driving {
+  Held, dig, drag, four_traps, open_tablet, open_with, prompt, readings, strokes, tags,
+  tap_middle_of, touch,
+}
 import ./frame
 
 with test_tabs
@@ -117,6 +120,24 @@ test "a glove that bounces on every tap does just what a steady hand does" {
       expect outcome(gloved) == outcome(steady)
       wait(500ms)
     }
+  }
+}
+
+test "whichever button is tapped, its bounce doesn't change the layout" {
+  set_time_limit(120s)
+  tab = open_tablet(:tall)
+  dig(tab, four_traps[..2])
+  way_in: List<Text> = each([], ["Job list"])
+  for button in way_in { tab.click(button) }
+  wait(1s)
+  buttons = tab.bounding_boxes(css(if way_in.is_empty() { "button" } else { "dialog button" }))
+  button = buttons[each(0..buttons.size)]
+  tap_middle_of(tab, button)
+  after_tap = tab.stored(:unsent, "layout")
+  for pause in [20ms, 130ms, 200ms] {
+    wait(pause)
+    tap_middle_of(tab, button)
+    expect tab.stored(:unsent, "layout") == after_tap
   }
 }
 
