@@ -69,6 +69,7 @@ The rest is only tested.
   pieces. They also try cut-off touches, a second finger, double taps, a simulated crash, and storage
   that's full or holds a layout that breaks a rule. Long sessions of building, removing and undoing
   are compared with a plain list, while another tab changes the layout too.
+- **That one tap, with or without its bounce, changes the layout once at most.**
 - **That lifting a finger gives just what was shown under it.**
 
 ## Limits
@@ -98,6 +99,8 @@ The rest is only tested.
 - A saved layout that breaks a rule isn't loaded at all, and the page says so until the next save.
   Its text is then kept under the key "layout.unread".
 - A second tap within 0.4 seconds and 4 m of the first is taken for a glove's bounce, and ignored.
+  So is a tap on Undo within 0.4 seconds of the last one that counted. The Undo key never is, and
+  nor is Enter on that button.
 - Pieces are numbered in the order of placing, so removing Trap 1 renames Trap 2.
 
 ## The code

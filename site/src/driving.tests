@@ -49,7 +49,9 @@ pub fn touch(tab: BrowserTab, x: F64, y: F64) {
 
 // Taps where something was, whatever is there by now.
 pub fn tap_middle_of(tab: BrowserTab, box: BoundingBox) {
-  tab.finger_down(css("html"), box.x + box.width / 2.0, box.y + box.height / 2.0)
+  top_layer = css("html:not(:has(dialog)), dialog:not(:has(dialog))")
+  corner = tab.bounding_box(top_layer)
+  tab.finger_down(top_layer, box.x + box.width / 2.0 - corner.x, box.y + box.height / 2.0 - corner.y)
   tab.finger_up()
 }
 

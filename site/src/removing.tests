@@ -1,6 +1,6 @@
 // Page tests of taking pieces away: by the Remove tool, by Undo and from the job list.
 import json
-import test_tabs { css, open_tab }
+import test_tabs { css, open_tab, wait }
 import ./driving { drag, open_with, prompt, readings, tags, touch }
 import ./samples { layout_of, trap }
 
@@ -40,6 +40,7 @@ test "Undo takes back a peg and then each change, and a refusal isn't one" {
   touch(tab, 21, 21)
   tab.click("Undo")
   expect tab.count(css("#peg")) == 0 and tags(tab) == ["B1"]
+  wait(500ms)
   tab.click("Undo")
   expect readings(tab) == bare and tab.is_disabled("Undo")
 }

@@ -51,10 +51,22 @@ pub view Toolbar() {
         <ToolIcon tool={tool}/>{tool.label}
       </button>
     }
-    <button disabled={not hand.can_undo} on.click={hand.undo()}>
-      <Icon name={icons.undo_2}/>"Undo"
-    </button>
+    <UndoButton/>
   </div>
+}
+
+view UndoButton() {
+  action tap() {
+    skip if running
+
+    hand.undo()
+    await sleep(gesture.bounce_time)
+  }
+
+  // A click with no count comes from a key, which doesn't bounce.
+  <button disabled={not hand.can_undo} on.click={if event.click_count == 0 { hand.undo() } else { tap() }}>
+    <Icon name={icons.undo_2}/>"Undo"
+  </button>
 }
 
 // Each piece's icon is a slice through the ground.

@@ -32,3 +32,18 @@ test "a bounce on Undo takes the peg, and leaves the trap" {
   tab.tap("Undo")
   expect tab.count(css("#peg")) == 0 and tags(tab) == ["T1 Spills"]
 }
+
+test "a bounce is timed from the last tap that counted, and Enter on Undo isn't one" {
+  set_time_limit(120s)
+  tab = open_tablet(:wide)
+  dig(tab, four_traps)
+  for (pause, left) in [(0ms, 3), (350ms, 3), (100ms, 2)] {
+    wait(pause)
+    tab.tap("Undo")
+    expect tags(tab).size == left
+  }
+
+  tab.press_in("Undo", "enter")
+  tab.press_in("Undo", "enter")
+  expect tags(tab).is_empty()
+}
