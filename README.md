@@ -19,7 +19,8 @@ Chromium, with simulated touches. Nobody has yet tried it in real sun or a real 
 - **Raindrop** is the first tool. Touch any spot to trace a drop downhill.
 - **Berm, Ditch and Trap.** Tap both ends of a line or drag it, and tap once for a trap. The water
   follows while your finger is down. Lift to build, or slide off the map to call it off.
-- **Remove** and **Undo** take pieces back, and the **job list** is for the digger's driver.
+- **Remove** and **Undo** take pieces back, and the strip under the map says what was undone.
+- The **job list** is for the digger's driver.
 - **Pick a storm,** and **Watch it rain** to see the traps fill and spill.
 
 The layout and the storm are saved in the browser, and outlast a crash. Help lists the keys.

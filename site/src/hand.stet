@@ -153,8 +153,11 @@ pub fn clear() {
 
 // A line that's half laid is the first thing to go.
 pub fn undo() {
-  if @peg is none and @draft is none { plan.undo_last() }
+  is_half_laid = @peg is not none or @draft is not none
   let_go()
+  if not is_half_laid and plan.undo_last() is some(was) {
+    @notice = Notice { text: report.undone(was, plan.current) }
+  }
 }
 
 fn refuse(text: Str) { @notice = Notice { text, is_refusal: true } }

@@ -43,9 +43,13 @@ pub fn clear() {
   if not was.pieces.is_empty() { save(was, Layout()) }
 }
 
-pub fn undo_last() {
-  var layout = latest()
-  if @history.undo(edit layout) { @saved.set(layout) }
+// Returns the layout that was taken back, if there was a step to undo.
+pub fn undo_last() -> Layout? {
+  was = latest()
+  var layout = copy was
+  if not @history.undo(edit layout) { return none }
+  @saved.set(layout)
+  was
 }
 
 // A tab that was asleep may have missed another's change.

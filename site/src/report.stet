@@ -52,6 +52,20 @@ pub fn piece_name(layout: Layout, position: Int) -> Text {
   "{layout.pieces[position].kind().label} {layout.number_of(position)}"
 }
 
+// What an Undo did. Each piece has its name from the layout that it's in.
+pub fn undone(was: Layout, now: Layout) -> Text {
+  if was.pieces.find_where(piece => not now.pieces.has(piece)) is some(position) {
+    return "Undone: {piece_name(was, position)} is taken out."
+  }
+
+  if was.pieces.is_empty() and now.pieces.size > 1 {
+    return "Undone: the {now.pieces.size} cleared pieces are back."
+  }
+
+  position = now.pieces.find_where(piece => not was.pieces.has(piece)) else panic("every step changes the layout")
+  "Undone: {piece_name(now, position)} is back."
+}
+
 pub fn size_and_time(piece: Piece) -> Text {
   side = pieces.trap_meters
   size = if piece is :trap(_) { "{side} × {side} m" } else { "{piece.meters()} m" }

@@ -64,6 +64,7 @@ test "he's told when his layout can't be read" {
   tab.click("Trap")
   touch(tab, 95, 63)
   tab.click("Undo")
+  tab.click("Trap")
   expect prompt(tab).starts_with("A trap holds")
 }
 

@@ -1,6 +1,6 @@
 // Page tests of how much Undo takes back, and what it says.
 import test_tabs { css, wait }
-import ./driving { Held, dig, four_traps, leaving, open_tablet, tags, touch }
+import ./driving { Held, dig, drag, four_traps, leaving, open_tablet, prompt, tags, touch }
 
 with test_tabs
 
@@ -13,6 +13,7 @@ test "a bounce on Undo is ignored, but a later tap and the Undo key aren't" {
   tab.tap("Undo")
   expect tags(tab).map(tag => tag.first_bytes(2)) == ["T1", "T2", "T3"]
   expect leaving(tab) == "50.3 m³" and tab.texts(css("#digger")) == ["Digger 2 h 15 min left"]
+  expect prompt(tab) == "Undone: Trap 4 is taken out."
   wait(500ms)
   tab.tap("Undo")
   expect tags(tab).size == 2 and leaving(tab) == "79.1 m³"
@@ -31,6 +32,7 @@ test "a bounce on Undo takes the peg, and leaves the trap" {
   wait(150ms)
   tab.tap("Undo")
   expect tab.count(css("#peg")) == 0 and tags(tab) == ["T1 Spills"]
+  expect prompt(tab).starts_with("A berm turns")
 }
 
 test "a bounce is timed from the last tap that counted, and Enter on Undo isn't one" {
@@ -46,4 +48,23 @@ test "a bounce is timed from the last tap that counted, and Enter on Undo isn't 
   tab.press_in("Undo", "enter")
   tab.press_in("Undo", "enter")
   expect tags(tab).is_empty()
+}
+
+test "the strip says what each Undo took back" {
+  set_time_limit(120s)
+  tab = open_tablet(:wide)
+  tab.click("Berm")
+  drag(tab, 11, 41, 21, 41)
+  dig(tab, four_traps[..2])
+  for button in ["Job list", "Remove Trap 1", "Clear the site", "Close"] { tab.click(button) }
+  for said in [
+    "the 2 cleared pieces are back",
+    "Trap 1 is back",
+    "Trap 2 is taken out",
+    "Trap 1 is taken out",
+    "Berm 1 is taken out",
+  ] {
+    tab.press("ctrl+z")
+    expect prompt(tab) == "Undone: {said}."
+  }
 }
