@@ -1,6 +1,8 @@
 // Page tests that work which couldn't be saved never looks saved.
-import test_tabs { css, wait }
+import random
+import test_tabs { BrowserTab, css, open_tab, wait }
 import ./driving { Held, dig, four_traps, leaving, open_tablet, prompt, tags, touch }
+import ./runoff { Storm }
 
 with test_tabs
 
@@ -39,4 +41,32 @@ test "saving the storm doesn't pass for saving the layout" {
   tab.set_storage_full(false)
   tab.click("Deluge 60 mm")
   expect tab.is_visible(warning)
+}
+
+fn work_shown(tab: BrowserTab) -> List<Text> {
+  tab.texts(css(".sign, .storms [aria-pressed=true]"))
+}
+
+test "as storage comes and goes, he's warned exactly when a reload would lose something" {
+  set_time_limit(240s)
+  var dice = random.new(each(1, 2, 3))
+  (tab, reloaded) = (open_tablet(:wide), open_tab("/"))
+  dig(tab, four_traps[..2])
+  tab.click("Steady 20 mm")
+  for _ in 0..20 {
+    tab.set_storage_full(dice.below(2) == 0)
+    (place, storm) = (four_traps[dice.below(4)], Storm.all[dice.below(4)])
+    match dice.below(4) {
+      0 => tab.click("{storm.label} {storm.rain} mm")
+      1 => tab.press("ctrl+z")
+      2 => dig(tab, [place])
+      else => {
+        tab.click("Remove")
+        touch(tab, place.x, place.y)
+      }
+    }
+
+    reloaded.reload()
+    expect tab.is_visible(warning) == (work_shown(reloaded) != work_shown(tab))
+  }
 }
