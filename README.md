@@ -23,7 +23,10 @@ Chromium, with simulated touches. Nobody has yet tried it in real sun or a real 
 - The **job list** is for the digger's driver.
 - **Pick a storm,** and **Watch it rain** to see the traps fill and spill.
 
-The layout and the storm are saved in the browser, and outlast a crash. Help lists the keys.
+The layout and the storm are saved in the browser, and outlast a crash. If a save fails, he can
+keep working, and "Not saved on this device" shows under the map and at the top of an open sheet. It
+can't be dismissed, and goes only once both are saved. Each is saved again when he next changes it.
+Help lists the keys.
 
 ## The rules that it keeps
 
@@ -71,6 +74,8 @@ The rest is only tested.
   that's full or holds a layout that breaks a rule. Long sessions of building, removing and undoing
   are compared with a plain list, while another tab changes the layout too.
 - **That one tap, with or without its bounce, changes the layout once at most.**
+- **That work which wasn't saved is never shown without the warning.** Sessions in which storage
+  comes and goes are compared with what a reload shows.
 - **That lifting a finger gives just what was shown under it.**
 
 ## Limits

@@ -43,9 +43,12 @@ button[aria-pressed="true"] { background: var(--ink); color: var(--signal); }
 button:disabled { border-style: dashed; opacity: 0.5; }
 :focus-visible { outline: 4px solid var(--water); outline-offset: 1px; }
 
-dialog { width: min(30rem, 100vw); border: 3px solid var(--ink); background: white; color: var(--ink); font-weight: 600; }
-dialog header { display: flex; align-items: center; justify-content: space-between; }
+dialog { width: min(30rem, 100vw); border: 3px solid var(--ink); background: white; color: var(--ink); font-weight: 600; scroll-padding-top: 64px; }
 dialog h2 { margin: 0; font-size: 1.6rem; font-weight: 800; }
 dialog h3 { margin: 0; font-size: 1.15rem; font-weight: 800; }
 dialog p { color: inherit; font-size: 1rem; line-height: 1.3; }
 dialog kbd { border-color: var(--ink); color: var(--ink); }
+
+/* A sheet's header stays in sight and on one row, since it may warn that work isn't saved. */
+dialog header { position: sticky; top: -1.5rem; z-index: 1; display: flex; flex-wrap: nowrap; align-items: center; justify-content: space-between; background: white; }
+dialog header :is(h2, button) { flex: none; }

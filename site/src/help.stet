@@ -5,11 +5,13 @@ import ./earthworks
 import ./grid
 import ./keyboard
 import ./runoff { Surface }
+import ./unsaved { UnsavedWarning }
 
 pub view Help(on.close) {
   <dialog.Sheet side={:right} aria-label="Help" on.close={on.close()}>
     <header>
       <h2>"Help"</h2>
+      <UnsavedWarning/>
       <button on.click={on.close()}>"Close"</button>
     </header>
     <Topic title="Reading the map">

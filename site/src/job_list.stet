@@ -7,6 +7,7 @@ import ./hand
 import ./layout { afternoon_minutes }
 import ./pieces { Piece }
 import ./report
+import ./unsaved { UnsavedWarning }
 
 pub view JobList(forecast: Forecast, on.close) {
   live jobs = forecast.layout.pieces
@@ -24,6 +25,7 @@ pub view JobList(forecast: Forecast, on.close) {
   <dialog.Sheet side={:right} aria-label="Job list" on.close={on.close()}>
     <header>
       <h2>"Job list"</h2>
+      <UnsavedWarning/>
       <button on.click={on.close()}>"Close"</button>
     </header>
     <ul id="jobs" tabindex="-1">

@@ -11,10 +11,11 @@ live inherited = storage.slot("layout", Layout())
 
 // Only `:unsent` outlasts a browser that's killed. Undo mustn't erase what was done in another tab.
 live saved =
-  storage.slot("layout", @inherited.value, area: :unsent, on.outside_change: @history.clear())
+  storage.slot("layout", @inherited.value, area: :unsent, shows_notice: false, on.outside_change: @history.clear())
 
 pub live current = @saved.value
 pub live can_undo = @history.can_undo()
+pub live is_unsaved = @saved.has_failed
 pub live is_unreadable = @saved.is_unreadable or (@saved.found is none and @inherited.is_unreadable)
 
 pub fn place(piece: Piece) fails Refusal {

@@ -5,6 +5,7 @@ import ./gesture { Tool }
 import ./hand { Notice }
 import ./plan
 import ./report
+import ./unsaved { UnsavedWarning }
 
 fn prompt_for(forecast: Forecast) -> Notice {
   if hand.is_off_map {
@@ -41,7 +42,10 @@ fn prompt_for(forecast: Forecast) -> Notice {
 pub view Prompt(forecast: Forecast) {
   live prompt = prompt_for(forecast)
 
-  <p id="prompt" role="status" class.refusal={@prompt.is_refusal}>{@prompt.text}</p>
+  <div class="strip">
+    <UnsavedWarning/>
+    <p id="prompt" role="status" class.refusal={@prompt.is_refusal}>{@prompt.text}</p>
+  </div>
 }
 
 pub view Toolbar() {

@@ -1,8 +1,10 @@
 // Page tests that work which couldn't be saved never looks saved.
+import json
 import random
 import test_tabs { BrowserTab, css, open_tab, wait }
 import ./driving { Held, dig, four_traps, leaving, open_tablet, prompt, tags, touch }
 import ./runoff { Storm }
+import ./samples { berm, layout_of, trap }
 
 with test_tabs
 
@@ -69,4 +71,46 @@ test "as storage comes and goes, he's warned exactly when a reload would lose so
     reloaded.reload()
     expect tab.is_visible(warning) == (work_shown(reloaded) != work_shown(tab))
   }
+}
+
+test "another tab's save doesn't pass for this one's" {
+  set_time_limit(120s)
+  tab = open_tablet(:wide)
+  dig(tab, four_traps[..1])
+  tab.set_storage_full(true)
+  dig(tab, four_traps[1..2])
+  tab.store(:unsent, "layout", json.encode(layout_of([trap(95, 11)])), is_heard: each(true, false))
+  reloaded = open_tab("/")
+  for _ in 0..2 {
+    expect tab.is_visible(warning) == (work_shown(reloaded) != work_shown(tab))
+    tab.press("ctrl+z")
+  }
+}
+
+test "the warning moves nothing and hides nothing" {
+  set_time_limit(120s)
+  (width, height) = each((1024, 700), (768, 1024), (390, 800))
+  tab = open_tab("/")
+  tab.resize(width, height)
+  others = css("#headline, #map, button, aside")
+  before = tab.bounding_boxes(others)
+  tab.set_storage_full(true)
+  dig(tab, four_traps[..1])
+  expect tab.bounding_boxes(others) == before
+  box = tab.bounding_box(css(".unsaved"))
+  expect not (before + [tab.bounding_box(css("#prompt"))]).any(other => other.overlaps(box))
+}
+
+test "a sheet that covers the page carries the warning, however far down he is" {
+  set_time_limit(120s)
+  tab = open_tab("/")
+  tab.resize(390, 800)
+  berms = List.filled_by(20, i => berm(1, F64(1 + 2 * i), 5, F64(1 + 2 * i)))
+  tab.store(:unsent, "layout", json.encode(layout_of(berms)))
+  tab.set_storage_full(true)
+  for button in ["Job list", "Remove Berm 20"] { tab.click(button) }
+  box = tab.bounding_box(css("dialog .unsaved"))
+  expect box.y >= 0.0 and not box.overlaps(tab.bounding_box("Close"))
+  for button in ["Close", "Help"] { tab.click(button) }
+  expect tab.texts(css("dialog .unsaved")) == [warning]
 }

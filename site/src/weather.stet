@@ -6,11 +6,12 @@ const playing_time = 8s
 
 // It's kept as the layout is, in plan.stet.
 live inherited = storage.slot("storm", Storm.heavy)
-live saved = storage.slot("storm", @inherited.value, area: :unsent, on.outside_change: stop())
+live saved = storage.slot("storm", @inherited.value, area: :unsent, shows_notice: false, on.outside_change: stop())
 
 var fallen: Rain = 0
 
 pub live storm = @saved.value
+pub live is_unsaved = @saved.has_failed
 pub live is_playing = play.running
 
 // The rain that the page accounts for: all of the storm's, or what has fallen so far.
