@@ -49,7 +49,7 @@ pub fn touch(tab: BrowserTab, x: F64, y: F64) {
 
 // Taps where something was, whatever is there by now.
 pub fn tap_middle_of(tab: BrowserTab, box: BoundingBox) {
-  top_layer = css("html:not(:has(dialog)), dialog:not(:has(dialog))")
+  top_layer = css(["dialog.confirm", "dialog"].first_where(layer => tab.is_visible(css(layer))) else "html")
   corner = tab.bounding_box(top_layer)
   tab.finger_down(top_layer, box.x + box.width / 2.0 - corner.x, box.y + box.height / 2.0 - corner.y)
   tab.finger_up()
