@@ -1,5 +1,6 @@
 // Before the Rain: a site map that shows where muddy water would escape in tonight's storm.
 import icons { Icon }
+import widgets/dialog
 import ./forecast { Forecast }
 import ./hand
 import ./help { Help }
@@ -25,6 +26,9 @@ claim never uses plan.place except [hand.lift]
 claim never uses plan.remove except [hand.remove]
 claim never uses plan.clear except [hand.clear]
 claim never uses plan.undo_last except [hand.undo]
+
+// No control clears the site without asking, and getting a yes.
+claim before plan.clear() { dialog.confirm returned true }
 
 type Sheet = jobs | help
 
