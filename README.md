@@ -20,7 +20,8 @@ Chromium, with simulated touches. Nobody has yet tried it in real sun or a real 
 - **Berm, Ditch and Trap.** Tap both ends of a line or drag it, and tap once for a trap. The water
   follows while your finger is down. Lift to build, or slide off the map to call it off.
 - **Remove** and **Undo** take pieces back, and the strip under the map says what was undone.
-- The **job list** is for the digger's driver.
+- The **job list** is for the digger's driver. Its **Clear the site** asks first, saying how many
+  pieces would go. Closing the question keeps them, and it closes if another tab changes them.
 - **Pick a storm,** and **Watch it rain** to see the traps fill and spill.
 
 The layout and the storm are saved in the browser, and outlast a crash. If a save fails, he can
@@ -60,6 +61,8 @@ nothing of a call that panics or never ends.
   stops at the call that saves, and assumes that pages run as Stet's experimental model says. That a
   refusal makes no other change, that the browser then holds what was saved, and Undo are only
   tested.
+- **Nothing clears the site without asking, and getting a yes.** What the question and its choices
+  say, and that a bounce of the tap that asked never answers it, are only tested.
 - **A touch anywhere in a trap picks that trap to remove.** Which patch a touch is on, whether it's
   on the site at all, and which piece any other touch picks are only tested.
 - **No exit gets more water than the one that's picked as the worst.**

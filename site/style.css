@@ -52,3 +52,9 @@ dialog kbd { border-color: var(--ink); color: var(--ink); }
 /* A sheet's header stays in sight and on one row, since it may warn that work isn't saved. */
 dialog header { position: sticky; top: -1.5rem; z-index: 1; display: flex; flex-wrap: nowrap; align-items: center; justify-content: space-between; background: white; }
 dialog header :is(h2, button) { flex: none; }
+
+/* The question goes under the job list's header, with its choices higher than "Clear the site" can
+   be. Stet drops a plain double tap, but a bounce that strays or lingers mustn't answer it either. */
+dialog.confirm { margin-top: 6rem; padding: 12px; }
+.confirm-buttons { display: grid; grid-template-columns: 1fr 1fr; gap: 24px; margin-top: 8px; }
+.confirm-buttons .danger { background: var(--alarm); color: white; }

@@ -65,6 +65,7 @@ view Page() {
     </aside>
     if @sheet == :jobs { <JobList forecast={@forecast} on.close={@sheet = none}/> }
     if @sheet == :help { <Help on.close={@sheet = none}/> }
+    <dialog.ConfirmDialog/>
   </main>
 }
 

@@ -1,6 +1,8 @@
 // Page tests that the site is cleared only when he means it.
-import test_tabs { css, wait }
-import ./driving { Held, dig, four_traps, leaving, open_tablet, readings, tags, tap_middle_of }
+import test_tabs { css, open_tab, wait }
+import ./driving {
+  Held, dig, four_traps, leaving, open_tablet, readings, store_berms, tags, tap_middle_of,
+}
 
 with test_tabs
 
@@ -26,4 +28,41 @@ test "clearing the site asks first, and can still be undone" {
   // "Keep them" added no step.
   tab.press("ctrl+z")
   expect tags(tab).size == 3
+}
+
+test "however long the list, neither choice appears under the finger that asked, or near it" {
+  set_time_limit(120s)
+  (width, height) = each((1024, 700), (768, 1024), (390, 800), (800, 390))
+  tab = open_tab("/")
+  tab.resize(width, height)
+  tab.click("Job list")
+  for count in 1..=11 {
+    store_berms(tab, count)
+    tab.hover("Clear the site")
+    asked = tab.bounding_box("Clear the site")
+    tab.click("Clear the site")
+    choices = tab.bounding_boxes(css("dialog.confirm button"))
+    expect choices.all(choice => choice.y + choice.height < asked.y - 30.0)
+    tab.click("Keep them")
+  }
+}
+
+test "closing the question keeps the pieces, and so does a second Enter" {
+  tab = open_tab("/")
+  store_berms(tab, 1)
+  tab.click("Job list")
+  tab.press_in("Clear the site", "enter")
+  expect tab.is_visible("Clear 1 piece?")
+  tab.press(each("escape", "enter"))
+  expect not tab.is_visible("Clear 1 piece?") and tab.count(css("#jobs li")) == 1
+}
+
+test "the question goes if another tab changes the pieces" {
+  tab = open_tab("/")
+  store_berms(tab, 2)
+  for button in ["Job list", "Clear the site"] { tab.click(button) }
+  store_berms(tab, 3)
+  expect tab.count(css("dialog.confirm")) == 0
+  tab.click("Clear the site")
+  expect tab.is_visible("Clear 3 pieces?")
 }

@@ -1,6 +1,9 @@
 // Ways for page tests to work the map, and to read back what it draws.
+import json
 import test_tabs { BoundingBox, BrowserTab, css, open_tab }
 import ./geometry { Point }
+import ./pieces { Piece }
+import ./samples
 import ./terrain { Exit }
 
 fn read_point(word: Str) -> Point? {
@@ -104,3 +107,12 @@ pub fn dig(tab: BrowserTab, places: [Point]) {
 }
 
 pub fn leaving(tab: BrowserTab) -> Text { tab.texts(css("#account dd"))[2] }
+
+// The page hears of this as it would of another tab's save.
+pub fn store_pieces(tab: BrowserTab, wanted: [Piece]) {
+  tab.store(:unsent, "layout", json.encode(samples.layout_of(wanted)))
+}
+
+pub fn store_berms(tab: BrowserTab, count: Int) {
+  store_pieces(tab, List.filled_by(count, i => samples.berm(1, F64(1 + 2 * i), 5, F64(1 + 2 * i))))
+}

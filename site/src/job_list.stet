@@ -22,6 +22,22 @@ pub view JobList(forecast: Forecast, on.close) {
     await sleep(gesture.bounce_time)
   }
 
+  action ask_to_clear() {
+    skip if running
+
+    question = "Clear {@jobs.size.with_noun("piece", "pieces")}?"
+    if await dialog.confirm(question, accept: "Clear", decline: "Keep them", is_destructive: true) {
+      hand.clear()
+    }
+  }
+
+  // If another tab changes the pieces, the question is no longer about them.
+  task withdraw_question {
+    restart on @jobs
+
+    ask_to_clear.stop()
+  }
+
   <dialog.Sheet side={:right} aria-label="Job list" on.close={on.close()}>
     <header>
       <h2>"Job list"</h2>
@@ -48,7 +64,7 @@ pub view JobList(forecast: Forecast, on.close) {
       <p id="job-total">
         "That’s {report.duration(@used)} of the digger’s {report.duration(afternoon_minutes)}."
       </p>
-      <button on.click={hand.clear()}>"Clear the site"</button>
+      <button on.click={ask_to_clear()}>"Clear the site"</button>
     }
   </dialog.Sheet>
 }

@@ -75,6 +75,7 @@ test "clearing the site can be undone" {
   before = readings(tab)
   tab.click("Job list")
   tab.click("Clear the site")
+  tab.click("Clear")
   expect tab.is_visible("No jobs yet. Pick Berm, Ditch or Trap, and tap the map.")
   tab.click("Close")
   tab.click("Undo")

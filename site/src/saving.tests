@@ -31,7 +31,7 @@ test "whatever he did last, the page reads the same after a crash" {
     ["Remove"],
     ["Undo", "Raindrop"],
     ["Deluge 60 mm", "Raindrop"],
-    ["Job list", "Clear the site", "Close", "Raindrop"],
+    ["Job list", "Clear the site", "Clear", "Close", "Raindrop"],
   )
   for button in buttons { tab.click(button) }
   drag(tab, 91, 11, 81, 15)
@@ -49,7 +49,7 @@ test "the layout and storm that an earlier version saved are carried on" {
   drag(tab, 11, 11, 21, 11)
   tab.reload()
   expect tags(tab) == ["T1 69%", "B1"]
-  for button in ["Job list", "Clear the site"] { tab.click(button) }
+  for button in ["Job list", "Clear the site", "Clear"] { tab.click(button) }
   tab.reload()
   expect tags(tab).is_empty()
 }

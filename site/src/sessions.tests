@@ -124,7 +124,7 @@ test "a change that this tab slept through survives each thing that it does, and
     "build" => build(tab, edit model, jobs[2])
     "remove" => remove(tab, edit model, jobs[0])
     else => {
-      for button in ["Job list", "Clear the site", "Close"] { tab.click(button) }
+      for button in ["Job list", "Clear the site", "Clear", "Close"] { tab.click(button) }
       if not model.built.is_empty() { model.change_to([]) }
     }
   }

@@ -56,7 +56,10 @@ test "the strip says what each Undo took back" {
   tab.click("Berm")
   drag(tab, 11, 41, 21, 41)
   dig(tab, four_traps[..2])
-  for button in ["Job list", "Remove Trap 1", "Clear the site", "Close"] { tab.click(button) }
+  for button in ["Job list", "Remove Trap 1", "Clear the site", "Clear", "Close"] {
+    tab.click(button)
+  }
+
   for said in [
     "the 2 cleared pieces are back",
     "Trap 1 is back",

@@ -2,9 +2,9 @@
 import json
 import random
 import test_tabs { BrowserTab, css, open_tab, wait }
-import ./driving { Held, dig, four_traps, leaving, open_tablet, prompt, tags, touch }
+import ./driving { Held, dig, four_traps, leaving, open_tablet, prompt, store_berms, tags, touch }
 import ./runoff { Storm }
-import ./samples { berm, layout_of, trap }
+import ./samples { layout_of, trap }
 
 with test_tabs
 
@@ -105,8 +105,7 @@ test "a sheet that covers the page carries the warning, however far down he is" 
   set_time_limit(120s)
   tab = open_tab("/")
   tab.resize(390, 800)
-  berms = List.filled_by(20, i => berm(1, F64(1 + 2 * i), 5, F64(1 + 2 * i)))
-  tab.store(:unsent, "layout", json.encode(layout_of(berms)))
+  store_berms(tab, 20)
   tab.set_storage_full(true)
   for button in ["Job list", "Remove Berm 20"] { tab.click(button) }
   box = tab.bounding_box(css("dialog .unsaved"))
