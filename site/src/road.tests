@@ -1,6 +1,6 @@
 // Page tests that the map never seems to break the haul road's rule.
-import test_tabs { css }
-import ./driving { Held, dig, open_tablet, prompt, strokes, tags }
+import test_tabs { BrowserTab, css }
+import ./driving { Held, dig, open_tablet, open_with, prompt, strokes, tags }
 import ./geometry { Point }
 
 with test_tabs
@@ -19,5 +19,25 @@ test "the nearest traps that are allowed leave the drawn road whole" {
     else panic("the road has a width")
   for corner in [Point(50, 42), Point(56, 42)] {
     expect corner.offset_from(strokes(tab, ".road")[0]).away >= width / 2.0
+  }
+}
+
+// A piece's outline is wider than its patches, so it can show on the road unless that's cut out.
+fn pieces_free_to_show(tab: BrowserTab) -> Int {
+  tab.count(css("[class*=piece-]:not([mask='url(#off-the-lane)'] *)"))
+}
+
+test "the road is cut out of every kind of piece, built or previewed, unless it's refused" {
+  set_time_limit(120s)
+  tab = open_with(each("Berm", "Ditch", "Trap"))
+  tab.finger_down(css("#map"), 31, 45)
+  tab.finger_move(css("#map"), 55, 45)
+  expect tab.count(css("#draft.refused")) == 1 and pieces_free_to_show(tab) == 1
+  tab.finger_move(css("#map"), 47, 45)
+  expect tab.count(css("#draft")) == 1 and pieces_free_to_show(tab) == 0
+  tab.finger_up()
+  expect tags(tab).size == 1 and pieces_free_to_show(tab) == 0
+  for name in ["d", "stroke-width"] {
+    expect tab.attribute(css("#off-the-lane path"), name) == tab.attribute(css(".road"), name)
   }
 }
