@@ -16,6 +16,8 @@ Chromium, with simulated touches. Nobody has yet tried it in real sun or a real 
 - **Read the big sentence.** It names the worst escape: the place that gets the most muddy water.
 - **Read the ground.** It has the color of the sign that its runoff reaches. Green is held on site,
   and stripes are caught by something that then spills.
+- **Keep off the haul road.** Its clear lane is 5 m wide, with paler shoulders out to 8 m. A piece
+  may reach onto a shoulder, but only its tag, or a refused preview, shows on the lane.
 - **Raindrop** is the first tool. Touch any spot to trace a drop downhill.
 - **Berm, Ditch and Trap.** Tap both ends of a line or drag it, and tap once for a trap. The water
   follows while your finger is down. Lift to build, or slide off the map to call it off.

@@ -103,6 +103,8 @@ test "the arrows at the fence point off the site" {
 
 test "the road is drawn where it's kept clear, and as wide" {
   tab = open_tab("/")
-  expect strokes(tab, ".road") == [terrain.road]
-  expect tab.attribute(css(".road"), "stroke-width") == "8"
+  for (part, width) in [(".road", "5"), (".shoulders", "8")] {
+    expect strokes(tab, part) == [terrain.road]
+    expect tab.attribute(css(part), "stroke-width") == width
+  }
 }

@@ -14,7 +14,8 @@ text { text-anchor: middle; dominant-baseline: central; font-weight: 700; }
 .contour.heavy { stroke-opacity: 0.62; stroke-width: 0.3; }
 .height { font-size: 2.2px; fill: #3a2410; stroke: white; stroke-width: 0.55; stroke-linejoin: round; paint-order: stroke; }
 
-.road { stroke: rgb(48 56 70 / 0.62); stroke-linecap: round; }
+.shoulders { stroke: rgb(48 56 70 / 0.2); stroke-linecap: round; }
+.road { stroke: rgb(48 56 70 / 0.58); stroke-linecap: round; }
 .road-middle { stroke: white; stroke-width: 0.35; stroke-dasharray: 2.5 2.5; }
 .road-name { font-size: 2.6px; fill: white; stroke: var(--ink); stroke-width: 1.1; stroke-linejoin: round; paint-order: stroke; }
 

@@ -1,4 +1,5 @@
 // The parts of the map that never change.
+import ./frame
 import ./geometry { Point }
 import ./grid
 import ./outlines
@@ -78,7 +79,8 @@ pub view Contours() {
 
 // The road is see-through, since its runoff has a tint too.
 pub view Road() {
-  <path class="road" d={road} stroke-width={2.0 * terrain.road_half_width}/>
+  <path class="shoulders" d={road} stroke-width={2.0 * terrain.road_half_width}/>
+  <path class="road" d={road} stroke-width={terrain.lane_width}/>
   <path class="road-middle" d={road}/>
   <text class="road-name" transform="translate(52.1 40.2) rotate(63.4)">"HAUL ROAD"</text>
   <path class="street" d="M -130,78 H 68"/>
@@ -87,6 +89,14 @@ pub view Road() {
     class="grate"
     d="M 24.5,74.3 h 5 v 2.6 h -5 Z m 1.25,0 v 2.6 m 1.25,0 v -2.6 m 1.25,0 v 2.6"
   />
+}
+
+// A piece's outline is wider than its patches, and this trims it at the lane's edge.
+pub view LaneMask() {
+  <mask id="off-the-lane" maskUnits="userSpaceOnUse">
+    <rect x={frame.left} y={frame.top} width={frame.width} height={frame.height} fill="white"/>
+    <path d={road} stroke="black" stroke-width={terrain.lane_width} stroke-linecap="round"/>
+  </mask>
 }
 
 pub view Fence() {

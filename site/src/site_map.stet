@@ -40,6 +40,7 @@ view Drawing(forecast: Forecast) {
     on.contextmenu={event.prevent_default()}
   >
     <clipPath id="inside-fence"><rect width={grid.site_width} height={grid.site_height}/></clipPath>
+    <scenery.LaneMask/>
     <scenery.Surroundings/>
     <g clip-path="url(#inside-fence)">
       <rect width={grid.site_width} height={grid.site_height} fill="white"/>

@@ -16,8 +16,11 @@ pub const road: List<Point> = [
   Point(56, 74), Point(57, 58), Point(55, 46), Point(49, 34), Point(47, 22),
 ]
 
-// This takes in the shoulders, which have to stay clear too.
+// This takes in the shoulders. It's measured to a patch's middle, so a piece can reach onto them.
 pub const road_half_width = 4.0
+
+// This much of the road lies wholly on its patches, so it's always clear.
+pub const lane_width = 5.0
 
 // Each gully is a line from its mouth up to its head.
 const gullies: List<List<Point>> = [
@@ -124,8 +127,8 @@ test "a lane 5 m wide lies wholly on the road's patches, from the gate to the to
     for step in 0..=100 {
       for degrees in 0..360 by 10 {
         angle = F64(degrees).to_radians()
-        edge =
-          road[i - 1].toward(road[i], F64(step) / 100.0) + Point(angle.cos(), angle.sin()) * 2.5
+        edge = road[i - 1].toward(road[i], F64(step) / 100.0)
+          + Point(angle.cos(), angle.sin()) * (lane_width / 2.0)
         expect edge.y > grid.site_height or is_road(grid.Spot.nearest(edge).patch())
       }
     }

@@ -8,7 +8,7 @@ import ./pieces { Kind, Piece }
 // Ditches go over berms, as they do when the ground is dug. The children are the standing water,
 // which covers the end of a ditch but not the rim of a trap.
 pub view Works(layout: Layout, children: view()) {
-  <g id="works">
+  <g id="works" mask="url(#off-the-lane)">
     <Layer layout={layout} kind={:berm}/>
     <Layer layout={layout} kind={:ditch}/>
     children()
@@ -23,7 +23,7 @@ view Layer(layout: Layout, kind: Kind) {
 }
 
 pub view Draft(piece: Piece, is_refused: Bool) {
-  <g id="draft" class.refused={is_refused}><Shape piece={piece}/></g>
+  <g id="draft" class.refused={is_refused} mask={if is_refused { "none" } else { "url(#off-the-lane)" }}><Shape piece={piece}/></g>
 }
 
 pub view Peg(spot: Spot) {
