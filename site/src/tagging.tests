@@ -1,7 +1,11 @@
 // Page tests that the pieces' tags don't mislead.
-import test_tabs { css }
-import ./driving { Held, dig, open_tablet, tags }
+import random
+import test_tabs { css, open_tab }
+import ./driving { Held, dig, open_tablet, store_pieces, tags }
+import ./forecast { Forecast }
 import ./geometry { Point }
+import ./report
+import ./samples { berm, layout_trying, trap }
 
 with test_tabs
 
@@ -17,4 +21,28 @@ test "of two traps that share a pond, only the one with the water has a gauge" {
   tab.click("Shower 10 mm")
   dig(tab, [Point(87, 55), Point(93, 61)])
   expect tags(tab) == ["T1 with T2", "T2 15%"]
+}
+
+test "a pond's one gauge is on the trap that it's named after, and its other traps say so" (
+  seed: u32,
+) {
+  set_time_limit(120s)
+  var dice = random.new(seed)
+  dams = [berm(99, 45, 99, 69), berm(99, 69, 75, 69)]
+  traps = List.filled_by(6, _ => trap(75.0 + dice.float() * 24.0, 45.0 + dice.float() * 24.0))
+  layout = layout_trying(dams[..dice.below(3)] + traps)
+  tab = open_tab("/")
+  store_pieces(tab, layout.pieces)
+  shown = tags(tab)
+  for pond in Forecast(layout, 35).drainage.ponds {
+    named = report.maker_of(layout, pond)
+    for position, piece in layout.pieces {
+      if not (piece is :trap(center) and pond.patches.has(center.patch())) { continue }
+      if position == named {
+        expect shown[position].ends_with("%") or shown[position].ends_with("Spills")
+      } else {
+        expect shown[position].cut(' ').1 == "with {shown[named].cut(' ').0}"
+      }
+    }
+  }
 }
