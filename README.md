@@ -21,6 +21,8 @@ Chromium, with simulated touches. Nobody has yet tried it in real sun or a real 
 - **Raindrop** is the first tool. Touch any spot to trace a drop downhill.
 - **Berm, Ditch and Trap.** Tap both ends of a line or drag it, and tap once for a trap. The water
   follows while your finger is down. Lift to build, or slide off the map to call it off.
+- **Read a trap's tag** for how full it is. Where traps share a pond, the deepest names it and has
+  the gauge, and the others read like "with T1".
 - **Remove** and **Undo** take pieces back, and the strip under the map says what was undone.
 - The **job list** is for the digger's driver. Its **Clear the site** asks first, saying how many
   pieces would go. Closing the question keeps them, and it closes if another tab changes them.

@@ -15,7 +15,7 @@
 
 .tag { padding: 0.1em 0.25em; border-radius: 0.3em; background: var(--ink); color: white; font-size: max(10px, 1.9cqw); }
 
-.gauge {
+.tag span {
   position: absolute;
   bottom: calc(50% + 2.5cqw);
   left: 50%;
@@ -27,8 +27,11 @@
   color: var(--ink);
 }
 
-.at-top .gauge { top: calc(50% + 2.5cqw); bottom: auto; }
+.at-top span { top: calc(50% + 2.5cqw); bottom: auto; }
 .gauge.spilling { background: var(--alarm); color: white; }
+
+/* Where tags overlap, a pond's only gauge goes on top. */
+.tag:has(.gauge) { z-index: 1; }
 
 .key { display: grid; gap: 0.2em; padding: 0.3em; border: 2px solid var(--ink); border-radius: 0.45em; background: white; font-size: max(8px, 1.85cqw); }
 .key div { display: flex; align-items: center; gap: 0.3em; }

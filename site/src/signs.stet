@@ -54,17 +54,26 @@ fn tag_places(layout: Layout) -> List<Point> {
   places
 }
 
+fn short_name(layout: Layout, position: Int) -> Text {
+  "{layout.pieces[position].kind().letter}{layout.number_of(position)}"
+}
+
 pub view PieceTags(forecast: Forecast) {
   live places = tag_places(forecast.layout)
 
   for position, piece in forecast.layout.pieces key position {
     at = @places[position]
     <Sign at={at} class="tag" class.at-top={at.y < 6.0}>
-      "{piece.kind().letter}{forecast.layout.number_of(position)} "
+      "{short_name(forecast.layout, position)} "
       if report.pond_in(forecast, piece) is some(pond) {
-        <span class="gauge" class.spilling={forecast.is_spilling(pond)}>
-          {report.fullness(forecast, pond)}
-        </span>
+        maker = report.maker_of(forecast.layout, forecast.drainage.ponds[pond])
+        if maker == position {
+          <span class="gauge" class.spilling={forecast.is_spilling(pond)}>
+            {report.fullness(forecast, pond)}
+          </span>
+        } else {
+          <span>"with {short_name(forecast.layout, maker)}"</span>
+        }
       }
     </Sign>
   }

@@ -11,7 +11,7 @@
   -webkit-user-select: none;
 }
 
-.map-sheet { position: relative; container-type: inline-size; width: min(100cqw, 100cqh * 138 / 87); }
+.map-sheet { position: relative; isolation: isolate; container-type: inline-size; width: min(100cqw, 100cqh * 138 / 87); }
 svg { display: block; width: 100%; overflow: visible; touch-action: none; }
 
 .rainfall {
