@@ -1,7 +1,7 @@
-// Page tests that the pieces' tags don't mislead.
+// Page tests that the pieces' tags don't mislead, or hide the raindrop.
 import random
-import test_tabs { css, open_tab }
-import ./driving { Held, dig, open_tablet, store_pieces, tags }
+import test_tabs { BrowserTab, css, open_tab }
+import ./driving { Held, dig, open_tablet, prompt, store_pieces, tags, touch }
 import ./forecast { Forecast }
 import ./geometry { Point }
 import ./report
@@ -45,4 +45,19 @@ test "a pond's one gauge is on the trap that it's named after, and its other tra
       }
     }
   }
+}
+
+// A test can't read the page's pixels, so this goes by the order in which things are drawn.
+fn is_marker_over_every_sign(tab: BrowserTab) -> Bool {
+  tab.count(css(".sign ~ * .drop")) == 1 and tab.count(css(".sign ~ :has(.drop) ~ .sign")) == 0
+}
+
+test "a raindrop's marker shows over the gauge of the trap beside it" {
+  set_time_limit(120s)
+  tab = open_tablet(each(Held.wide, :tall))
+  dig(tab, [Point(93, 61)])
+  tab.click("Raindrop")
+  touch(tab, 93, 55)
+  expect prompt(tab) == "This raindrop spills from Trap 1, and reaches the creek."
+  expect is_marker_over_every_sign(tab)
 }
