@@ -1,11 +1,11 @@
 // Page tests that the pieces' tags don't mislead, or hide the raindrop.
 import random
-import test_tabs { BrowserTab, css, open_tab }
-import ./driving { Held, dig, open_tablet, prompt, store_pieces, tags, touch }
+import test_tabs { BrowserTab, css, open_tab, wait }
+import ./driving { Held, dig, open_tablet, prompt, store_pieces, tags, tap_middle_of, touch }
 import ./forecast { Forecast }
 import ./geometry { Point }
 import ./report
-import ./samples { berm, layout_trying, trap }
+import ./samples { berm, crowded_layout, layout_trying, trap }
 
 with test_tabs
 
@@ -60,4 +60,16 @@ test "a raindrop's marker shows over the gauge of the trap beside it" {
   touch(tab, 93, 55)
   expect prompt(tab) == "This raindrop spills from Trap 1, and reaches the creek."
   expect is_marker_over_every_sign(tab)
+}
+
+test "a touch on any tag or gauge puts the marker there, and on top" {
+  set_time_limit(120s)
+  tab = open_tablet(each(Held.wide, :tall))
+  store_pieces(tab, crowded_layout(each(1, 2)).pieces)
+  for label in tab.bounding_boxes(css(".tag, .tag span")) {
+    tap_middle_of(tab, label)
+    expect is_marker_over_every_sign(tab)
+    expect tab.bounding_box(css(".sign ~ * .drop")).overlaps(label)
+    wait(500ms)
+  }
 }
