@@ -18,7 +18,8 @@ Chromium, with simulated touches. Nobody has yet tried it in real sun or a real 
   and stripes are caught by something that then spills.
 - **Keep off the haul road.** Its clear lane is 5 m wide, with paler shoulders out to 8 m. A piece
   may reach onto a shoulder, but only its tag, or a refused preview, shows on the lane.
-- **Raindrop** is the first tool. Touch any spot to trace a drop downhill.
+- **Raindrop** is the first tool. Touch any spot to trace a drop downhill. Its marker shows above
+  every tag.
 - **Berm, Ditch and Trap.** Tap both ends of a line or drag it, and tap once for a trap. The water
   follows while your finger is down. Lift to build, or slide off the map to call it off.
 - **Read a trap's tag** for how full it is. Where traps share a pond, the deepest names it and has

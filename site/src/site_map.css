@@ -13,6 +13,7 @@
 
 .map-sheet { position: relative; isolation: isolate; container-type: inline-size; width: min(100cqw, 100cqh * 138 / 87); }
 svg { display: block; width: 100%; overflow: visible; touch-action: none; }
+.over-tags { position: absolute; inset: 0; z-index: 2; pointer-events: none; }
 
 .rainfall {
   position: absolute;

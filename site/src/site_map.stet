@@ -13,6 +13,8 @@ import ./water
 import ./weather
 import ./works
 
+const view_box = "{frame.left} {frame.top} {frame.width} {frame.height}"
+
 pub view SiteMap(forecast: Forecast) {
   <div class="map-window">
     <div class="map-sheet">
@@ -20,6 +22,11 @@ pub view SiteMap(forecast: Forecast) {
       <signs.ExitSigns balance={forecast.balance}/>
       <signs.Key/>
       <signs.PieceTags forecast={forecast}/>
+      if hand.raindrop is some(start) {
+        <svg class="over-tags" viewBox={view_box} aria-hidden="true">
+          <water.Marker start={start}/>
+        </svg>
+      }
     </div>
     if weather.is_playing { <div class="rainfall"></div> }
   </div>
@@ -28,7 +35,7 @@ pub view SiteMap(forecast: Forecast) {
 view Drawing(forecast: Forecast) {
   <svg
     id="map"
-    viewBox="{frame.left} {frame.top} {frame.width} {frame.height}"
+    viewBox={view_box}
     role="application"
     tabindex="0"
     aria-label="Site map"
@@ -54,7 +61,7 @@ view Drawing(forecast: Forecast) {
     if hand.draft is some(piece) {
       <works.Draft piece={piece} is_refused={plan.current.refusal(piece) is not none}/>
     }
-    if hand.raindrop is some(start) { <water.Raindrop forecast={forecast} start={start}/> }
+    if hand.raindrop is some(start) { <water.Trail forecast={forecast} start={start}/> }
     if hand.peg is some(spot) { <works.Peg spot={spot}/> }
     <path
       class="crosshair"

@@ -37,7 +37,7 @@ pub view Ponds(forecast: Forecast) {
   <path class="ponds" d={paths.shape(streams.shorelines(forecast))}/>
 }
 
-pub view Raindrop(forecast: Forecast, start: Spot) {
+pub view Trail(forecast: Forecast, start: Spot) {
   live points = forecast.trace(start.patch()).map(grid.center_of)
   live end = @points[@points.size - 1]
 
@@ -45,6 +45,9 @@ pub view Raindrop(forecast: Forecast, start: Spot) {
   <path class="trail" d={paths.curve(@points)}/>
   <path class="trail-beads" key={start.patch()} d={paths.curve(@points)}/>
   <circle class="drop" cx={@end.x} cy={@end.y} r="1.2"/>
+}
+
+pub view Marker(start: Spot) {
   <path
     class="drop"
     d="M {paths.pair(start.center())} m 0,-3.8 q 2,2.6 2,3.8 a 2,2 0 0 1 -4,0 q 0,-1.2 2,-3.8 Z"
