@@ -52,9 +52,14 @@ pub fn touch(tab: BrowserTab, x: F64, y: F64) {
 
 // Taps where something was, whatever is there by now.
 pub fn tap_middle_of(tab: BrowserTab, box: BoundingBox) {
-  top_layer = css(["dialog.confirm", "dialog"].first_where(layer => tab.is_visible(css(layer))) else "html")
+  top_layer =
+    css(["dialog.confirm", "dialog"].first_where(layer => tab.is_visible(css(layer))) else "html")
   corner = tab.bounding_box(top_layer)
-  tab.finger_down(top_layer, box.x + box.width / 2.0 - corner.x, box.y + box.height / 2.0 - corner.y)
+  tab.finger_down(
+    top_layer,
+    box.x + box.width / 2.0 - corner.x,
+    box.y + box.height / 2.0 - corner.y,
+  )
   tab.finger_up()
 }
 
@@ -88,8 +93,8 @@ pub fn open_with(tool: Str) -> BrowserTab {
 }
 
 pub table Held | width: Int | height: Int {
-  wide | 1024 | 768
-  tall | 768 | 1024
+  wide         | 1024       | 768
+  tall         | 768        | 1024
 }
 
 pub fn open_tablet(held: Held) -> BrowserTab {

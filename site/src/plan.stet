@@ -10,8 +10,13 @@ var history = History<Layout>.new()
 live inherited = storage.slot("layout", Layout())
 
 // Only `:unsent` outlasts a browser that's killed. Undo mustn't erase what was done in another tab.
-live saved =
-  storage.slot("layout", @inherited.value, area: :unsent, shows_notice: false, on.outside_change: @history.clear())
+live saved = storage.slot(
+  "layout",
+  @inherited.value,
+  area: :unsent,
+  shows_notice: false,
+  on.outside_change: @history.clear(),
+)
 
 pub live current = @saved.value
 pub live can_undo = @history.can_undo()

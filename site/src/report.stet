@@ -62,7 +62,8 @@ pub fn undone(was: Layout, now: Layout) -> Text {
     return "Undone: the {now.pieces.size} cleared pieces are back."
   }
 
-  position = now.pieces.find_where(piece => not was.pieces.has(piece)) else panic("every step changes the layout")
+  position = now.pieces.find_where(piece => not was.pieces.has(piece))
+    else panic("every step changes the layout")
   "Undone: {piece_name(now, position)} is back."
 }
 

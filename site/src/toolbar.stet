@@ -68,7 +68,10 @@ view UndoButton() {
   }
 
   // A click with no count comes from a key, which doesn't bounce.
-  <button disabled={not hand.can_undo} on.click={if event.click_count == 0 { hand.undo() } else { tap() }}>
+  <button
+    disabled={not hand.can_undo}
+    on.click={if event.click_count == 0 { hand.undo() } else { tap() }}
+  >
     <Icon name={icons.undo_2}/>"Undo"
   </button>
 }

@@ -6,7 +6,14 @@ const playing_time = 8s
 
 // It's kept as the layout is, in plan.stet.
 live inherited = storage.slot("storm", Storm.heavy)
-live saved = storage.slot("storm", @inherited.value, area: :unsent, shows_notice: false, on.outside_change: stop())
+
+live saved = storage.slot(
+  "storm",
+  @inherited.value,
+  area: :unsent,
+  shows_notice: false,
+  on.outside_change: stop(),
+)
 
 var fallen: Rain = 0
 

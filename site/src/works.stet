@@ -23,7 +23,13 @@ view Layer(layout: Layout, kind: Kind) {
 }
 
 pub view Draft(piece: Piece, is_refused: Bool) {
-  <g id="draft" class.refused={is_refused} mask={if is_refused { "none" } else { "url(#off-the-lane)" }}><Shape piece={piece}/></g>
+  <g
+    id="draft"
+    class.refused={is_refused}
+    mask={if is_refused { "none" } else { "url(#off-the-lane)" }}
+  >
+    <Shape piece={piece}/>
+  </g>
 }
 
 pub view Peg(spot: Spot) {
