@@ -80,7 +80,9 @@ The rest is only tested.
 - **All that the page draws and says.** Page tests read back the sentence, figures, bars, tints and
   pieces. They also try cut-off touches, a second finger, double taps, a simulated crash, and storage
   that's full or holds a layout that breaks a rule. Long sessions of building, removing and undoing
-  are compared with a plain list, while another tab changes the layout too.
+  are compared with a plain list, while another tab changes the layout too. The tests can't read
+  pixels, so they check how the lane is masked and what order the marker is drawn in. How those look
+  has only been checked by eye.
 - **That one tap, with or without its bounce, changes the layout once at most.**
 - **That work which wasn't saved is never shown without the warning.** Sessions in which storage
   comes and goes are compared with what a reload shows.
@@ -112,6 +114,7 @@ The rest is only tested.
   that it would go below zero, "Held" would be rounded up by less.
 - A saved layout that breaks a rule isn't loaded at all, and the page says so until the next save.
   Its text is then kept under the key "layout.unread".
+- A tab with unsaved work keeps it when another tab saves, and its own next save replaces the other's.
 - A second tap within 0.4 seconds and 4 m of the first is taken for a glove's bounce, and ignored.
   So is a tap on Undo within 0.4 seconds of the last one that counted. The Undo key never is, and
   nor is Enter on that button.
@@ -126,7 +129,7 @@ It's all in site/src, and each list is in the order to read it.
 | Rules, with no vars or views | geometry, grid, terrain, pieces, layout, earthworks, drainage, survey, runoff, forecast |
 | Words, shapes and gestures, also pure | figures, report, frame, outlines, paths, streams, gesture |
 | State | plan, weather, hand, keyboard |
-| Views | app, site_map, scenery, tints, water, works, signs, toolbar, panels, job_list, help |
+| Views | app, site_map, scenery, tints, water, works, signs, toolbar, unsaved, panels, job_list, help |
 
 The claims about the whole page are at the top of app.stet, and proofs/ has the lemmas about lines.
 
