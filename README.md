@@ -25,8 +25,23 @@ Chromium, with simulated touches. Nobody has yet tried it in real sun or a real 
 - **Read a trap's tag** for how full it is. Where traps share a pond, the deepest names it and has
   the gauge, and the others read like "with T1".
 - **Remove** and **Undo** take pieces back, and the strip under the map says what was undone.
-- The **job list** is for the digger's driver. Its **Clear the site** asks first, saying how many
-  pieces would go. Closing the question keeps them, and it closes if another tab changes them.
+- The **job list** is for the digger's driver. On a tablet, the whole site stays in view beside it.
+  - **Where and how deep.** Each job gives its pegs: a trap's center, or a line's ends, a ditch's
+    upper end first. They're measured from the nearer fence each way, and a tie goes to north, which
+    the map marks. Heights and depths are centimeters from the bare ground, rounded up, as if the
+    piece were alone.
+  - **What first.** Starting from what's dug, the next job is the one that most cuts the liters
+    leaving the site per minute, over the whole storm. Ties go to the earlier placed. With over 20
+    to dig, they're in the order of placing, and the list says so. Each shows when it's finished,
+    what would leave if work stopped there, and "Makes it worse" if that's more than before it.
+  - **Dug** ticks a job off, in any order, or takes the tick back. Each is a step for Undo, and is
+    saved with the layout. Dug jobs come last, in the order of placing.
+  - **Clear the site** asks first, saying how many undug pieces would go, and takes no others.
+    Closing the question keeps them, and it closes if another tab changes them.
+- **Dug is dug.** A dug piece is never removed or cleared until its tick is taken back.
+- **As dug** shows the water of just the dug pieces, under the names that they have in the whole
+  plan. It picks Raindrop, and any other tool returns to **Whole plan**, in which the page always
+  opens. The job list and the digger's time read the same in both.
 - **Pick a storm,** and **Watch it rain** to see the traps fill and spill.
 
 The layout and the storm are saved in the browser, and outlast a crash. If a save fails, he can
@@ -95,6 +110,8 @@ The rest is only tested.
 - A berm is 45 cm high everywhere, so a trickle can cross it on steep ground. The ground falls that
   steeply near (93, 3), near (37, 13) and around the stockpile at (87, 28), in meters east and south
   of the north-west corner.
+- The job list's order looks only one job ahead. So it can miss two jobs that only pay off together,
+  and isn't always the best order for the whole afternoon.
 - There's no Redo, and Undo's history isn't saved.
 - The tags of crowded pieces may overlap.
 - A glove's bounce is taken to come within 0.4 seconds, which is untried with a real glove.
