@@ -1,6 +1,7 @@
 // What the pieces do to the ground. That's all they do, and the water then finds its own way.
 import ./grid { Patch }
 import ./layout { Layout }
+import ./pieces { Piece }
 import ./terrain { natural_ground }
 
 // These are in millimeters, as the ground is.
@@ -42,6 +43,23 @@ pub fn ground_with(layout: Layout) -> List<Int> {
   ground
 }
 
+// How far a piece would raise or lower each patch of the bare ground, if it were alone.
+pub fn changes_by(piece: Piece) -> List<Int> {
+  var ground = copy natural_ground
+  match piece.kind() {
+    :berm => heap_up(edit ground, piece.footprint())
+    :ditch => cut_ditch(edit ground, piece.footprint())
+    :trap => dig_trap(edit ground, piece.footprint())
+  }
+
+  grid.all_patches.map(patch => ground[patch] - natural_ground[patch])
+}
+
+// A ditch whose ends are level falls from its first.
+pub fn is_upper_end(first: Patch, last: Patch) -> Bool {
+  natural_ground[first] >= natural_ground[last]
+}
+
 spec fn differs_only_at(patches: [Patch], was: [Int], now: [Int]) -> Bool {
   now.size == was.size and every patch: Patch {
     patch >= now.size or patches.has(patch) or now[patch] == was[patch]
@@ -60,7 +78,7 @@ fn cut_ditch(edit ground: List<Int>, patches: [Patch]) {
   claim differs_only_at(patches, old ground, ground)
 
   last = patches.size - 1
-  runs_forward = natural_ground[patches[0]] >= natural_ground[patches[last]]
+  runs_forward = is_upper_end(patches[0], patches[last])
   var bed = Int.max_value()
   for step in 0..patches.size {
     patch = patches[if runs_forward { step } else { last - step }]

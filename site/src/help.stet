@@ -29,7 +29,7 @@ pub view Help(on.close) {
       "Bare soil soaks up the first {Surface.soil.soaks_first} mm and sheds {Surface.soil.sheds_percent}% of the rest. "
       "The road soaks up {Surface.road.soaks_first} mm and sheds {Surface.road.sheds_percent}%. "
       "A berm is {earthworks.berm_height / 10} cm high, a ditch is at least {earthworks.ditch_depth / 10} cm deep, "
-      "and a trap is {earthworks.trap_depth / 10} cm deep. "
+      "and a trap is {earthworks.trap_depth / 10} cm deep at the lowest point of its rim. "
       "Nothing washes out or silts up, and no water comes in from next door."
     </Topic>
     <Topic title="What may look odd">

@@ -50,7 +50,8 @@ pub view JobList(forecast: Forecast, on.close) {
         <li>
           <div>
             <h3>"{name}: {report.size_and_time(piece)}"</h3>
-            <p>"{report.whereabouts(piece)}. {report.performance(forecast, position)}"</p>
+            for peg in report.pegs(piece) { <p>{peg}</p> }
+            <p>"{report.height_or_depth(piece)} {report.performance(forecast, position)}"</p>
           </div>
           <button aria-label="Remove {name}" on.click={if event.click_count < 2 { remove(piece) }}>
             <Icon name={icons.trash}/>

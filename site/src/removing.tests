@@ -61,8 +61,11 @@ test "the job list says where each piece goes and what it does, and can remove i
   drag(tab, 27, 3, 27, 9)
   tab.click("Job list")
   expect tab.texts(css("#jobs li, #job-total")) == [
-    "Trap 1: 6 × 6 m, 35 min South-east. Holds 28.8 m³ and spills 10.6 m³.",
-    "Berm 1: 6 m, 3 min North-west. Holds no water of its own.",
+    "Trap 1: 6 × 6 m, 35 min Center: 5 m from the east fence, 7 m from the south. "
+      + "107 cm deep at its center. Holds 28.8 m³ and spills 10.6 m³.",
+    "Berm 1: 6 m, 3 min One end: 27 m from the west fence, 3 m from the north. "
+      + "Other end: 27 m from the west fence, 9 m from the north. "
+      + "45 cm high. Holds no water of its own.",
     "That’s 38 min of the digger’s 4 h.",
   ]
   tab.double_click("Remove Trap 1")

@@ -3,7 +3,7 @@ import ./drainage { Pond }
 import ./earthworks
 import ./figures { show_liters, show_tenths, tenths }
 import ./forecast { Forecast }
-import ./grid { Patch }
+import ./grid { Patch, Spot }
 import ./layout { Layout, Refusal, shortest_line_meters }
 import ./pieces { Piece }
 import ./terrain { Exit }
@@ -73,16 +73,41 @@ pub fn size_and_time(piece: Piece) -> Text {
   "{size}, {duration(piece.minutes())}"
 }
 
-const ninths = [
-  ["North-west", "North", "North-east"],
-  ["West", "Middle", "East"],
-  ["South-west", "South", "South-east"],
-]
+// Where the driver sets out a piece, with a line for each peg.
+pub fn pegs(piece: Piece) -> List<Text> {
+  (from, to) = piece.ends()
+  match piece.kind() {
+    :trap => ["Center: {from_fences(from)}."]
+    :berm => ["One end: {from_fences(from)}.", "Other end: {from_fences(to)}."]
+    :ditch => {
+      runs_forward = earthworks.is_upper_end(from.patch(), to.patch())
+      (upper, lower) = if runs_forward { (from, to) } else { (to, from) }
+      ["Upper end: {from_fences(upper)}.", "Lower end: {from_fences(lower)}."]
+    }
+  }
+}
 
-pub fn whereabouts(piece: Piece) -> Text {
-  [from, to] = piece.line()
-  middle = grid.Spot.nearest(from.toward(to, 0.5))
-  ninths[(middle.row - 1) * 3 / grid.site_rows][(middle.column - 1) * 3 / grid.site_columns]
+fn from_fences(spot: Spot) -> Text {
+  across = from_nearer(spot.center().x, grid.site_width, "west", "east")
+  "{across} fence, {from_nearer(spot.center().y, grid.site_height, "north", "south")}"
+}
+
+// `meters` is from the first of two fences that are `span` apart, and a tie goes to that one.
+fn from_nearer(meters: F64, span: F64, first: Str, second: Str) -> Text {
+  (away, fence) = if meters <= span - meters { (meters, first) } else { (span - meters, second) }
+  "{away.to_fixed(0)} m from the {fence}"
+}
+
+pub fn height_or_depth(piece: Piece) -> Text {
+  changes = earthworks.changes_by(piece).map(millimeters => millimeters.abs().ceil_div(10))
+  along = piece.footprint().map(patch => changes[patch]).sorted()
+  (least, most) = (along[0], along[along.size - 1])
+  match piece {
+    :berm(_, _) => "{most} cm high."
+    :ditch(_, _) if least == most => "{most} cm deep."
+    :ditch(_, _) => "{least} to {most} cm deep."
+    :trap(center) => "{changes[center.patch()]} cm deep at its center."
+  }
 }
 
 // What the ponds that are named after a piece do with their water. A spill from one of them into

@@ -13,6 +13,12 @@ pub fn berm(x1: F64, y1: F64, x2: F64, y2: F64) -> Piece { :berm(spot(x1, y1), s
 pub fn ditch(x1: F64, y1: F64, x2: F64, y2: F64) -> Piece { :ditch(spot(x1, y1), spot(x2, y2)) }
 pub fn trap(x: F64, y: F64) -> Piece { pieces.trap_near(spot(x, y)) }
 
+// A trap for each exit, and then berms along the fences below them.
+pub const full_plan: List<Piece> = [
+  trap(93, 61), trap(27, 63), trap(5, 25), trap(95, 11),
+  berm(99, 51, 99, 69), berm(99, 69, 65, 69), berm(5, 69, 49, 69), berm(1, 9, 1, 45),
+]
+
 pub fn layout_of(wanted: [Piece]) -> Layout {
   layout = layout_trying(wanted)
   if layout.pieces != wanted { panic("one of the test's pieces was refused") }

@@ -21,3 +21,6 @@ text { text-anchor: middle; dominant-baseline: central; font-weight: 700; }
 
 .fence { stroke: var(--ink); stroke-width: 0.6; }
 .scale { stroke: var(--ink); stroke-width: 0.3; }
+
+#north circle { fill: white; stroke: var(--ink); stroke-width: 0.4; }
+#north path, #north text { fill: var(--ink); font-size: 4px; }

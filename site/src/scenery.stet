@@ -107,3 +107,11 @@ pub view Fence() {
   <path class="scale" d="M 0,71.6 v 1 h 10 v -1"/>
   <text class="height" x="-4" y="72">"10 m"</text>
 }
+
+pub view NorthArrow() {
+  <g id="north" transform="translate(110 6)">
+    <circle r="5"/>
+    <path d="M 0,-4.2 l 2,4.2 l -2,-1 l -2,1 Z"/>
+    <text y="2.2">"N"</text>
+  </g>
+}

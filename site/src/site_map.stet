@@ -56,6 +56,7 @@ view Drawing(forecast: Forecast) {
     </g>
     <scenery.Road/>
     <scenery.Fence/>
+    <scenery.NorthArrow/>
     <water.Streams forecast={forecast}/>
     <works.Works layout={plan.current}><water.Ponds forecast={forecast}/></works.Works>
     if hand.draft is some(piece) {
