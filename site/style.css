@@ -58,3 +58,27 @@ dialog header :is(h2, button) { flex: none; }
 dialog.confirm { margin-top: 6rem; padding: 12px; }
 .confirm-buttons { display: grid; grid-template-columns: 1fr 1fr; gap: 24px; margin-top: 8px; }
 .confirm-buttons .danger { background: var(--alarm); color: white; }
+
+/* On anything bigger than a phone, the job list takes the controls' place, and the map makes room. */
+@media (width >= 560px) and (height >= 480px) {
+  :root { --jobs-width: min(30rem, 46vw); --jobs-height: 46dvh; }
+  :root main.beside-jobs { grid-template: "headline" auto "map" minmax(0, 1fr) "prompt" auto / minmax(0, 1fr); min-height: 0; }
+  :root main.beside-jobs > :is(aside, .tools) { display: none; }
+  #job-list { box-shadow: none; }
+  #job-list::backdrop { background: none; backdrop-filter: none; }
+
+  @media (orientation: landscape) {
+    :root main.beside-jobs { width: calc(100% - var(--jobs-width)); height: 100dvh; }
+    #job-list { width: var(--jobs-width); }
+  }
+
+  @media (orientation: portrait) {
+    :root main.beside-jobs { height: calc(100dvh - var(--jobs-height)); }
+
+    /* The sheet sets its own height and margins, in its style attribute. */
+    #job-list { width: 100%; max-width: none; height: var(--jobs-height) !important; margin: auto 0 0 !important; padding-top: 0; }
+
+    /* "Close" goes on the left, since its bounce would land on Undo at the right. */
+    #job-list header { top: 0; flex-direction: row-reverse; padding-block: 6px; }
+  }
+}

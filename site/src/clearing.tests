@@ -12,6 +12,7 @@ test "clearing the site asks first, and can still be undone" {
   dig(tab, four_traps)
   (before, saved) = (readings(tab), tab.stored(:unsent, "layout"))
   tab.click("Job list")
+  tab.hover("Clear the site")
   button = tab.bounding_box("Clear the site")
   tap_middle_of(tab, button)
   wait(150ms)

@@ -38,7 +38,7 @@ pub view JobList(forecast: Forecast, on.close) {
     ask_to_clear.stop()
   }
 
-  <dialog.Sheet side={:right} aria-label="Job list" on.close={on.close()}>
+  <dialog.Sheet side={:right} id="job-list" aria-label="Job list" on.close={on.close()}>
     <header>
       <h2>"Job list"</h2>
       <UnsavedWarning/>
