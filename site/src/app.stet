@@ -28,7 +28,7 @@ claim never uses plan.clear except [hand.clear]
 claim never uses plan.undo_last except [hand.undo]
 
 // No control clears the site without asking, and getting a yes.
-claim before plan.clear() { dialog.confirm returned true }
+claim before plan.clear(_) { dialog.confirm returned true }
 
 type Sheet = jobs | help
 

@@ -2,6 +2,7 @@
 import json
 import test_tabs { BoundingBox, BrowserTab, css, open_tab }
 import ./geometry { Point }
+import ./layout { Layout }
 import ./pieces { Piece }
 import ./samples
 import ./terrain { Exit }
@@ -113,9 +114,13 @@ pub fn dig(tab: BrowserTab, places: [Point]) {
 
 pub fn leaving(tab: BrowserTab) -> Text { tab.texts(css("#account dd"))[2] }
 
-// The page hears of this as it would of another tab's save.
-pub fn store_pieces(tab: BrowserTab, wanted: [Piece]) {
-  tab.store(:unsent, "layout", json.encode(samples.layout_of(wanted)))
+// The page hears of this as it would of another tab's save, unless it's asleep.
+pub fn store_pieces(tab: BrowserTab, wanted: [Piece], dug: [Piece] = [], is_heard: Bool = true) {
+  tab.store(:unsent, "layout", json.encode(samples.partly_dug(wanted, dug)), is_heard: is_heard)
+}
+
+pub fn saved_layout(tab: BrowserTab) -> Layout? {
+  json.try_decode<Layout>(try tab.stored(:unsent, "layout"))
 }
 
 pub fn store_berms(tab: BrowserTab, count: Int) {

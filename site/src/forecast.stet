@@ -89,5 +89,6 @@ pub proof fn removal_leaves_no_trace(
   require position <= never_had_it.pieces.size
   require layout.pieces
     == never_had_it.pieces[..position] + [piece] + never_had_it.pieces[position..]
+  require layout.dug == never_had_it.dug and not layout.dug.has(piece)
   claim Forecast(layout.without(piece), rain) == Forecast(never_had_it, rain)
 }

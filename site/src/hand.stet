@@ -140,15 +140,19 @@ pub fn remove(piece: Piece) {
   claim plan.remove(piece) called
   claim never uses Storage.set except [plan.remove]
 
-  plan.remove(piece)
+  plan.remove(piece) catch dug {
+    name = report.piece_name(plan.current, dug.position)
+    return refuse("{name} is already dug. Nothing was changed.")
+  }
+
   freed = report.duration(piece.minutes())
   @notice = Notice { text: "{piece.kind().label} removed, which frees {freed}." }
 }
 
-pub fn clear() {
+pub fn clear(counted: [Piece]) {
   let_go()
-  plan.clear()
-  @notice = Notice { text: "The site is bare again. Undo brings it all back." }
+  taken = plan.clear(counted)
+  @notice = Notice { text: report.cleared(taken, plan.current) }
 }
 
 // A line that's half laid is the first thing to go.

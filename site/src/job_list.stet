@@ -10,8 +10,9 @@ import ./report
 import ./unsaved { UnsavedWarning }
 
 pub view JobList(forecast: Forecast, on.close) {
-  live jobs = forecast.layout.pieces
-  live used = afternoon_minutes - forecast.layout.minutes_left()
+  live layout = forecast.layout
+  live jobs = @layout.pieces
+  live used = afternoon_minutes - @layout.minutes_left()
 
   // The next row moves up under a double tap, and mustn't go too. The browser only counts some of
   // those as double clicks.
@@ -25,15 +26,16 @@ pub view JobList(forecast: Forecast, on.close) {
   action ask_to_clear() {
     skip if running
 
-    question = "Clear {@jobs.size.with_noun("piece", "pieces")}?"
+    counted = @layout.undug()
+    question = "Clear {counted.size.with_noun("piece", "pieces")}?"
     if await dialog.confirm(question, accept: "Clear", decline: "Keep them", is_destructive: true) {
-      hand.clear()
+      hand.clear(counted)
     }
   }
 
-  // If another tab changes the pieces, the question is no longer about them.
+  // If another tab changes the pieces or their ticks, the question is no longer about them.
   task withdraw_question {
-    restart on @jobs
+    restart on @layout
 
     ask_to_clear.stop()
   }
@@ -46,14 +48,14 @@ pub view JobList(forecast: Forecast, on.close) {
     </header>
     <ul id="jobs" tabindex="-1">
       for position, piece in @jobs key position {
-        name = report.piece_name(forecast.layout, position)
+        name = report.piece_name(@layout, position)
         <li>
           <div>
             <h3>"{name}: {report.size_and_time(piece)}"</h3>
             for peg in report.pegs(piece) { <p>{peg}</p> }
             <p>"{report.height_or_depth(piece)} {report.performance(forecast, position)}"</p>
           </div>
-          <button aria-label="Remove {name}" on.click={if event.click_count < 2 { remove(piece) }}>
+          <button aria-label="Remove {name}" disabled={@layout.dug.has(piece)} on.click={if event.click_count < 2 { remove(piece) }}>
             <Icon name={icons.trash}/>
           </button>
         </li>
@@ -65,6 +67,8 @@ pub view JobList(forecast: Forecast, on.close) {
       <p id="job-total">
         "That’s {report.duration(@used)} of the digger’s {report.duration(afternoon_minutes)}."
       </p>
+    }
+    if not @layout.undug().is_empty() {
       <button on.click={ask_to_clear()}>"Clear the site"</button>
     }
   </dialog.Sheet>

@@ -8,11 +8,12 @@ pub const afternoon_minutes = 240
 pub const shortest_line_meters = 4
 
 pub type Refusal = blocks_road | too_short | already_there | out_of_time(needed: Int, left: Int)
+pub data AlreadyDug { position: Int }
 
-// A layout is only its pieces. It has no ids, totals or dug ground that could remember one that
-// has been removed. Saved text is tested against these claims as it's read, so they have to rule
-// out all that `place` refuses.
-pub type Layout { pub readonly pieces: List<Piece> }
+// A layout is only its pieces, and which of them are ticked as dug. It has no ids, totals or ground
+// that could remember one that has been removed. Saved text is tested against these claims as it's
+// read, so they have to rule out all that `place` refuses.
+pub type Layout { pub readonly pieces: List<Piece>, pub readonly dug: List<Piece> = [] }
   claim every piece in @pieces { not touches_road(piece) }
   claim every piece in @pieces { not is_too_short(piece) }
   claim @pieces.sum(piece => piece.minutes()) <= afternoon_minutes
@@ -22,10 +23,12 @@ pub type Layout { pub readonly pieces: List<Piece> }
   claim every later in 0..@pieces.size {
     every earlier in 0..later { not repeats(@pieces[later], @pieces[earlier]) }
   }
+  // allow(slow-guard): The pieces are few, as above.
+  claim every piece in @dug { @pieces.has(piece) }
 
 pub Layout is Json
 
-pub fn Layout.new() -> Layout { Layout { pieces: [] } }
+pub fn Layout.new() -> Layout { Layout { pieces: [], dug: [] } }
 
 pub fn touches_road(piece: Piece) -> Bool {
   // No piece is refused for the road unless it really reaches it.
@@ -94,6 +97,7 @@ pub fn Layout.refusal(self, piece: Piece) -> Refusal? {
 pub fn Layout.place(edit self, piece: Piece) fails Refusal {
   claim succeeds == old @has_room_for(piece)
   claim if fails { identical(self, old self) } else { @pieces == old @pieces + [piece] }
+  claim @dug == old @dug
 
   if @refusal(piece) is some(reason) { fail reason }
   @pieces.push(piece)
@@ -101,7 +105,9 @@ pub fn Layout.place(edit self, piece: Piece) fails Refusal {
 
 pub fn Layout.remove(edit self, position: Int) {
   require 0 <= position < @pieces.size
+  proved require not @dug.has(@pieces[position])
   claim @pieces == (old @pieces)[..position] + (old @pieces)[position + 1..]
+  claim @dug == old @dug
 
   _ = @pieces.remove(position)
 }
@@ -110,7 +116,8 @@ pub spec fn Layout.all_but(self, gone: Piece) -> [Piece] { @pieces.filter(piece 
 
 // The page removes a piece by what it is, which works since no two are alike.
 pub fn Layout.without(self, piece: Piece) -> Layout {
-  claim result.pieces == @all_but(piece)
+  proved require not @dug.has(piece)
+  claim result.pieces == @all_but(piece) and result.dug == @dug
 
   var rest = copy self
   if @pieces.find(piece) is some(position) {
@@ -125,11 +132,43 @@ pub fn Layout.without(self, piece: Piece) -> Layout {
   rest
 }
 
-// It has gained a piece that there was room for, lost one piece, or been cleared.
+// Ticks a piece, or takes its tick back.
+pub fn Layout.marked(self, piece: Piece, is_dug: Bool) -> Layout {
+  claim result.pieces == @pieces
+  claim every other in @pieces {
+    result.dug.has(other) == if other == piece { is_dug } else { @dug.has(other) }
+  }
+
+  dug = @pieces.filter(other => if other == piece { is_dug } else { @dug.has(other) })
+  Layout { pieces: @pieces, dug }
+}
+
+pub fn Layout.undug(self) -> List<Piece> { @pieces.filter(piece => not @dug.has(piece)) }
+
+// Takes the pieces that he was asked about, except any that have been dug since.
+pub fn Layout.cleared_of(self, counted: [Piece]) -> Layout {
+  claim every piece: Piece {
+    result.pieces.has(piece) == (@pieces.has(piece) and (@dug.has(piece) or not counted.has(piece)))
+  }
+
+  claim result.dug == @dug
+
+  kept = @only(@pieces.filter(piece => @dug.has(piece) or not counted.has(piece)))
+  Layout { pieces: kept.pieces, dug: @dug }
+}
+
+// A layout of just these pieces, in the order of placing, with nothing ticked.
+pub fn Layout.only(self, wanted: [Piece]) -> Layout {
+  claim result.pieces == @pieces.filter(piece => wanted.has(piece)) and result.dug.is_empty()
+
+  Layout { pieces: @pieces.filter(piece => wanted.has(piece)), dug: [] }
+}
+
+// It has gained a piece that there was room for, or lost some pieces.
 pub spec fn Layout.is_one_change_from(self, was: Layout) -> Bool {
+  if @dug != was.dug { return false }
   (@pieces.last() is some(added) and was.has_room_for(added) and @pieces == was.pieces + [added])
-    or (any gone in was.pieces { @pieces == was.all_but(gone) })
-    or (@pieces.is_empty() and not was.pieces.is_empty())
+    or (@pieces != was.pieces and @pieces == was.pieces.filter(piece => @pieces.has(piece)))
 }
 
 // Each kind is numbered from 1, in the order of placing.

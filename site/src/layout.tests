@@ -103,3 +103,14 @@ test "saved pieces are read exactly when they could have been placed" (
     layout.place(piece) catch _ { continue }
   }
 }
+
+test "ticks read back as they were saved, but not a tick for a piece that isn't there" {
+  layout = samples.partly_dug(samples.full_plan, [trap(5, 25), berm(1, 9, 1, 45)])
+  expect json.try_decode<Layout>(json.encode(layout))?.dug == [trap(5, 25), berm(1, 9, 1, 45)]
+  expect not is_read(`[],"dug":` + json.encode([trap(5, 25)]))
+}
+
+test "a save from before there were ticks opens with none" {
+  expect json.try_decode<Layout>(`{"pieces":[{"trap":{"column":3,"row":13}}]}`)
+    == Layout { pieces: [trap(5, 25)], dug: [] }
+}

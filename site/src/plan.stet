@@ -1,7 +1,7 @@
 // The foreman's layout, which is saved in the browser, and the steps that he can undo.
 import storage
 import extra/undo { History }
-import ./layout { Layout, Refusal }
+import ./layout { AlreadyDug, Layout, Refusal }
 import ./pieces { Piece }
 
 var history = History<Layout>.new()
@@ -35,18 +35,30 @@ pub fn place(piece: Piece) fails Refusal {
   save(was, layout)
 }
 
-// Another tab may have removed the piece already.
-pub fn remove(piece: Piece) {
-  claim (any save(was, now) returned _ { now.pieces == was.all_but(piece) })
-    or (any latest returned was { not was.pieces.has(piece) })
+// Another tab may have removed the piece already, or ticked it.
+pub fn remove(piece: Piece) fails AlreadyDug {
+  claim any latest returned was { fails == was.dug.has(piece) }
+  claim if fails {
+    save never called
+  } else {
+    (any save(was, now) returned _ { now.pieces == was.all_but(piece) })
+      or (any latest returned was { not was.pieces.has(piece) })
+  }
 
   was = latest()
-  if was.pieces.has(piece) { save(was, was.without(piece)) }
+  position = was.pieces.find(piece) else return
+  if was.dug.has(piece) { fail AlreadyDug { position } }
+  save(was, was.without(piece))
 }
 
-pub fn clear() {
+// Returns how many pieces went.
+pub fn clear(counted: [Piece]) -> Int {
+  claim before save(was, now) { now == was.cleared_of(counted) }
+
   was = latest()
-  if not was.pieces.is_empty() { save(was, Layout()) }
+  now = was.cleared_of(counted)
+  if now != was { save(was, now) }
+  was.pieces.size - now.pieces.size
 }
 
 // Returns the layout that was taken back, if there was a step to undo.
@@ -67,6 +79,9 @@ fn latest() -> Layout {
 fn save(was: Layout, now: Layout) {
   // So a refused piece is never saved, and Undo never has a step that does nothing.
   proved require now.is_one_change_from(was)
+
+  // Dug is dug, whichever tab ticked it.
+  proved require every piece in was.dug { now.pieces.has(piece) }
 
   @history.record(was)
   @saved.set(now)

@@ -52,15 +52,20 @@ pub fn piece_name(layout: Layout, position: Int) -> Text {
   "{layout.pieces[position].kind().label} {layout.number_of(position)}"
 }
 
+pub fn cleared(taken: Int, left: Layout) -> Text {
+  if taken == 0 { return "Those pieces are already dug or gone. Nothing was changed." }
+  if left.pieces.is_empty() { return "The site is bare again. Undo brings it all back." }
+  "Cleared {taken.with_noun("piece", "pieces")}, and kept {left.pieces.size}. Undo brings it all back."
+}
+
 // What an Undo did. Each piece has its name from the layout that it's in.
 pub fn undone(was: Layout, now: Layout) -> Text {
   if was.pieces.find_where(piece => not now.pieces.has(piece)) is some(position) {
     return "Undone: {piece_name(was, position)} is taken out."
   }
 
-  if was.pieces.is_empty() and now.pieces.size > 1 {
-    return "Undone: the {now.pieces.size} cleared pieces are back."
-  }
+  restored = now.pieces.size - was.pieces.size
+  if restored > 1 { return "Undone: the {restored} cleared pieces are back." }
 
   position = now.pieces.find_where(piece => not was.pieces.has(piece))
     else panic("every step changes the layout")

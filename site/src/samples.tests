@@ -25,6 +25,12 @@ pub fn layout_of(wanted: [Piece]) -> Layout {
   layout
 }
 
+pub fn partly_dug(wanted: [Piece], dug: [Piece]) -> Layout {
+  var layout = layout_of(wanted)
+  for piece in dug { layout = layout.marked(piece, true) }
+  layout
+}
+
 // Places each piece in turn, and leaves out those that are refused.
 pub fn layout_trying(wanted: [Piece]) -> Layout {
   var layout = Layout()

@@ -125,7 +125,7 @@ test "a change that this tab slept through survives each thing that it does, and
     "remove" => remove(tab, edit model, jobs[0])
     else => {
       for button in ["Job list", "Clear the site", "Clear", "Close"] { tab.click(button) }
-      if not model.built.is_empty() { model.change_to([]) }
+      if model.built.has(jobs[0]) { model.change_to(model.built.filter(job => job != jobs[0])) }
     }
   }
 

@@ -1,0 +1,50 @@
+// Page tests that a dug piece stays.
+import test_tabs { css }
+import ./driving { Held, open_tablet, prompt, saved_layout, store_pieces, tags, touch }
+import ./samples { berm, full_plan, partly_dug, trap }
+
+with test_tabs
+
+const traps = full_plan.filter(piece => piece is :trap(_))
+const trap_3 = trap(5, 25)
+
+test "a tab that slept through a tick can't remove that piece, or clear what it didn't count" {
+  set_time_limit(120s)
+  tab = open_tablet(each(Held.wide, :tall))
+  store_pieces(tab, traps)
+  unseen = berm(1, 9, 1, 45)
+  store_pieces(tab, traps + [unseen], dug: [trap_3], is_heard: false)
+  buttons: List<Text> =
+    each(["Remove"], ["Job list", "Remove Trap 3"], ["Job list", "Clear the site"])
+  for button in buttons { tab.click(button) }
+  if buttons.has("Remove") { touch(tab, 5, 25) }
+  if buttons.has("Clear the site") {
+    expect tab.is_visible("Clear 4 pieces?")
+    tab.click("Clear")
+    expect saved_layout(tab) == partly_dug([trap_3, unseen], [trap_3])
+    expect prompt(tab) == "Cleared 3 pieces, and kept 2. Undo brings it all back."
+  } else {
+    expect saved_layout(tab) == partly_dug(traps + [unseen], [trap_3])
+    expect prompt(tab) == "Trap 3 is already dug. Nothing was changed."
+  }
+}
+
+test "if all that it counted has been dug since, Clear changes nothing and says so" {
+  tab = open_tablet(:wide)
+  store_pieces(tab, traps)
+  for button in ["Job list", "Clear the site"] { tab.click(button) }
+  store_pieces(tab, traps, dug: traps, is_heard: false)
+  for button in ["Clear", "Close"] { tab.click(button) }
+  expect prompt(tab) == "Those pieces are already dug or gone. Nothing was changed."
+  expect tags(tab).size == 4 and tab.is_disabled("Undo")
+}
+
+test "the question goes if another tab ticks a piece" {
+  tab = open_tablet(:wide)
+  store_pieces(tab, traps)
+  for button in ["Job list", "Clear the site"] { tab.click(button) }
+  store_pieces(tab, traps, dug: [trap_3])
+  expect tab.count(css("dialog.confirm")) == 0
+  tab.click("Clear the site")
+  expect tab.is_visible("Clear 3 pieces?")
+}
