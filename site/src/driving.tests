@@ -126,3 +126,8 @@ pub fn saved_layout(tab: BrowserTab) -> Layout? {
 pub fn store_berms(tab: BrowserTab, count: Int) {
   store_pieces(tab, List.filled_by(count, i => samples.berm(1, F64(1 + 2 * i), 5, F64(1 + 2 * i))))
 }
+
+// Ticks a job, or takes its tick back, and returns to the map.
+pub fn tick(tab: BrowserTab, name: Str) {
+  for button in ["Job list", "Dug: {name}", "Close"] { tab.click(button) }
+}

@@ -1,12 +1,50 @@
 // Page tests that a dug piece stays.
 import test_tabs { css }
-import ./driving { Held, open_tablet, prompt, saved_layout, store_pieces, tags, touch }
+import ./driving {
+  Held, dig, four_traps, leaving, open_tablet, prompt, readings, saved_layout, store_pieces, tags,
+  tick, touch,
+}
 import ./samples { berm, full_plan, partly_dug, trap }
 
 with test_tabs
 
 const traps = full_plan.filter(piece => piece is :trap(_))
 const trap_3 = trap(5, 25)
+
+test "removing a dug piece is refused, and adds no step to Undo" {
+  set_time_limit(120s)
+  tab = open_tablet(each(Held.wide, :tall))
+  dig(tab, four_traps)
+  tick(tab, "Trap 3")
+  tab.click("Remove")
+  touch(tab, 5, 25)
+  expect prompt(tab) == "Trap 3 is already dug. Nothing was changed."
+  expect saved_layout(tab) == partly_dug(traps, [trap_3])
+  tab.click("Undo")
+  expect prompt(tab) == "Undone: Trap 3’s tick is taken back."
+  touch(tab, 5, 25)
+  expect tags(tab).size == 3
+}
+
+test "the list can neither remove nor clear a dug piece" {
+  set_time_limit(120s)
+  tab = open_tablet(each(Held.wide, :tall))
+  dig(tab, four_traps)
+  tick(tab, "Trap 3")
+  before = readings(tab)
+  tab.click("Job list")
+  expect tab.is_disabled("Remove Trap 3")
+  tab.click("Clear the site")
+  expect tab.is_visible("Clear 3 pieces?")
+  tab.click("Clear")
+  expect tab.is_checked("Dug: Trap 1") and not tab.is_visible("Clear the site")
+  tab.click("Close")
+  expect saved_layout(tab) == partly_dug([trap_3], [trap_3]) and leaving(tab) == "102.5 m³"
+  expect prompt(tab) == "Cleared 3 pieces, and kept 1. Undo brings it all back."
+  tab.click("Undo")
+  expect prompt(tab) == "Undone: the 3 cleared pieces are back."
+  expect readings(tab) == before and saved_layout(tab) == partly_dug(traps, [trap_3])
+}
 
 test "a tab that slept through a tick can't remove that piece, or clear what it didn't count" {
   set_time_limit(120s)

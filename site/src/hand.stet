@@ -155,6 +155,14 @@ pub fn clear(counted: [Piece]) {
   @notice = Notice { text: report.cleared(taken, plan.current) }
 }
 
+pub fn mark(piece: Piece, is_dug: Bool) {
+  plan.mark(piece, is_dug)
+  position = plan.current.pieces.find(piece)
+    else return refuse("Another tab has removed that piece. Nothing was changed.")
+  name = report.piece_name(plan.current, position)
+  @notice = Notice { text: if is_dug { "{name} is ticked as dug." } else { "{name} is still to dig." } }
+}
+
 // A line that's half laid is the first thing to go.
 pub fn undo() {
   is_half_laid = @peg is not none or @draft is not none

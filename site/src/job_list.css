@@ -2,3 +2,6 @@ ul { margin: 0 0 16px; padding: 0; list-style: none; }
 li { display: flex; align-items: center; justify-content: space-between; gap: 12px; margin: 0; padding: 10px 0; border-bottom: 2px solid var(--ink); }
 li p { margin: 2px 0 0; }
 li button { flex: none; }
+li div { flex: 1; }
+[role="checkbox"] { flex-direction: column; gap: 0; min-height: 72px; }
+[aria-checked="true"] { background: var(--ink); color: var(--signal); }

@@ -19,13 +19,23 @@ pub view JobList(forecast: Forecast, on.close) {
   action remove(piece: Piece) {
     skip if running
 
+    if tick.running { return }
     hand.remove(piece)
+    await sleep(gesture.bounce_time)
+  }
+
+  // The rows move under a tick too, so its bounce could land on any of the list's buttons.
+  action tick(piece: Piece, is_dug: Bool) {
+    skip if running
+
+    hand.mark(piece, is_dug)
     await sleep(gesture.bounce_time)
   }
 
   action ask_to_clear() {
     skip if running
 
+    if tick.running { return }
     counted = @layout.undug()
     question = "Clear {counted.size.with_noun("piece", "pieces")}?"
     if await dialog.confirm(question, accept: "Clear", decline: "Keep them", is_destructive: true) {
@@ -49,13 +59,23 @@ pub view JobList(forecast: Forecast, on.close) {
     <ul id="jobs" tabindex="-1">
       for position, piece in @jobs key position {
         name = report.piece_name(@layout, position)
+        is_dug = @layout.dug.has(piece)
         <li>
+          // A click with no count comes from a key, which doesn't bounce.
+          <button
+            role="checkbox"
+            aria-label="Dug: {name}"
+            aria-checked={is_dug}
+            on.click={if event.click_count == 0 { hand.mark(piece, not is_dug) } else { tick(piece, not is_dug) }}
+          >
+            <Icon name={if is_dug { icons.square_check_big } else { icons.square }}/>"Dug"
+          </button>
           <div>
             <h3>"{name}: {report.size_and_time(piece)}"</h3>
             for peg in report.pegs(piece) { <p>{peg}</p> }
             <p>"{report.height_or_depth(piece)} {report.performance(forecast, position)}"</p>
           </div>
-          <button aria-label="Remove {name}" disabled={@layout.dug.has(piece)} on.click={if event.click_count < 2 { remove(piece) }}>
+          <button aria-label="Remove {name}" disabled={is_dug} on.click={if event.click_count < 2 { remove(piece) }}>
             <Icon name={icons.trash}/>
           </button>
         </li>

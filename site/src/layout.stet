@@ -164,9 +164,9 @@ pub fn Layout.only(self, wanted: [Piece]) -> Layout {
   Layout { pieces: @pieces.filter(piece => wanted.has(piece)), dug: [] }
 }
 
-// It has gained a piece that there was room for, or lost some pieces.
+// It has gained a piece that there was room for, lost some pieces, or had its ticks changed.
 pub spec fn Layout.is_one_change_from(self, was: Layout) -> Bool {
-  if @dug != was.dug { return false }
+  if @dug != was.dug { return @pieces == was.pieces }
   (@pieces.last() is some(added) and was.has_room_for(added) and @pieces == was.pieces + [added])
     or (@pieces != was.pieces and @pieces == was.pieces.filter(piece => @pieces.has(piece)))
 }

@@ -61,6 +61,14 @@ pub fn clear(counted: [Piece]) -> Int {
   was.pieces.size - now.pieces.size
 }
 
+// Another tab may have done the same already, or removed the piece.
+pub fn mark(piece: Piece, is_dug: Bool) {
+  claim before save(was, now) { now == was.marked(piece, is_dug) }
+
+  was = latest()
+  if was.pieces.has(piece) and was.dug.has(piece) != is_dug { save(was, was.marked(piece, is_dug)) }
+}
+
 // Returns the layout that was taken back, if there was a step to undo.
 pub fn undo_last() -> Layout? {
   was = latest()

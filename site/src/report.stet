@@ -64,6 +64,14 @@ pub fn undone(was: Layout, now: Layout) -> Text {
     return "Undone: {piece_name(was, position)} is taken out."
   }
 
+  for position, piece in now.pieces {
+    match (was.dug.has(piece), now.dug.has(piece)) {
+      (true, false) => return "Undone: {piece_name(now, position)}’s tick is taken back."
+      (false, true) => return "Undone: {piece_name(now, position)} is ticked as dug again."
+      else => {}
+    }
+  }
+
   restored = now.pieces.size - was.pieces.size
   if restored > 1 { return "Undone: the {restored} cleared pieces are back." }
 

@@ -30,6 +30,9 @@
 .at-top span { top: calc(50% + 2.5cqw); bottom: auto; }
 .gauge.spilling { background: var(--alarm); color: white; }
 
+.dug { position: absolute; top: 55%; left: calc(100% - 0.3em); padding: 0.08em; border: 2px solid var(--ink); border-radius: 50%; background: var(--signal); color: var(--ink); }
+.dug :global(svg) { display: block; width: 0.95em; height: 0.95em; stroke-width: 4.5; }
+
 /* Where tags overlap, a pond's only gauge goes on top. */
 .tag:has(.gauge) { z-index: 1; }
 

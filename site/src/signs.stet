@@ -1,4 +1,5 @@
 // The words that stand on the map. They're HTML, so that they stay readable when the map is small.
+import icons { Icon }
 import ./figures { show_liters }
 import ./forecast { Forecast }
 import ./frame
@@ -65,6 +66,7 @@ pub view PieceTags(forecast: Forecast) {
     at = @places[position]
     <Sign at={at} class="tag" class.at-top={at.y < 6.0}>
       "{short_name(forecast.layout, position)} "
+      if forecast.layout.dug.has(piece) { <DugMark/> }
       if report.pond_in(forecast, piece) is some(pond) {
         maker = report.maker_of(forecast.layout, forecast.drainage.ponds[pond])
         if maker == position {
@@ -77,6 +79,10 @@ pub view PieceTags(forecast: Forecast) {
       }
     </Sign>
   }
+}
+
+view DugMark() {
+  <b class="dug" role="img" aria-label="dug"><Icon name={icons.check}/></b>
 }
 
 // The exits' signs explain the other tints.

@@ -92,7 +92,12 @@ test "a glove that bounces removes just one piece" {
   is_on_map = each(true, false)
   tab.click(if is_on_map { "Remove" } else { "Job list" })
   for _ in 0..2 {
-    if is_on_map { touch(tab, 27, 63) } else { tab.tap(css("#jobs li:first-child button")) }
+    if is_on_map {
+      touch(tab, 27, 63)
+    } else {
+      tab.tap(css("#jobs li:first-child button:last-child"))
+    }
+
     wait(150ms)
   }
 

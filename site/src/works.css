@@ -10,6 +10,9 @@ path { fill: none; stroke-linecap: round; stroke-linejoin: round; }
 .piece-trap .edge { stroke-width: 1.1; }
 .piece-trap .body { stroke: white; stroke-width: 0.25; }
 
+/* A piece's edge is broken until it's dug. */
+.planned .edge { stroke-dasharray: 1.8 1.2; stroke-linecap: butt; }
+
 #draft .body { stroke: var(--signal); }
 #draft.refused .edge, #draft.refused .marks { stroke: white; }
 #draft.refused .body { stroke: var(--alarm); }

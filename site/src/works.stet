@@ -18,7 +18,7 @@ pub view Works(layout: Layout, children: view()) {
 
 view Layer(layout: Layout, kind: Kind) {
   for i, piece in layout.pieces key i {
-    if piece.kind() == kind { <Shape piece={piece}/> }
+    if piece.kind() == kind { <Shape piece={piece} is_planned={not layout.dug.has(piece)}/> }
   }
 }
 
@@ -39,8 +39,8 @@ pub view Peg(spot: Spot) {
   </g>
 }
 
-view Shape(piece: Piece) {
-  <g class="piece-{piece.kind().name}">
+view Shape(piece: Piece, is_planned: Bool = false) {
+  <g class="piece-{piece.kind().name}" class.planned={is_planned}>
     <path class="edge" d={outline(piece)}/>
     <path class="body" d={outline(piece)}/>
     <path class="marks" d={outline(piece)}/>

@@ -1,0 +1,89 @@
+// Page tests of ticking jobs off.
+import test_tabs { css, wait }
+import ./driving {
+  Held, open_tablet, prompt, readings, saved_layout, store_pieces, tap_middle_of, tick,
+}
+import ./samples { ditch, full_plan, partly_dug, trap }
+
+with test_tabs
+
+test "a tick and its bounce tick one job, which is saved, and changes no water or time" {
+  set_time_limit(120s)
+  tab = open_tablet(each(Held.wide, :tall))
+  store_pieces(tab, full_plan)
+  before = readings(tab)
+  tab.click("Job list")
+  wait(1s)
+  tab.hover("Dug: Trap 3")
+  box = tab.bounding_box("Dug: Trap 3")
+  expect box.width >= 64.0 and box.height >= 64.0
+  tap_middle_of(tab, box)
+  wait(150ms)
+  tap_middle_of(tab, box)
+  for _ in 0..2 {
+    expect tab.is_checked("Dug: Trap 3") and tab.count(css("[aria-checked=true]")) == 1
+    tab.click("Close")
+    expect readings(tab) == before and driving.leaving(tab) == "11.1 m³"
+    expect tab.texts(css("#digger")) == ["Digger 34 min left"]
+    tab.reload()
+    tab.click("Job list")
+  }
+}
+
+test "each tick and untick is one step for Undo, and Enter never bounces" {
+  set_time_limit(120s)
+  tab = open_tablet(:wide)
+  store_pieces(tab, full_plan)
+  tick(tab, "Berm 2")
+  tab.click("Job list")
+  tab.press_in("Dug: Trap 3", "enter")
+  tab.press("enter")
+  tab.click("Close")
+  for (said, still_dug) in [
+    ("Trap 3 is ticked as dug again", 2),
+    ("Trap 3’s tick is taken back", 1),
+    ("Berm 2’s tick is taken back", 0),
+  ] {
+    tab.press("ctrl+z")
+    expect prompt(tab) == "Undone: {said}." and tab.count(css(".tag .dug")) == still_dug
+  }
+
+  expect tab.is_disabled("Undo")
+}
+
+test "a dug piece has a tick on its tag, and a planned one has a broken edge" {
+  tab = open_tablet(:wide)
+  store_pieces(tab, full_plan, dug: [full_plan[2], full_plan[4]])
+  expect tab.texts(css(".tag:has(.dug)")) == ["T3 65%", "B1"]
+  expect tab.count(css("#works .planned")) == 6
+  expect driving.strokes(tab, ".piece-berm:not(.planned) .body") == [full_plan[4].line()]
+}
+
+test "with storage full, a tick shows, and so does the warning" {
+  set_time_limit(120s)
+  tab = open_tablet(each(Held.wide, :tall))
+  store_pieces(tab, [ditch(93, 61, 99, 67), trap(93, 61)])
+  tab.set_storage_full(true)
+  for button in ["Job list", "Dug: Trap 1"] { tab.click(button) }
+  expect tab.is_checked("Dug: Trap 1")
+  expect tab.texts(css("dialog .unsaved")) == ["Not saved on this device"]
+}
+
+test "a sleeping tab's tick keeps another's ticks, and doesn't bring back what it removed" {
+  set_time_limit(120s)
+  (first, second) = (trap(93, 61), trap(27, 63))
+  tab = open_tablet(:wide)
+  store_pieces(tab, [first, second])
+  other_tab = each("ticks the other", "ticks it", "removes it")
+  left = [first, second].filter(piece => piece != first or other_tab != "removes it")
+  store_pieces(
+    tab,
+    left,
+    dug: if other_tab == "ticks it" { left } else { [second] },
+    is_heard: false,
+  )
+  tick(tab, "Trap 1")
+  expect saved_layout(tab) == partly_dug(left, left)
+  expect tab.is_enabled("Undo") == (other_tab == "ticks the other")
+  expect prompt(tab).ends_with("Nothing was changed.") == (other_tab == "removes it")
+}
