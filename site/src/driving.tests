@@ -131,3 +131,14 @@ pub fn store_berms(tab: BrowserTab, count: Int) {
 pub fn tick(tab: BrowserTab, name: Str) {
   for button in ["Job list", "Dug: {name}", "Close"] { tab.click(button) }
 }
+
+// Each row of the open job list, like "Trap 1, 35 min, 102.5 m³". A dug job has just its name.
+pub fn listed(tab: BrowserTab) -> List<Text> {
+  var rows = List<Text>()
+  for text in tab.texts(css("#jobs h3, #jobs .stop > *")) {
+    (name, size) = text.cut(':')
+    if size is none { rows[rows.size - 1].add(", {text}") } else { rows.push(name) }
+  }
+
+  rows
+}

@@ -1,17 +1,19 @@
 // The afternoon's jobs, to read out to the digger's driver.
 import icons { Icon }
 import widgets/dialog
+import ./figures { show_tenths }
 import ./forecast { Forecast }
 import ./gesture
 import ./hand
 import ./layout { afternoon_minutes }
 import ./pieces { Piece }
 import ./report
+import ./schedule { Stop }
 import ./unsaved { UnsavedWarning }
 
 pub view JobList(forecast: Forecast, on.close) {
   live layout = forecast.layout
-  live jobs = @layout.pieces
+  live jobs = schedule.jobs(@layout, forecast.rain)
   live used = afternoon_minutes - @layout.minutes_left()
 
   // The next row moves up under a double tap, and mustn't go too. The browser only counts some of
@@ -56,8 +58,13 @@ pub view JobList(forecast: Forecast, on.close) {
       <UnsavedWarning/>
       <button on.click={on.close()}>"Close"</button>
     </header>
+    if schedule.is_in_placing_order(@layout) {
+      <p>"With over {schedule.most_to_order} jobs to dig, they’re in the order of placing."</p>
+    }
     <ul id="jobs" tabindex="-1">
-      for position, piece in @jobs key position {
+      for job in @jobs key job.piece {
+        piece = job.piece
+        position = @layout.pieces.find(piece) else panic("each job is one of the pieces")
         name = report.piece_name(@layout, position)
         is_dug = @layout.dug.has(piece)
         <li>
@@ -66,7 +73,13 @@ pub view JobList(forecast: Forecast, on.close) {
             role="checkbox"
             aria-label="Dug: {name}"
             aria-checked={is_dug}
-            on.click={if event.click_count == 0 { hand.mark(piece, not is_dug) } else { tick(piece, not is_dug) }}
+            on.click={
+              if event.click_count == 0 {
+                hand.mark(piece, not is_dug)
+              } else {
+                tick(piece, not is_dug)
+              }
+            }
           >
             <Icon name={if is_dug { icons.square_check_big } else { icons.square }}/>"Dug"
           </button>
@@ -74,8 +87,13 @@ pub view JobList(forecast: Forecast, on.close) {
             <h3>"{name}: {report.size_and_time(piece)}"</h3>
             for peg in report.pegs(piece) { <p>{peg}</p> }
             <p>"{report.height_or_depth(piece)} {report.performance(forecast, position)}"</p>
+            if job.stop is some(stop) { <IfWorkStops stop={stop}/> }
           </div>
-          <button aria-label="Remove {name}" disabled={is_dug} on.click={if event.click_count < 2 { remove(piece) }}>
+          <button
+            aria-label="Remove {name}"
+            disabled={is_dug}
+            on.click={if event.click_count < 2 { remove(piece) }}
+          >
             <Icon name={icons.trash}/>
           </button>
         </li>
@@ -92,4 +110,12 @@ pub view JobList(forecast: Forecast, on.close) {
       <button on.click={ask_to_clear()}>"Clear the site"</button>
     }
   </dialog.Sheet>
+}
+
+view IfWorkStops(stop: Stop) {
+  <p class="stop">
+    "Finished after " <b>{report.duration(stop.minutes)}</b> ". If work stops there, "
+    <b>{show_tenths(stop.escape.tenths)}</b> " leaves the site. "
+    if stop.is_worse { <strong>"Makes it worse"</strong> }
+  </p>
 }

@@ -1,7 +1,7 @@
 // Page tests of what the job list tells the driver.
 import test_tabs { css, open_tab, wait }
-import ./driving { Held, open_tablet, store_pieces }
-import ./samples { ditch, full_plan }
+import ./driving { Held, listed, open_tablet, store_pieces }
+import ./samples { berm, ditch, full_plan, trap }
 
 with test_tabs
 
@@ -18,7 +18,7 @@ test "each job gives its pegs, and its height or depth" {
     ("Ditch 1", "Upper end: 23 m from the east fence, 35 m from the north. Lower end:"),
     ("Ditch 1", "Lower end: 23 m from the east fence, 13 m from the north. 40 to 113 cm deep."),
   ] {
-    expect tab.texts(css("#jobs li")).any(job => job.starts_with(name) and job.contains(said))
+    expect tab.texts(css("#jobs li > div")).any(job => job.starts_with(name) and job.contains(said))
   }
 
   expect tab.texts(css("#north")) == ["N"]
@@ -44,4 +44,51 @@ test "on a tablet, the whole site and the strip stay in view while the list is o
   expect not tab.bounding_box("Close").overlaps(undo)
   tab.click("Close")
   expect tab.is_focused("Job list") and tab.bounding_box(css("#map")).width == map.width
+}
+
+test "the full plan is listed by what each job cuts per minute, in the chosen storm" {
+  set_time_limit(120s)
+  tab = open_tablet(each(Held.wide, :tall))
+  store_pieces(tab, full_plan)
+  for button in ["Watch it rain", "Job list"] { tab.click(button) }
+  expect listed(tab) == [
+    "Trap 1, 35 min, 102.5 m³",
+    "Berm 1, 44 min, 92.2 m³",
+    "Trap 3, 1 h 19 min, 63.4 m³",
+    "Trap 2, 1 h 54 min, 40.0 m³",
+    "Trap 4, 2 h 29 min, 18.5 m³",
+    "Berm 3, 2 h 51 min, 13.5 m³",
+    "Berm 4, 3 h 9 min, 11.1 m³",
+    "Berm 2, 3 h 26 min, 11.1 m³",
+  ]
+  expect tab.has_text(css("#jobs li:first-child"), "Holds 39.2 m³.")
+  for button in ["Close", "Shower 10 mm", "Job list"] { tab.click(button) }
+  jobs = listed(tab)
+  expect jobs.map(job => job.first_bytes(6))
+    == ["Berm 1", "Berm 4", "Berm 3", "Berm 2", "Trap 4", "Trap 3", "Trap 1", "Trap 2"]
+  expect jobs[0] == "Berm 1, 9 min, 18.2 m³" and jobs[4] == "Trap 4, 1 h 41 min, 2.5 m³"
+}
+
+test "a ditch that drains a trap makes it worse" {
+  set_time_limit(120s)
+  tab = open_tablet(each(Held.wide, :tall))
+  store_pieces(tab, [ditch(93, 61, 99, 67), trap(93, 61)])
+  tab.click("Job list")
+  expect listed(tab) == ["Trap 1, 35 min, 102.5 m³", "Ditch 1, 43 min, 108.7 m³, Makes it worse"]
+}
+
+test "over 20 jobs to dig are in the order of placing, and the list says so" {
+  set_time_limit(120s)
+  tab = open_tablet(each(Held.wide, :tall))
+  starts = List.filled_by(20, i => (F64(15 + i / 10 * 18), F64(3 + i % 10 * 6)))
+  store_pieces(tab, starts.map(((x, y)) => berm(x, y, x + 6.0, y)) + [trap(93, 61)])
+  tab.click("Job list")
+  saying_so = "With over 20 jobs to dig, they’re in the order of placing."
+  expect tab.is_visible(saying_so) and listed(tab)[20] == "Trap 1, 1 h 35 min, 102.5 m³"
+  tab.click("Dug: Berm 1")
+  expect not tab.is_visible(saying_so) and listed(tab)[20] == "Berm 1"
+  expect listed(tab)[..2] == ["Trap 1, 35 min, 102.5 m³", "Berm 2, 38 min, 102.5 m³"]
+
+  // The list doesn't scroll after the row that he ticked.
+  expect tab.bounding_box("Dug: Trap 1").overlaps(tab.bounding_box(css("#job-list")))
 }

@@ -60,12 +60,14 @@ test "the job list says where each piece goes and what it does, and can remove i
   tab.click("Berm")
   drag(tab, 27, 3, 27, 9)
   tab.click("Job list")
-  expect tab.texts(css("#jobs li, #job-total")) == [
+  expect tab.texts(css("#jobs li > div, #job-total")) == [
     "Trap 1: 6 × 6 m, 35 min Center: 5 m from the east fence, 7 m from the south. "
-      + "107 cm deep at its center. Holds 28.8 m³ and spills 10.6 m³.",
+      + "107 cm deep at its center. Holds 28.8 m³ and spills 10.6 m³. "
+      + "Finished after 35 min. If work stops there, 102.5 m³ leaves the site.",
     "Berm 1: 6 m, 3 min One end: 27 m from the west fence, 3 m from the north. "
       + "Other end: 27 m from the west fence, 9 m from the north. "
-      + "45 cm high. Holds no water of its own.",
+      + "45 cm high. Holds no water of its own. "
+      + "Finished after 38 min. If work stops there, 102.5 m³ leaves the site.",
     "That’s 38 min of the digger’s 4 h.",
   ]
   tab.double_click("Remove Trap 1")

@@ -22,6 +22,10 @@ test "a tick and its bounce tick one job, which is saved, and changes no water o
   tap_middle_of(tab, box)
   for _ in 0..2 {
     expect tab.is_checked("Dug: Trap 3") and tab.count(css("[aria-checked=true]")) == 1
+    jobs = driving.listed(tab)
+    expect jobs[..2] == ["Trap 1, 35 min, 73.7 m³", "Berm 1, 44 min, 63.4 m³"]
+    expect jobs[2..6].map(job => job.first_bytes(6)) == ["Trap 2", "Trap 4", "Berm 3", "Berm 4"]
+    expect jobs[6..] == ["Berm 2, 2 h 51 min, 11.1 m³", "Trap 3"]
     tab.click("Close")
     expect readings(tab) == before and driving.leaving(tab) == "11.1 m³"
     expect tab.texts(css("#digger")) == ["Digger 34 min left"]
