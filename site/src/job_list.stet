@@ -11,6 +11,13 @@ import ./report
 import ./schedule { Stop }
 import ./unsaved { UnsavedWarning }
 
+// Putting the list in order can take longer than a bounce, which is only heard afterward. So the
+// time starts once the list has been drawn.
+fn outlast_bounce() {
+  await next_draw()
+  await sleep(gesture.bounce_time)
+}
+
 pub view JobList(forecast: Forecast, on.close) {
   live layout = forecast.layout
   live jobs = schedule.jobs(@layout, forecast.rain)
@@ -23,15 +30,16 @@ pub view JobList(forecast: Forecast, on.close) {
 
     if tick.running { return }
     hand.remove(piece)
-    await sleep(gesture.bounce_time)
+    await outlast_bounce()
   }
 
   // The rows move under a tick too, so its bounce could land on any of the list's buttons.
   action tick(piece: Piece, is_dug: Bool) {
     skip if running
 
+    if remove.running { return }
     hand.mark(piece, is_dug)
-    await sleep(gesture.bounce_time)
+    await outlast_bounce()
   }
 
   action ask_to_clear() {
