@@ -69,6 +69,7 @@ dialog.confirm { margin-top: 6rem; padding: 12px; }
 
   @media (orientation: landscape) {
     :root main.beside-jobs { width: calc(100% - var(--jobs-width)); height: 100dvh; }
+    .beside-jobs #headline { font-size: min(3.6cqw, 2.6rem); }
     #job-list { width: var(--jobs-width); }
   }
 

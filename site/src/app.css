@@ -35,7 +35,7 @@ aside {
 h1 { display: flex; align-items: center; gap: 8px; margin: 0; font-size: 1.4rem; font-weight: 800; }
 hgroup p { margin: 2px 0 0; color: var(--ink); font-size: 0.9rem; font-weight: 600; }
 .pair { display: grid; grid-auto-flow: column; grid-auto-columns: 1fr; gap: 8px; }
-.digger { display: grid; gap: 8px; align-content: start; }
+.outcome, .digger { display: grid; gap: 8px; align-content: start; }
 
 @media (orientation: portrait), (width < 700px) {
   main {

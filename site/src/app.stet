@@ -35,7 +35,7 @@ type Sheet = jobs | help
 
 var sheet: Sheet? = none
 
-live forecast = Forecast(hand.preview, weather.rain)
+live forecast = Forecast(hand.preview, weather.rain, scope: hand.scope)
 
 fn open(chosen: Sheet) {
   weather.stop()
@@ -55,7 +55,10 @@ view Page() {
         <p>"A rough guide on a made-up site, not an engineer’s design."</p>
       </hgroup>
       <panels.StormPicker/>
-      <panels.RainAccount forecast={@forecast}/>
+      <div class="outcome">
+        <panels.ScopeSwitch/>
+        <panels.RainAccount forecast={@forecast}/>
+      </div>
       <div class="digger">
         <panels.DiggerTime layout={hand.preview}/>
         <div class="pair">
@@ -64,7 +67,9 @@ view Page() {
         </div>
       </div>
     </aside>
-    if @sheet == :jobs { <JobList forecast={@forecast} on.close={@sheet = none}/> }
+    if @sheet == :jobs {
+      <JobList forecast={Forecast(plan.current, weather.storm.rain)} on.close={@sheet = none}/>
+    }
     if @sheet == :help { <Help on.close={@sheet = none}/> }
     <dialog.ConfirmDialog/>
   </main>

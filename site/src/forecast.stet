@@ -8,8 +8,18 @@ import ./runoff { Balance, Rain }
 import ./survey
 import ./terrain { Exit }
 
+// Which of a plan's pieces the rain falls on.
+pub table Scope | label: Str {
+  whole_plan    | "Whole plan"
+  as_dug        | "As dug"
+}
+
 // Only this file can make or change one, so no view can pair a layout with another one's water.
 pub type Forecast {
+  // All the pieces, which is where they get their names.
+  pub readonly plan: Layout,
+  pub readonly scope: Scope,
+  // The pieces that shape the water.
   pub readonly layout: Layout,
   pub readonly rain: Rain,
   pub readonly drainage: Drainage,
@@ -21,12 +31,17 @@ pub type Forecast {
   claim @balance.fills.size == @drainage.ponds.size
   claim every i, pond in @drainage.ponds { @balance.fills[i].fits(pond.capacity) }
 
-pub fn Forecast.new(layout: Layout, rain: Rain) -> Forecast {
-  claim result.layout == layout and result.rain == rain
+pub fn Forecast.new(plan: Layout, rain: Rain, scope: Scope = :whole_plan) -> Forecast {
+  claim result.plan == plan and result.rain == rain and result.scope == scope
+  claim match scope {
+    :whole_plan => result.layout == plan
+    :as_dug => result.layout.pieces == plan.pieces.filter(piece => plan.dug.has(piece))
+  }
 
+  layout = if scope == :as_dug { plan.only(plan.dug) } else { plan }
   drainage = survey.drainage_of(earthworks.ground_with(layout))
   balance = runoff.balance_of(drainage, rain)
-  Forecast { layout, rain, drainage, balance }
+  Forecast { plan, scope, layout, rain, drainage, balance }
 }
 
 // Where a patch's runoff ends up. If it `spills`, it's caught, but the ponds overflow to that exit.
@@ -91,4 +106,11 @@ pub proof fn removal_leaves_no_trace(
     == never_had_it.pieces[..position] + [piece] + never_had_it.pieces[position..]
   require layout.dug == never_had_it.dug and not layout.dug.has(piece)
   claim Forecast(layout.without(piece), rain) == Forecast(never_had_it, rain)
+}
+
+// "As dug" gives the very water of a layout that has just the dug pieces.
+pub proof fn planned_pieces_leave_no_trace(plan: Layout, just_dug: Layout, rain: Rain) {
+  require just_dug.pieces == plan.pieces.filter(piece => plan.dug.has(piece))
+  claim Forecast(plan, rain, scope: :as_dug).drainage == Forecast(just_dug, rain).drainage
+  claim Forecast(plan, rain, scope: :as_dug).balance == Forecast(just_dug, rain).balance
 }

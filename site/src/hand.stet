@@ -1,4 +1,5 @@
 // What the foreman is doing on the map. Nothing is built until his finger lifts.
+import ./forecast { Scope }
 import ./frame
 import ./geometry { Point }
 import ./gesture { Stroke, Tool }
@@ -14,6 +15,7 @@ pub data Notice { text: Text, is_refusal: Bool = false }
 data Press { pointer: Int, stroke: Stroke, is_bounce: Bool }
 
 pub var tool = Tool.raindrop
+pub var scope = Scope.whole_plan
 pub var peg: Spot? = none
 
 // The raindrop stays where it was put, so that its path follows each change to the layout.
@@ -57,6 +59,13 @@ fn with_draft(take layout: Layout, draft: Piece?) -> Layout {
 pub fn choose(chosen: Tool) {
   let_go()
   @tool = chosen
+  if chosen != :raindrop { @scope = :whole_plan }
+}
+
+// "As dug" is only for looking, since a new piece would make no difference to its water.
+pub fn look_at(chosen: Scope) {
+  if chosen == :as_dug { choose(:raindrop) }
+  @scope = chosen
 }
 
 pub fn let_go() {

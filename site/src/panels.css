@@ -7,8 +7,9 @@ p { margin: 0; font-size: 0.95rem; font-weight: 700; }
 dt { display: flex; align-items: center; gap: 8px; }
 i { width: 20px; height: 20px; border: 2px solid var(--ink); border-radius: 4px; }
 
-.storms { display: grid; grid-template-columns: 1fr 1fr; gap: 8px; }
+.storms, .scopes { display: grid; grid-template-columns: 1fr 1fr; gap: 8px; }
 .storms button { flex-direction: column; gap: 0; }
+.scopes button { padding-inline: 0; white-space: nowrap; }
 .storms small { color: inherit; font-size: 0.95rem; font-weight: 600; }
 .storms .play { grid-column: 1 / -1; flex-direction: row; gap: 8px; background: var(--signal); }
 

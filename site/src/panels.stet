@@ -1,7 +1,8 @@
 // The panels beside the map.
 import icons { Icon }
 import ./figures { Figures, show_tenths }
-import ./forecast { Forecast }
+import ./forecast { Forecast, Scope }
+import ./hand
 import ./layout { Layout, afternoon_minutes }
 import ./report
 import ./runoff { Storm }
@@ -31,6 +32,14 @@ view PlayButton() {
       <Icon name={icons.play}/>"Watch it rain"
     }
   </button>
+}
+
+pub view ScopeSwitch() {
+  <div class="scopes" role="group" aria-label="Pieces that the rain falls on">
+    for scope in Scope.all {
+      <button aria-pressed={scope == hand.scope} on.click={hand.look_at(scope)}>{scope.label}</button>
+    }
+  </div>
 }
 
 pub view RainAccount(forecast: Forecast) {

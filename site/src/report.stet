@@ -11,7 +11,8 @@ import ./terrain { Exit }
 pub fn headline(forecast: Forecast) -> Text {
   exit = forecast.balance.worst_exit() else return "No muddy water leaves the site."
   liters = forecast.balance.escaped_to(exit)
-  water = "Worst escape: {show_liters(liters)} of muddy water"
+  opening = if forecast.scope == :as_dug { "Worst escape as dug" } else { "Worst escape" }
+  water = "{opening}: {show_liters(liters)} of muddy water"
   pond = biggest_spill(forecast, exit) else return "{water} runs straight into {exit.phrase}."
   if forecast.balance.fills[pond].spilled * 2 <= liters { return "{water} reaches {exit.phrase}." }
   "{water} reaches {exit.phrase}, mostly spilling from {pond_name(forecast, pond)}."
@@ -53,7 +54,10 @@ pub fn piece_name(layout: Layout, position: Int) -> Text {
 }
 
 pub fn cleared(taken: Int, left: Layout) -> Text {
-  if taken == 0 { return "Those pieces are already dug or gone. Nothing was changed." }
+  if taken == 0 {
+    return "Those pieces are already dug or gone. Nothing was changed."
+  }
+
   if left.pieces.is_empty() { return "The site is bare again. Undo brings it all back." }
   "Cleared {taken.with_noun("piece", "pieces")}, and kept {left.pieces.size}. Undo brings it all back."
 }
@@ -167,9 +171,10 @@ pub fn refusal(reason: Refusal) -> Text {
   }
 }
 
-// The pond in a trap. There's none if a deep ditch drains it.
+// The pond in a trap. There's none if a deep ditch drains it, or the forecast leaves it out.
 pub fn pond_in(forecast: Forecast, piece: Piece) -> Size? {
   :trap(center) = piece else return none
+  if not forecast.layout.pieces.has(piece) { return none }
   forecast.drainage.ponds.find_where(pond => pond.patches.has(center.patch()))
 }
 
@@ -179,7 +184,13 @@ pub fn fullness(forecast: Forecast, pond: Size) -> Text {
 }
 
 fn pond_name(forecast: Forecast, pond: Size) -> Text {
-  piece_name(forecast.layout, maker_of(forecast.layout, forecast.drainage.ponds[pond]))
+  piece_name(forecast.plan, maker_in_plan(forecast, pond))
+}
+
+// Where a pond's maker is in the whole plan, whichever of the pieces shape the water.
+pub fn maker_in_plan(forecast: Forecast, pond: Size) -> Int {
+  maker = maker_of(forecast.layout, forecast.drainage.ponds[pond])
+  forecast.plan.pieces.find(forecast.layout.pieces[maker]) else panic("each piece is in the plan")
 }
 
 // The position of the piece that a pond is named after. That's the deepest trap in it, which fills

@@ -60,21 +60,21 @@ fn short_name(layout: Layout, position: Int) -> Text {
 }
 
 pub view PieceTags(forecast: Forecast) {
-  live places = tag_places(forecast.layout)
+  live places = tag_places(forecast.plan)
 
-  for position, piece in forecast.layout.pieces key position {
+  for position, piece in forecast.plan.pieces key position {
     at = @places[position]
     <Sign at={at} class="tag" class.at-top={at.y < 6.0}>
-      "{short_name(forecast.layout, position)} "
-      if forecast.layout.dug.has(piece) { <DugMark/> }
+      "{short_name(forecast.plan, position)} "
+      if forecast.plan.dug.has(piece) { <DugMark/> }
       if report.pond_in(forecast, piece) is some(pond) {
-        maker = report.maker_of(forecast.layout, forecast.drainage.ponds[pond])
+        maker = report.maker_in_plan(forecast, pond)
         if maker == position {
           <span class="gauge" class.spilling={forecast.is_spilling(pond)}>
             {report.fullness(forecast, pond)}
           </span>
         } else {
-          <span>"with {short_name(forecast.layout, maker)}"</span>
+          <span>"with {short_name(forecast.plan, maker)}"</span>
         }
       }
     </Sign>
