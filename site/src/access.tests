@@ -59,6 +59,19 @@ test "the help gives the model's assumptions and limits" {
   expect tab.count(css("dialog")) == 0
 }
 
+test "the help explains how to run the afternoon" {
+  tab = open_with("Help")
+  for said in [
+    "from the nearer fences",
+    "only one job ahead",
+    "With over 20",
+    "can’t be removed or cleared",
+    "only the dug pieces",
+  ] {
+    expect tab.has_text(css("dialog"), said)
+  }
+}
+
 test "a saved layout that blocks the road isn't loaded" {
   tab = open_tab("/")
   (column, loaded) = each((29, 0), (14, 1))

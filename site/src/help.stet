@@ -5,6 +5,7 @@ import ./earthworks
 import ./grid
 import ./keyboard
 import ./runoff { Surface }
+import ./schedule
 import ./unsaved { UnsavedWarning }
 
 pub view Help(on.close) {
@@ -23,6 +24,24 @@ pub view Help(on.close) {
       "Dig a trap low on a wide stream, and steer the rest to it with berms and ditches. "
       "Keep your finger down to try a piece, and lift to build it. "
       "Slide off the map to change your mind. The haul road has to stay open."
+    </Topic>
+    <Topic title="Where and how deep">
+      "The job list measures each peg from the nearer fences. North is up. "
+      "Heights and depths are from the bare ground, as if the piece were alone."
+    </Topic>
+    <Topic title="What to dig first">
+      "The next job is the one that keeps the most water on site per minute, looking only one job ahead. "
+      "Each says when it’s finished, and what would leave if work stopped there. "
+      "“Makes it worse” means that more would leave than before it. "
+      "With over {schedule.most_to_order} to dig, they’re in the order of placing."
+    </Topic>
+    <Topic title="Ticking off">
+      "Tap “Dug” when a job is done, and again to take that back. "
+      "On the map, a dug piece has a tick and a solid edge. It can’t be removed or cleared."
+    </Topic>
+    <Topic title="If it rained now">
+      "“As dug” shows the water with only the dug pieces. "
+      "Any tool but Raindrop returns to “Whole plan”."
     </Topic>
     <Topic title="Only a rough guide">
       "Each {grid.patch_meters} m patch drains down its steepest slope, and hollows fill before they spill. "
