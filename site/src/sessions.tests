@@ -8,7 +8,8 @@ import ./figures { show_liters }
 import ./forecast { Forecast }
 import ./layout { Layout }
 import ./pieces { Piece }
-import ./samples { berm, ditch, layout_of, trap }
+import ./report
+import ./samples { berm, ditch, partly_dug, trap }
 import ./terrain { Exit }
 
 with test_tabs
@@ -27,7 +28,11 @@ const jobs: List<Job> = [
   Job { piece: ditch(1, 9, 99, 9), minutes: 98, place: "wetland" },
 ]
 
-type Model { built: List<Job> = [], earlier: List<List<Job>> = [] }
+type Model {
+  built: List<Job> = [],
+  dug: List<Job> = [],
+  earlier: List<(List<Job>, List<Job>)> = [],
+}
 
 fn Model.allows(self, job: Job) -> Bool {
   job.place != "road"
@@ -36,11 +41,17 @@ fn Model.allows(self, job: Job) -> Bool {
 }
 
 fn Model.change_to(edit self, take built: List<Job>) {
-  @earlier.push(@built)
+  @earlier.push((@built, @dug))
   @built = built
 }
 
-fn Model.layout(self) -> Layout { layout_of(@built.map(job => job.piece)) }
+fn Model.layout(self) -> Layout {
+  partly_dug(@built.map(job => job.piece), @dug.map(job => job.piece))
+}
+
+fn Model.flip_tick(edit self, job: Job) {
+  if @dug.has(job) { @dug.retain(other => other != job) } else { @dug.push(job) }
+}
 
 fn build(tab: BrowserTab, edit model: Model, job: Job) {
   tab.click(job.piece.kind().label)
@@ -58,22 +69,45 @@ fn remove(tab: BrowserTab, edit model: Model, take job: Job) {
   [from, to] = job.piece.line()
   tab.click("Remove")
   touch(tab, from.toward(to, 0.5).x, from.toward(to, 0.5).y)
+  expect prompt(tab).contains("is already dug") == model.dug.has(job)
+  if model.dug.has(job) { return }
   if model.built.has(job) { model.change_to(model.built.filter(other => other != job)) }
+}
+
+// He goes by what his tab has `shown`, which may be out of date.
+fn tick(tab: BrowserTab, edit model: Model, shown: Model, position: Int) {
+  job = shown.built[position]
+  driving.tick(tab, report.piece_name(shown.layout(), position))
+  if model.built.has(job) and model.dug.has(job) == shown.dug.has(job) {
+    model.change_to(model.built)
+    model.flip_tick(job)
+  }
+}
+
+fn clear(tab: BrowserTab, edit model: Model, counted: [Job]) {
+  for button in ["Job list", "Clear the site", "Clear", "Close"] { tab.click(button) }
+  kept = model.built.filter(job => model.dug.has(job) or not counted.has(job))
+  if kept != model.built { model.change_to(kept) }
 }
 
 fn undo(tab: BrowserTab, edit model: Model) {
   tab.press("ctrl+z")
-  if model.earlier.pop() is some(built) { model.built = built }
+  if model.earlier.pop() is some((built, dug)) { (model.built, model.dug) = (built, dug) }
 }
 
-// The other tab builds the job, or takes it out if it's there.
+// The other tab builds the job, or unticks it and takes it out if it's there.
 fn meddle(tab: BrowserTab, edit model: Model, job: Job, is_heard: Bool) {
   if model.allows(job) {
     model.built.push(job)
   } else {
     _ = model.built.remove(model.built.find(job) else return)
+    model.dug.retain(other => other != job)
   }
 
+  save_elsewhere(tab, edit model, is_heard)
+}
+
+fn save_elsewhere(tab: BrowserTab, edit model: Model, is_heard: Bool) {
   model.earlier.clear()
   tab.store(:unsent, "layout", json.encode(model.layout()), is_heard: is_heard)
 }
@@ -82,6 +116,7 @@ fn expect_to_match(tab: BrowserTab, model: Model) {
   saved = tab.stored(:unsent, "layout") else json.encode(Layout())
   expect json.try_decode<Layout>(saved) == model.layout()
   expect tags(tab).size == model.built.size and tab.is_disabled("Undo") == model.earlier.is_empty()
+  expect tab.count(css(".tag .dug")) == model.dug.size
   balance = Forecast(model.layout(), 35).balance
   expect tab.texts(css(".exit strong"))
     == Exit.all.map(exit => show_liters(balance.escaped_to(exit)))
@@ -123,13 +158,38 @@ test "a change that this tab slept through survives each thing that it does, and
   match each("build", "remove", "clear") {
     "build" => build(tab, edit model, jobs[2])
     "remove" => remove(tab, edit model, jobs[0])
-    else => {
-      for button in ["Job list", "Clear the site", "Clear", "Close"] { tab.click(button) }
-      if model.built.has(jobs[0]) { model.change_to(model.built.filter(job => job != jobs[0])) }
-    }
+    else => clear(tab, edit model, jobs[..1])
   }
 
   expect_to_match(tab, model)
   undo(tab, edit model)
   expect_to_match(tab, model)
+}
+
+test "no step takes a dug piece, whatever another tab has ticked meanwhile" {
+  set_time_limit(240s)
+  var dice = random.new(each(1, 2, 3)), model = Model { built: [jobs[0], jobs[2], jobs[4]] }
+  tab = open_tab("/")
+  save_elsewhere(tab, edit model, true)
+  for _ in 0..24 {
+    shown = copy model
+    (count, undug) = (shown.built.size, shown.built.filter(job => not shown.dug.has(job)))
+    if count > 0 and dice.below(4) == 0 {
+      model.flip_tick(shown.built[dice.below(count)])
+      save_elsewhere(tab, edit model, false)
+    }
+
+    dug = model.dug.map(job => job.piece)
+    match dice.below(9) {
+      0 | 1 => undo(tab, edit model)
+      2 | 3 if count > 0 => tick(tab, edit model, shown, dice.below(count))
+      4 if count > 0 => remove(tab, edit model, shown.built[dice.below(count)])
+      5 if not undug.is_empty() => clear(tab, edit model, undug)
+      else => build(tab, edit model, jobs[dice.below(jobs.size)])
+    }
+
+    expect_to_match(tab, model)
+    saved = driving.saved_layout(tab) else panic("the layout is saved")
+    expect dug.all(piece => saved.pieces.has(piece))
+  }
 }
