@@ -44,7 +44,11 @@ fn open(chosen: Sheet) {
 }
 
 view Page() {
-  <main class="light" class.beside-jobs={@sheet == :jobs} on.keydown={keyboard.press_anywhere(event)}>
+  <main
+    class="light"
+    class.beside-jobs={@sheet == :jobs}
+    on.keydown={keyboard.press_anywhere(event)}
+  >
     <Headline/>
     <SiteMap forecast={@forecast}/>
     <Prompt forecast={@forecast}/>

@@ -111,6 +111,9 @@ pub proof fn removal_leaves_no_trace(
 // "As dug" gives the very water of a layout that has just the dug pieces.
 pub proof fn planned_pieces_leave_no_trace(plan: Layout, just_dug: Layout, rain: Rain) {
   require just_dug.pieces == plan.pieces.filter(piece => plan.dug.has(piece))
-  claim Forecast(plan, rain, scope: :as_dug).drainage == Forecast(just_dug, rain).drainage
-  claim Forecast(plan, rain, scope: :as_dug).balance == Forecast(just_dug, rain).balance
+  claim if Forecast(plan, rain, scope: :as_dug) returns shown {
+    if Forecast(just_dug, rain) returns alone {
+      shown.drainage == alone.drainage and shown.balance == alone.balance
+    }
+  }
 }

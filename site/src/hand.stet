@@ -169,7 +169,9 @@ pub fn mark(piece: Piece, is_dug: Bool) {
   position = plan.current.pieces.find(piece)
     else return refuse("Another tab has removed that piece. Nothing was changed.")
   name = report.piece_name(plan.current, position)
-  @notice = Notice { text: if is_dug { "{name} is ticked as dug." } else { "{name} is still to dig." } }
+  @notice = Notice {
+    text: if is_dug { "{name} is ticked as dug." } else { "{name} is still to dig." },
+  }
 }
 
 // A line that's half laid is the first thing to go.

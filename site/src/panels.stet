@@ -37,7 +37,9 @@ view PlayButton() {
 pub view ScopeSwitch() {
   <div class="scopes" role="group" aria-label="Pieces that the rain falls on">
     for scope in Scope.all {
-      <button aria-pressed={scope == hand.scope} on.click={hand.look_at(scope)}>{scope.label}</button>
+      <button aria-pressed={scope == hand.scope} on.click={hand.look_at(scope)}>
+        {scope.label}
+      </button>
     }
   </div>
 }

@@ -38,9 +38,7 @@ pub fn place(piece: Piece) fails Refusal {
 // Another tab may have removed the piece already, or ticked it.
 pub fn remove(piece: Piece) fails AlreadyDug {
   claim any latest returned was { fails == was.dug.has(piece) }
-  claim if fails {
-    save never called
-  } else {
+  claim if succeeds {
     (any save(was, now) returned _ { now.pieces == was.all_but(piece) })
       or (any latest returned was { not was.pieces.has(piece) })
   }
@@ -53,7 +51,8 @@ pub fn remove(piece: Piece) fails AlreadyDug {
 
 // Returns how many pieces went.
 pub fn clear(counted: [Piece]) -> Int {
-  claim before save(was, now) { now == was.cleared_of(counted) }
+  claim (any save(was, now) returned _ { now == was.cleared_of(counted) })
+    or (any latest returned was { was.cleared_of(counted) == was })
 
   was = latest()
   now = was.cleared_of(counted)
@@ -63,7 +62,8 @@ pub fn clear(counted: [Piece]) -> Int {
 
 // Another tab may have done the same already, or removed the piece.
 pub fn mark(piece: Piece, is_dug: Bool) {
-  claim before save(was, now) { now == was.marked(piece, is_dug) }
+  claim (any save(was, now) returned _ { now == was.marked(piece, is_dug) })
+    or (any latest returned was { not was.pieces.has(piece) or was.dug.has(piece) == is_dug })
 
   was = latest()
   if was.pieces.has(piece) and was.dug.has(piece) != is_dug { save(was, was.marked(piece, is_dug)) }

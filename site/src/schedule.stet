@@ -33,6 +33,8 @@ fn best_first(layout: Layout, rain: Rain) -> List<Piece> {
 
   var order = List<Piece>(), waiting = layout.undug()
   while not waiting.is_empty() {
+    invariant is_permutation(order + waiting, layout.undug())
+
     done = copy layout.dug + copy order
     before = escape_with(layout, done, rain).liters
     gains = waiting.map(piece => Gain {

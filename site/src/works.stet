@@ -18,7 +18,9 @@ pub view Works(layout: Layout, children: view()) {
 
 view Layer(layout: Layout, kind: Kind) {
   for i, piece in layout.pieces key i {
-    if piece.kind() == kind { <Shape piece={piece} is_planned={not layout.dug.has(piece)}/> }
+    if piece.kind() == kind {
+      <Shape piece={piece} is_planned={not layout.dug.has(piece)}/>
+    }
   }
 }
 
