@@ -76,11 +76,17 @@ nothing of a call that panics or never ends.
   checked at run time, as it's read.
 - **Removing a piece gives exactly the forecast of a layout that never had it.**
 - **The page makes only those changes.** Placing saves the latest layout with that piece added,
-  unless it's refused, and removing saves it with just that piece gone. Undo aside, every save adds
-  one allowed piece, takes one out or clears the site, so a refused piece is never saved. The proof
-  stops at the call that saves, and assumes that pages run as Stet's experimental model says. That a
-  refusal makes no other change, that the browser then holds what was saved, and Undo are only
-  tested.
+  unless it's refused, and removing saves it with just that piece gone. A tick changes just that
+  piece's tick. Undo aside, every save adds one allowed piece, takes pieces out or changes only
+  ticks, so a refused piece is never saved. The proof stops at the call that saves, and assumes that
+  pages run as Stet's experimental model says. That a refusal makes no other change, that the
+  browser then holds what was saved, and Undo are only tested.
+- **A dug piece is never removed or cleared.** Undo aside, every save keeps each piece that's ticked
+  in the layout that it has just read. Clearing takes exactly the counted pieces that aren't ticked
+  there. Counting them, that a sleeping tab then reads another's ticks, and Undo are only tested.
+- **"As dug" has exactly the water of a layout with just the dug pieces.** That the page draws that
+  water, under the whole plan's names, is only tested.
+- **The job list has every piece exactly once.** Drawing a row for each is only tested.
 - **Nothing clears the site without asking, and getting a yes.** What the question and its choices
   say, and that a bounce of the tap that asked never answers it, are only tested.
 - **A touch anywhere in a trap picks that trap to remove.** Which patch a touch is on, whether it's
@@ -92,13 +98,16 @@ The rest is only tested.
 - **How high and deep the pieces are,** and that they change no ground but their own.
 - **Which way the water goes.** On generated layouts, the ponds, their capacities and each exit's
   share match slow models, and a raindrop ends where its tint says.
+- **The jobs' order, and each one's figure for stopping there.** On generated layouts, they match a
+  slow model that builds a site with just those pieces.
 - **All that the page draws and says.** Page tests read back the sentence, figures, bars, tints and
   pieces. They also try cut-off touches, a second finger, double taps, a simulated crash, and storage
-  that's full or holds a layout that breaks a rule. Long sessions of building, removing and undoing
-  are compared with a plain list, while another tab changes the layout too. The tests can't read
-  pixels, so they check how the lane is masked and what order the marker is drawn in. How those look
-  has only been checked by eye.
-- **That one tap, with or without its bounce, changes the layout once at most.**
+  that's full or holds a layout that breaks a rule. Long sessions of building, ticking, removing and
+  undoing are compared with a plain list, while another tab changes the layout too. The tests can't
+  read pixels, so they check how the lane is masked and what order the marker is drawn in. How those
+  look, and that the job list doesn't dim the map, have only been checked by eye.
+- **That one tap, with or without its bounce, changes the layout once at most.** The tests' clock
+  stands still while the page works, so a bounce during a slow reordering was only tried by hand.
 - **That work which wasn't saved is never shown without the warning.** Sessions in which storage
   comes and goes are compared with what a reload shows.
 - **That lifting a finger gives just what was shown under it.**
@@ -112,6 +121,8 @@ The rest is only tested.
   of the north-west corner.
 - The job list's order looks only one job ahead. So it can miss two jobs that only pay off together,
   and isn't always the best order for the whole afternoon.
+- The page waits while the list is put in order, on opening it and after each change. With 20 jobs
+  to dig, that took a second on a desktop, and four with the processor slowed to a quarter.
 - There's no Redo, and Undo's history isn't saved.
 - The tags of crowded pieces may overlap.
 - A glove's bounce is taken to come within 0.4 seconds, which is untried with a real glove.
@@ -132,9 +143,17 @@ The rest is only tested.
 - A saved layout that breaks a rule isn't loaded at all, and the page says so until the next save.
   Its text is then kept under the key "layout.unread".
 - A tab with unsaved work keeps it when another tab saves, and its own next save replaces the other's.
+  That goes for ticks too: such a tab doesn't see the other's, so its save can lose them, along with
+  a piece that only the other had ticked.
 - A second tap within 0.4 seconds and 4 m of the first is taken for a glove's bounce, and ignored.
   So is a tap on Undo within 0.4 seconds of the last one that counted. The Undo key never is, and
-  nor is Enter on that button.
+  nor is Enter on that button. After a tap on a tick, the list's ticks, bins and "Clear the site"
+  take no taps until 0.4 seconds after it's redrawn. Enter on a tick always counts.
+- A dug piece has a tick on its tag and a solid edge, and a planned one has a broken edge. In the
+  list, a dug job's bin is disabled.
+- The job list is still a sheet, so a touch on the map closes it. On a phone it covers the map.
+- The order and "Makes it worse" go by exact liters, but a job's figure is rounded as "Leaves site"
+  is. So a job can make it worse without its figure going up.
 - Pieces are numbered in the order of placing, so removing Trap 1 renames Trap 2.
 
 ## The code
@@ -155,3 +174,4 @@ It uses Stet's look, icons, dialog, shortcuts and extra/undo. It leaves out thes
 - **toasts,** since a refusal should stay in large type beside the map until the next touch.
 - **extra/zoomable,** since a drag lays a piece here, and the whole site fits a tablet.
 - **extra/data_table,** since the job list is a few sentences with no columns to sort.
+- **extra/panes,** since the map and the job list need no divider for a glove to drag.
