@@ -163,7 +163,7 @@ It's all in site/src, and each list is in the order to read it.
 | Part | Files |
 |-|-|
 | Rules, with no vars or views | geometry, grid, terrain, pieces, layout, earthworks, drainage, survey, runoff, forecast |
-| Words, shapes and gestures, also pure | figures, report, frame, outlines, paths, streams, gesture |
+| Words, shapes and gestures, also pure | figures, schedule, report, frame, outlines, paths, streams, gesture |
 | State | plan, weather, hand, keyboard |
 | Views | app, site_map, scenery, tints, water, works, signs, toolbar, unsaved, panels, job_list, help |
 
