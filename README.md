@@ -22,6 +22,13 @@ Chromium, with simulated touches. Nobody has yet tried it in real sun or a real 
   every tag.
 - **Berm, Ditch and Trap.** Tap both ends of a line or drag it, and tap once for a trap. The water
   follows while your finger is down. Lift to build, or slide off the map to call it off.
+- **Drag a trap to move it,** with the Trap tool. A touch that begins inside a trap picks it up once
+  the finger has gone 4 m. From then on it's centered under the finger, as near as the fence allows.
+  - It keeps its name and its turn in the order of placing, and takes no more digger time. No other
+    piece moves. It may overlap its own old ground, but not the road or another trap.
+  - A move is saved, and is one step for Undo. Dropping it on its old center changes nothing, and
+    whatever calls off a new piece calls off a move.
+  - If another tab has meanwhile moved or removed the trap, nothing changes, and the strip says so.
 - **Read a trap's tag** for how full it is. Where traps share a pond, the deepest names it and has
   the gauge, and the others read like "with T1".
 - **Remove** and **Undo** take pieces back, and the strip under the map says what was undone.
@@ -29,7 +36,7 @@ Chromium, with simulated touches. Nobody has yet tried it in real sun or a real 
   - **Where and how deep.** Each job gives its pegs: a trap's center, or a line's ends, a ditch's
     upper end first. They're measured from the nearer fence each way, and a tie goes to north, which
     the map marks. Heights and depths are centimeters from the bare ground, rounded up, as if the
-    piece were alone.
+    piece were alone. No line ends between a number and its unit.
   - **What first.** Starting from what's dug, the next job is the one that most cuts the liters
     leaving the site per minute, over the whole storm. Ties go to the earlier placed. With over 20
     to dig, they're in the order of placing, and the list says so. Each shows when it's finished,
@@ -38,7 +45,7 @@ Chromium, with simulated touches. Nobody has yet tried it in real sun or a real 
     saved with the layout. Dug jobs come last, in the order of placing.
   - **Clear the site** asks first, saying how many undug pieces would go, and takes no others.
     Closing the question keeps them, and it closes if another tab changes them.
-- **Dug is dug.** A dug piece is never removed or cleared until its tick is taken back.
+- **Dug is dug.** A dug piece is never moved, removed or cleared until its tick is taken back.
 - **As dug** shows the water of just the dug pieces, under the names that they have in the whole
   plan. It picks Raindrop, and any other tool returns to **Whole plan**, in which the page always
   opens. The job list and the digger's time read the same in both.
@@ -154,6 +161,10 @@ The rest is only tested.
 - The job list is still a sheet, so a touch on the map closes it. On a phone it covers the map.
 - The order and "Makes it worse" go by exact liters, but a job's figure is rounded as "Leaves site"
   is. So a job can make it worse without its figure going up.
+- A dug trap can be dragged, but the move is refused, as removing it is: the hole is in the ground.
+- A touch outside the fence is inside no trap, so a drag from there places a new one.
+- A trap is known by its center. So if another tab takes it away and puts a trap on that very
+  center, a drag moves that one.
 - Pieces are numbered in the order of placing, so removing Trap 1 renames Trap 2.
 
 ## The code
