@@ -5,6 +5,7 @@ li button { flex: none; }
 li div { flex: 1; }
 [role="checkbox"] { flex-direction: column; gap: 0; min-height: 72px; }
 [aria-checked="true"] { background: var(--ink); color: var(--signal); }
+.phrase { white-space: nowrap; }
 .stop { margin-top: 6px; padding-left: 8px; border-left: 6px solid var(--signal); }
 .stop :is(b, strong) { font-weight: 800; white-space: nowrap; }
 .stop strong { padding: 1px 6px; border-radius: 4px; background: var(--alarm); color: white; }

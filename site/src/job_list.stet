@@ -92,9 +92,11 @@ pub view JobList(forecast: Forecast, on.close) {
             <Icon name={if is_dug { icons.square_check_big } else { icons.square }}/>"Dug"
           </button>
           <div>
-            <h3>"{name}: {report.size_and_time(piece)}"</h3>
-            for peg in report.pegs(piece) { <p>{peg}</p> }
-            <p>"{report.height_or_depth(piece)} {report.performance(forecast, position)}"</p>
+            <h3><Spoken text="{name}: {report.size_and_time(piece)}"/></h3>
+            for peg in report.pegs(piece) { <p><Spoken text={peg}/></p> }
+            <p>
+              <Spoken text="{report.height_or_depth(piece)} {report.performance(forecast, position)}"/>
+            </p>
             if job.stop is some(stop) { <IfWorkStops stop={stop}/> }
           </div>
           <button
@@ -111,7 +113,7 @@ pub view JobList(forecast: Forecast, on.close) {
       <p>"No jobs yet. Pick Berm, Ditch or Trap, and tap the map."</p>
     } else {
       <p id="job-total">
-        "That’s {report.duration(@used)} of the digger’s {report.duration(afternoon_minutes)}."
+        <Spoken text="That’s {report.duration(@used)} of the digger’s {report.duration(afternoon_minutes)}."/>
       </p>
     }
     if not @layout.undug().is_empty() {
@@ -126,4 +128,12 @@ view IfWorkStops(stop: Stop) {
     <b>{show_tenths(stop.escape.tenths)}</b> " leaves the site. "
     if stop.is_worse { <strong>"Makes it worse"</strong> }
   </p>
+}
+
+// Words to be read out, so no line ends between a number and its unit.
+view Spoken(text: Str) {
+  for i, phrase in report.phrases(text) key i {
+    if i > 0 { " " }
+    <span class="phrase">{phrase}</span>
+  }
 }

@@ -92,3 +92,26 @@ test "over 20 jobs to dig are in the order of placing, and the list says so" {
   // The list doesn't scroll after the row that he ticked.
   expect tab.bounding_box("Dug: Trap 1").overlaps(tab.bounding_box(css("#job-list")))
 }
+
+test "no line of the list ends between a number and its unit" {
+  set_time_limit(120s)
+  (width, height) = each((1180, 820), (820, 1180), (390, 800))
+  tab = open_tab("/")
+  tab.resize(width, height)
+  store_pieces(tab, full_plan)
+  tab.click("Job list")
+  wait(1s)
+  parts = css("#job-list .phrase, #job-list b")
+  unbroken = tab.texts(parts)
+  expect ["9 m", "104 cm", "35 min", "39.2 m³.", "4 h."].all(figure => unbroken.has(figure))
+  expect count_units(unbroken.join(" | ")) == count_units(tab.texts(css("#job-list")).join(""))
+
+  // A line is under 30 pixels high, and two are over 40.
+  expect tab.bounding_boxes(parts).all(box => box.height < 30.0)
+}
+
+fn count_units(text: Str) -> Int {
+  [" m ", " m,", " m³", " cm", " min", " h ", " h."].sum(
+    unit => text.split_text(unit).list().size - 1
+  )
+}

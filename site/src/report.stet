@@ -162,6 +162,17 @@ pub fn duration(minutes: Int) -> Text {
   }
 }
 
+// Splits text at its spaces, except for those that follow a number.
+pub fn phrases(text: Str) -> List<Text> {
+  var found = List<Text>(), follows_number = false
+  for word in text.words() {
+    if follows_number { found[found.size - 1].add(" {word}") } else { found.push(word) }
+    follows_number = word[word.size - 1].is_digit()
+  }
+
+  found
+}
+
 pub fn refusal(reason: Refusal) -> Text {
   match reason {
     :blocks_road => "That would block the haul road."

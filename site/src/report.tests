@@ -142,3 +142,8 @@ test "a job's height or depth is what the model builds for that piece alone" (pi
     :trap(center) => "{depths[center.patch()]} cm deep at its center."
   }
 }
+
+test "a number is in one phrase with its unit" {
+  expect phrases("Trap 1: 6 × 6 m, 1 h 5 min") == ["Trap", "1:", "6 ×", "6 m,", "1 h", "5 min"]
+  expect phrases("Holds 39.2 m³.") == ["Holds", "39.2 m³."]
+}
