@@ -1,7 +1,7 @@
-// The pieces on the site, and the rules for adding and removing them.
+// The pieces on the site, and the rules for adding, moving and removing them.
 import json { Json }
 import ./grid { Patch }
-import ./pieces { Piece }
+import ./pieces { Piece, TrapCenter }
 import ./terrain
 
 pub const afternoon_minutes = 240
@@ -9,6 +9,10 @@ pub const shortest_line_meters = 4
 
 pub type Refusal = blocks_road | too_short | already_there | out_of_time(needed: Int, left: Int)
 pub data AlreadyDug { position: Int }
+
+// Only traps move, and each is known by its center.
+pub data Move { from: TrapCenter, to: TrapCenter }
+pub type MoveRefusal = gone | already_dug(position: Int) | no_room(Refusal)
 
 // A layout is only its pieces, and which of them are ticked as dug. It has no ids, totals or ground
 // that could remember one that has been removed. Saved text is tested against these claims as it's
@@ -130,6 +134,46 @@ pub fn Layout.without(self, piece: Piece) -> Layout {
   }
 
   rest
+}
+
+// The trap's own old ground is no obstacle, and nor is the digger's time.
+pub spec fn Layout.allows(self, move: Move) -> Bool {
+  @pieces.has(:trap(move.from))
+    and not @dug.has(:trap(move.from))
+    and not touches_road(:trap(move.to))
+    and every other in @pieces {
+      other == :trap(move.from) or not repeats(:trap(move.to), other)
+    }
+}
+
+pub spec fn Layout.pieces_after(self, move: Move) -> [Piece] {
+  @pieces.map(piece => if piece == :trap(move.from) { Piece.trap(move.to) } else { piece })
+}
+
+pub fn Layout.move_refusal(self, move: Move) -> MoveRefusal? {
+  claim (result is none) == @allows(move)
+
+  trap = Piece.trap(move.from)
+  position = @pieces.find(trap) else return :gone
+  if @dug.has(trap) { return :already_dug(position) }
+  :no_room(try @without(trap).refusal(:trap(move.to)))
+}
+
+// Returns the trap's position, which stays the same.
+pub fn Layout.move(edit self, move: Move) -> Int fails MoveRefusal {
+  claim succeeds == old @allows(move)
+  claim if fails { identical(self, old self) } else { @pieces == old @pieces_after(move) }
+  claim @dug == old @dug
+
+  // No trap is renamed, and no time is lost or gained.
+  claim if succeeds { (old @pieces)[result] == :trap(move.from) }
+  claim @pieces.map(piece => piece.kind()) == (old @pieces).map(piece => piece.kind())
+  claim @minutes_left() == old @minutes_left()
+
+  if @move_refusal(move) is some(reason) { fail reason }
+  position = @pieces.find(:trap(move.from)) else panic("a trap that's gone is refused")
+  @pieces[position] = :trap(move.to)
+  position
 }
 
 // Ticks a piece, or takes its tick back.

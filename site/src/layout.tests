@@ -1,6 +1,6 @@
 import ./grid { Spot }
 import ./pieces { Kind }
-import ./samples { berm, ditch, layout_of, layout_trying, trap }
+import ./samples { berm, ditch, layout_of, layout_trying, move, trap }
 
 test "nothing can go on the road or across it" {
   var layout = layout_of([trap(27, 61)])
@@ -113,4 +113,37 @@ test "ticks read back as they were saved, but not a tick for a piece that isn't 
 test "a save from before there were ticks opens with none" {
   expect json.try_decode<Layout>(`{"pieces":[{"trap":{"column":3,"row":13}}]}`)
     == Layout { pieces: [trap(5, 25)], dug: [] }
+}
+
+test "a trap keeps its turn, may overlap its old ground, and needs no time to move" {
+  var layout = layout_of(samples.full_plan)
+  (x, y) = each((27.0, 63.0), (29.0, 61.0), (75.0, 45.0))
+  expect layout.move(move(27, 63, x, y)) == 1 and layout.minutes_left() == 34
+  expect layout.pieces == [trap(93, 61), trap(x, y)] + samples.full_plan[2..]
+}
+
+test "a move is refused for the road, another trap, a tick, or a trap that isn't there" {
+  before = samples.partly_dug(samples.full_plan, [trap(5, 25)])
+  var layout = copy before
+  expect layout.move(move(27, 63, 57, 59)) fails MoveRefusal.no_room(:blocks_road)
+  expect layout.move(move(27, 63, 9, 29)) fails MoveRefusal.no_room(:already_there)
+  expect layout.move(move(5, 25, 33, 45)) fails MoveRefusal.already_dug(2)
+  expect layout.move(move(29, 63, 33, 45)) fails MoveRefusal.gone
+  expect layout == before
+}
+
+test "a trap moves just where it could have been placed from the start" (
+  seed: u32,
+  choice: u8,
+  to: TrapCenter,
+) {
+  before = samples.crowded_layout(seed)
+  traps = before.pieces.filter(piece => piece is :trap(_))
+  if traps.is_empty() { return }
+  chosen = traps[Int(choice) % traps.size]
+  wanted = before.pieces.map(piece => if piece == chosen { Piece.trap(to) } else { piece })
+  from_the_start = layout_trying(wanted)
+  var layout = copy before
+  _ = layout.move(Move { from: chosen.ends().0, to }) catch _ {}
+  expect layout == if from_the_start.pieces == wanted { from_the_start } else { before }
 }

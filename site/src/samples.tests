@@ -3,7 +3,7 @@
 import random
 import ./geometry { Point }
 import ./grid { Patch, Spot }
-import ./layout { Layout }
+import ./layout { Layout, Move }
 import ./pieces { Piece }
 
 pub fn spot(x: F64, y: F64) -> Spot { Spot.nearest(Point(x, y)) }
@@ -12,6 +12,10 @@ pub fn patch_near(x: F64, y: F64) -> Patch { spot(x, y).patch() }
 pub fn berm(x1: F64, y1: F64, x2: F64, y2: F64) -> Piece { :berm(spot(x1, y1), spot(x2, y2)) }
 pub fn ditch(x1: F64, y1: F64, x2: F64, y2: F64) -> Piece { :ditch(spot(x1, y1), spot(x2, y2)) }
 pub fn trap(x: F64, y: F64) -> Piece { pieces.trap_near(spot(x, y)) }
+
+pub fn move(x1: F64, y1: F64, x2: F64, y2: F64) -> Move {
+  Move { from: spot(x1, y1), to: spot(x2, y2) }
+}
 
 // A trap for each exit, and then berms along the fences below them.
 pub const full_plan: List<Piece> = [
