@@ -19,10 +19,11 @@ claim before plan.save(was, _) {
 }
 
 claim never uses Storage.set except [plan.save, plan.undo_last, weather.choose]
-claim never uses plan.save except [plan.place, plan.remove, plan.clear, plan.mark]
+claim never uses plan.save except [plan.place, plan.move, plan.remove, plan.clear, plan.mark]
 
-// Nothing is built until a finger lifts, and each other change has just one way in.
+// Nothing is built or moved until a finger lifts, and each other change has just one way in.
 claim never uses plan.place except [hand.lift]
+claim never uses plan.move except [hand.lift]
 claim never uses plan.remove except [hand.remove]
 claim never uses plan.clear except [hand.clear]
 claim never uses plan.mark except [hand.mark]

@@ -66,9 +66,14 @@ pub fn tap_middle_of(tab: BrowserTab, box: BoundingBox) {
 
 pub fn prompt(tab: BrowserTab) -> Text { tab.texts(css("#prompt")).join("") }
 
-pub fn drag(tab: BrowserTab, x1: F64, y1: F64, x2: F64, y2: F64) {
+// The finger stays down.
+pub fn slide(tab: BrowserTab, x1: F64, y1: F64, x2: F64, y2: F64) {
   tab.finger_down(css("#map"), x1, y1)
   tab.finger_move(css("#map"), x2, y2)
+}
+
+pub fn drag(tab: BrowserTab, x1: F64, y1: F64, x2: F64, y2: F64) {
+  slide(tab, x1, y1, x2, y2)
   tab.finger_up()
 }
 

@@ -1,8 +1,8 @@
 // What a finger on the map means. Distances are in meters, and allow for a glove.
 import ./geometry { Point }
-import ./grid { Spot }
+import ./grid { Patch, Spot }
 import ./layout { Layout }
-import ./pieces { Piece }
+import ./pieces { Piece, TrapCenter }
 
 pub table Tool | label: Str | hint: Str {
   raindrop     | "Raindrop" | "Touch any spot to trace a raindrop, then pick a tool to catch it."
@@ -56,6 +56,28 @@ pub fn snapped(point: Point, layout: Layout) -> Spot {
   near.min_by(end => end.center().distance_to(point)) else Spot.nearest(point)
 }
 
+// The trap that a finger is right inside. One that's outside the fence is in none.
+pub fn trap_at(point: Point, layout: Layout) -> TrapCenter? {
+  claim if result is some(center) { layout.pieces.has(:trap(center)) }
+  claim every piece in layout.pieces {
+    if piece is :trap(center) {
+      (result == center) == (is_inside_fence(point) and piece.enters(Spot.nearest(point).patch()))
+    }
+  }
+
+  if not is_inside_fence(point) { return none }
+  :trap(center) = try trap_on(Spot.nearest(point).patch(), layout) else return none
+  center
+}
+
+fn is_inside_fence(point: Point) -> Bool {
+  0.0 <= point.x <= grid.site_width and 0.0 <= point.y <= grid.site_height
+}
+
+fn trap_on(patch: Patch, layout: Layout) -> Piece? {
+  layout.pieces.first_where(piece => piece is :trap(_) and piece.footprint().has(patch))
+}
+
 // The piece that a finger is on. A trap wins over the lines that end in it.
 pub fn piece_near(point: Point, layout: Layout) -> Piece? {
   claim if result is some(piece) { layout.pieces.has(piece) }
@@ -65,8 +87,7 @@ pub fn piece_near(point: Point, layout: Layout) -> Piece? {
     }
   }
 
-  touched = Spot.nearest(point).patch()
-  trap = layout.pieces.first_where(piece => piece is :trap(_) and piece.footprint().has(touched))
+  trap = trap_on(Spot.nearest(point).patch(), layout)
   if trap is some(found) and is_near_site(point) { return found }
 
   near = layout.pieces.filter(piece => gap(point, piece) <= pick_reach)

@@ -31,3 +31,12 @@ test "a finger can't ask for a line that's too short to be read back" {
     expect is_asked_for == (Layout().refusal(:berm(peg, Spot.nearest(end))) != :too_short)
   }
 }
+
+test "a trap is picked up from inside it, and not from beside it or across the fence" {
+  layout = layout_of([trap(97, 67), trap(91, 67), ditch(91, 67, 81, 51)])
+  expect trap_at(each(Point(94.1, 64.1), Point(99.9, 69.9)), layout) == spot(97, 67)
+  expect trap_at(Point(93.9, 67), layout) == spot(91, 67)
+  expect [Point(97, 63.9), Point(100.1, 67), Point(97, 70.1), Point(81, 51)].all(
+    point => trap_at(point, layout) is none
+  )
+}

@@ -4,15 +4,23 @@ import ./frame
 import ./geometry { Point }
 import ./gesture { Stroke, Tool }
 import ./grid { Spot }
-import ./layout { Layout }
-import ./pieces { Piece }
+import ./layout { Layout, Move }
+import ./pieces { Piece, TrapCenter }
 import ./plan
 import ./report
 
 pub data Notice { text: Text, is_refusal: Bool = false }
 
-// A bounce does nothing, unless it goes on to become a drag.
-data Press { pointer: Int, stroke: Stroke, is_bounce: Bool }
+data Press {
+  pointer: Int,
+  stroke: Stroke,
+  // A bounce does nothing, unless it goes on to become a drag.
+  is_bounce: Bool,
+  // It stays a drag even if it comes back to where it began.
+  is_drag: Bool = false,
+  // The trap that it came down in with the Trap tool, which a drag picks up.
+  trap: TrapCenter?,
+}
 
 pub var tool = Tool.raindrop
 pub var scope = Scope.whole_plan
@@ -36,8 +44,30 @@ pub live draft: Piece? = if @held is some(held) and not (held.is_bounce or @is_o
   none
 }
 
+live carried: TrapCenter? = if @held is some(held) and held.is_drag { held.trap } else { none }
+
+// While he carries a trap, the draft is that trap's new place.
+pub live move: Move? = if (@carried, @draft) is (some(from), some(:trap(to))) {
+  Move { from, to }
+} else {
+  none
+}
+
+// Why the draft would be refused, in words.
+pub live objection: Text? = if @move is some(move) {
+  plan.current.move_refusal(move).map(reason => report.move_refusal(plan.current, reason))
+} else if @draft is some(piece) {
+  plan.current.refusal(piece).map(report.refusal)
+} else {
+  none
+}
+
 // The layout as it would be if he lifted his finger now.
-pub live preview = with_draft(plan.current, @draft)
+pub live preview = if @move is some(move) {
+  with_move(plan.current, move)
+} else {
+  with_draft(plan.current, @draft)
+}
 
 pub live can_undo = @peg is not none or plan.can_undo
 
@@ -53,6 +83,17 @@ fn with_draft(take layout: Layout, draft: Piece?) -> Layout {
     layout.place(piece) catch _ {}
   }
 
+  layout
+}
+
+fn with_move(take layout: Layout, wanted: Move) -> Layout {
+  claim if (old layout).allows(wanted) {
+    result.pieces == (old layout).pieces_after(wanted)
+  } else {
+    result == old layout
+  }
+
+  _ = layout.move(wanted) catch _ {}
   layout
 }
 
@@ -80,14 +121,16 @@ pub fn press(pointer: Int, point: Point, can_bounce: Bool = true) {
   @held = none
   if not gesture.is_near_site(point) { return refuse("That’s outside the fence.") }
   is_bounce = can_bounce and @just_lifted is some(last) and gesture.is_same_place(last, point)
-  @held = Press { pointer, stroke: Stroke { from: point, to: point }, is_bounce }
+  trap = if @tool == :trap { gesture.trap_at(point, plan.current) } else { none }
+  @held = Press { pointer, stroke: Stroke { from: point, to: point }, is_bounce, trap }
   slide(pointer, point)
 }
 
 pub fn slide(pointer: Int, point: Point) {
   if not is_following(pointer) { return }
   if edit @held is some(held) {
-    if held.is_bounce and gesture.is_same_place(held.stroke.from, point) { return }
+    if not gesture.is_same_place(held.stroke.from, point) { held.is_drag = true }
+    if held.is_bounce and not held.is_drag { return }
     (held.stroke.to, held.is_bounce) = (point, false)
   }
 
@@ -106,6 +149,8 @@ pub fn lift(pointer: Int, point: Point) {
   if @is_off_map {
     @peg = none
     if @tool == :raindrop { @raindrop = none }
+  } else if @move is some(move) {
+    put_down(move)
   } else if @draft is some(piece) {
     build(piece)
   } else if @tool is :berm | :ditch {
@@ -137,6 +182,18 @@ fn build(piece: Piece) {
 
   name = report.piece_name(plan.current, plan.current.pieces.size - 1)
   @notice = Notice { text: "{name} added: {report.size_and_time(piece)}." }
+}
+
+fn put_down(wanted: Move) {
+  claim plan.move(wanted) returned _ or (plan.move(wanted) failed _ and refuse called)
+  claim never uses Storage.set except [plan.move]
+
+  position = plan.move(wanted) catch reason {
+    return refuse("{report.move_refusal(plan.current, reason)} Nothing was changed.")
+  }
+
+  outcome = if wanted.to == wanted.from { "stays where it was" } else { "moved" }
+  @notice = Notice { text: "{report.piece_name(plan.current, position)} {outcome}." }
 }
 
 fn remove_near(point: Point) {

@@ -1,7 +1,7 @@
 // The foreman's layout, which is saved in the browser, and the steps that he can undo.
 import storage
 import extra/undo { History }
-import ./layout { AlreadyDug, Layout, Refusal }
+import ./layout { AlreadyDug, Layout, Move, MoveRefusal, Refusal }
 import ./pieces { Piece }
 
 var history = History<Layout>.new()
@@ -33,6 +33,20 @@ pub fn place(piece: Piece) fails Refusal {
   var layout = copy was
   layout.place(piece)
   save(was, layout)
+}
+
+// Returns the trap's position.
+pub fn move(wanted: Move) -> Int fails MoveRefusal {
+  claim any latest returned was { succeeds == was.allows(wanted) }
+  claim if succeeds and wanted.to != wanted.from {
+    any save(was, now) returned _ { now.pieces == was.pieces_after(wanted) and now.dug == was.dug }
+  }
+
+  was = latest()
+  var layout = copy was
+  position = layout.move(wanted)
+  if wanted.to != wanted.from { save(was, layout) }
+  position
 }
 
 // Another tab may have removed the piece already, or ticked it.

@@ -4,7 +4,7 @@ import ./earthworks
 import ./figures { show_liters, show_tenths, tenths }
 import ./forecast { Forecast }
 import ./grid { Patch, Spot }
-import ./layout { Layout, Refusal, shortest_line_meters }
+import ./layout { Layout, MoveRefusal, Refusal, shortest_line_meters }
 import ./pieces { Piece }
 import ./terrain { Exit }
 
@@ -65,7 +65,8 @@ pub fn cleared(taken: Int, left: Layout) -> Text {
 // What an Undo did. Each piece has its name from the layout that it's in.
 pub fn undone(was: Layout, now: Layout) -> Text {
   if was.pieces.find_where(piece => not now.pieces.has(piece)) is some(position) {
-    return "Undone: {piece_name(was, position)} is taken out."
+    outcome = if now.pieces.size == was.pieces.size { "moved back" } else { "taken out" }
+    return "Undone: {piece_name(was, position)} is {outcome}."
   }
 
   for position, piece in now.pieces {
@@ -179,6 +180,14 @@ pub fn refusal(reason: Refusal) -> Text {
     :too_short => "A line has to be at least {shortest_line_meters} m long."
     :already_there => "There’s one there already."
     :out_of_time(needed, left) => "That takes {duration(needed)}, with only {duration(left)} left."
+  }
+}
+
+pub fn move_refusal(layout: Layout, reason: MoveRefusal) -> Text {
+  match reason {
+    :gone => "Another tab has changed that trap."
+    :already_dug(position) => "{piece_name(layout, position)} is already dug."
+    :no_room(obstacle) => refusal(obstacle)
   }
 }
 

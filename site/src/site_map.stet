@@ -58,9 +58,12 @@ view Drawing(forecast: Forecast) {
     <scenery.Fence/>
     <scenery.NorthArrow/>
     <water.Streams forecast={forecast}/>
-    <works.Works layout={plan.current}><water.Ponds forecast={forecast}/></works.Works>
+    // A trap that's being moved leaves its old ground.
+    <works.Works layout={if hand.move is none { plan.current } else { hand.preview }}>
+      <water.Ponds forecast={forecast}/>
+    </works.Works>
     if hand.draft is some(piece) {
-      <works.Draft piece={piece} is_refused={plan.current.refusal(piece) is not none}/>
+      <works.Draft piece={piece} is_refused={hand.objection is not none}/>
     }
     if hand.raindrop is some(start) { <water.Trail forecast={forecast} start={start}/> }
     if hand.peg is some(spot) { <works.Peg spot={spot}/> }

@@ -12,11 +12,13 @@ fn prompt_for(forecast: Forecast) -> Notice {
     return Notice { text: "You’re off the map. Lift to call it off." }
   }
 
-  if hand.draft is some(piece) {
-    if plan.current.refusal(piece) is some(reason) {
-      return Notice { text: report.refusal(reason), is_refusal: true }
-    }
+  if hand.objection is some(text) { return Notice { text, is_refusal: true } }
+  if hand.move is some(move) {
+    position = plan.current.pieces.find(:trap(move.from)) else panic("a trap that's gone is refused")
+    return Notice { text: "Lift to move {report.piece_name(plan.current, position)} here." }
+  }
 
+  if hand.draft is some(piece) {
     return Notice { text: "Lift to add this {piece.kind().name}: {report.size_and_time(piece)}." }
   }
 
