@@ -3,7 +3,7 @@
 import json
 import random
 import test_tabs { BrowserTab, css, open_tab }
-import ./driving { drag, prompt, tags, touch }
+import ./driving { drag, prompt, slide, tags, touch }
 import ./figures { show_liters }
 import ./forecast { Forecast }
 import ./layout { Layout }
@@ -72,6 +72,20 @@ fn remove(tab: BrowserTab, edit model: Model, take job: Job) {
   expect prompt(tab).contains("is already dug") == model.dug.has(job)
   if model.dug.has(job) { return }
   if model.built.has(job) { model.change_to(model.built.filter(other => other != job)) }
+}
+
+fn move(tab: BrowserTab, edit model: Model, job: Job, to: Job) {
+  (start, end) = (job.piece.line()[0], to.piece.line()[0])
+  tab.click("Trap")
+  slide(tab, start.x, start.y, 75, 25)
+  tab.finger_move(css("#map"), end.x, end.y)
+  tab.finger_up()
+  others = Model { built: model.built.filter(other => other != job) }
+  is_allowed = model.built.has(job) and not model.dug.has(job) and others.allows(to)
+  expect prompt(tab).ends_with("Nothing was changed.") != is_allowed
+  if is_allowed and to != job {
+    model.change_to(model.built.map(other => if other == job { to } else { other }))
+  }
 }
 
 // He goes by what his tab has `shown`, which may be out of date.
@@ -191,5 +205,34 @@ test "no step takes a dug piece, whatever another tab has ticked meanwhile" {
     expect_to_match(tab, model)
     saved = driving.saved_layout(tab) else panic("the layout is saved")
     expect dug.all(piece => saved.pieces.has(piece))
+  }
+}
+
+test "moving traps agrees with a plain list, whatever another tab builds, removes or ticks" {
+  set_time_limit(240s)
+  var dice = random.new(each(1, 2, 3)), model = Model { built: [jobs[0], jobs[6], jobs[7]] }
+  tab = open_tab("/")
+  save_elsewhere(tab, edit model, true)
+  for _ in 0..24 {
+    on_screen = model.built.filter(job => job.piece is :trap(_))
+    match dice.below(10) {
+      0 | 1 => meddle(tab, edit model, jobs[dice.below(jobs.size)], false)
+      2 if not model.built.is_empty() => {
+        model.flip_tick(copy model.built[dice.below(model.built.size)])
+        save_elsewhere(tab, edit model, false)
+      }
+      else => {}
+    }
+
+    // The first four jobs are the traps.
+    wanted = jobs[dice.below(4)]
+    match dice.below(6) {
+      0 => undo(tab, edit model)
+      1..=4 if not on_screen.is_empty() =>
+        move(tab, edit model, on_screen[dice.below(on_screen.size)], wanted)
+      else => build(tab, edit model, wanted)
+    }
+
+    expect_to_match(tab, model)
   }
 }
