@@ -1,4 +1,5 @@
 // The part of the world that the map shows, in meters: the site, and a margin for its neighbors.
+import page { Rect }
 import ./geometry { Point }
 
 pub const left = -19.0
@@ -11,6 +12,12 @@ pub fn percent_down(point: Point) -> F64 { (point.y - top) / height * 100.0 }
 
 pub fn point_of(event: PointerEvent) -> Point {
   Point(left + event.x / event.width * width, top + event.y / event.height * height)
+}
+
+// The same for an event on some other element, given where the map is in the window.
+pub fn point_beside(map: Rect, event: PointerEvent) -> Point {
+  (x, y) = (event.client_x - map.x, event.client_y - map.y)
+  Point(left + x / map.width * width, top + y / map.height * height)
 }
 
 pub fn shows(point: Point) -> Bool {

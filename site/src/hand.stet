@@ -22,6 +22,9 @@ data Press {
   trap: TrapCenter?,
 }
 
+// Where a finger left the glass, and whether it had picked up a trap.
+data Lift { point: Point, had_trap: Bool }
+
 pub var tool = Tool.raindrop
 pub var scope = Scope.whole_plan
 pub var peg: Spot? = none
@@ -33,7 +36,10 @@ pub var raindrop: Spot? = none
 pub var notice: Notice? = none
 
 var held: Press? = none
-var just_lifted: Point? = none
+var just_lifted: Lift? = none
+
+// A finger whose move has been called off is no longer followed, but may still bounce as it lifts.
+var called_off: Int? = none
 
 // Sliding right off the map before lifting calls the whole thing off.
 pub live is_off_map = @held is some(held) and not frame.shows(held.stroke.to)
@@ -110,17 +116,27 @@ pub fn look_at(chosen: Scope) {
 }
 
 pub fn let_go() {
+  if @carried is not none { @called_off = @held?.pointer }
   (@held, @just_lifted, @peg, @notice) = (none, none, none, none)
 }
 
 fn is_following(pointer: Int) -> Bool { @held?.pointer == pointer }
 
+// A move can end outside the fence, or right off the map and over Undo.
+pub fn is_bounce_of_move(point: Point) -> Bool {
+  @just_lifted is some(last) and last.had_trap and gesture.is_same_place(last.point, point)
+}
+
 pub fn press(pointer: Int, point: Point, can_bounce: Bool = true) {
   // A second finger, or the side of a glove, doesn't disturb the first.
   if @held is not none and not is_following(pointer) { return }
   @held = none
-  if not gesture.is_near_site(point) { return refuse("That’s outside the fence.") }
-  is_bounce = can_bounce and @just_lifted is some(last) and gesture.is_same_place(last, point)
+  if not gesture.is_near_site(point) {
+    if not is_bounce_of_move(point) { refuse("That’s outside the fence.") }
+    return
+  }
+
+  is_bounce = can_bounce and @just_lifted is some(last) and gesture.is_same_place(last.point, point)
   trap = if @tool == :trap { gesture.trap_at(point, plan.current) } else { none }
   @held = Press { pointer, stroke: Stroke { from: point, to: point }, is_bounce, trap }
   slide(pointer, point)
@@ -143,6 +159,11 @@ pub fn cancel(pointer: Int) {
 }
 
 pub fn lift(pointer: Int, point: Point) {
+  if @called_off == pointer {
+    @called_off = none
+    watch_for_bounce(Lift { point, had_trap: true })
+  }
+
   if not is_following(pointer) { return }
   slide(pointer, point)
   if @held?.is_bounce == true { return cancel(pointer) }
@@ -159,14 +180,14 @@ pub fn lift(pointer: Int, point: Point) {
     remove_near(point)
   }
 
+  watch_for_bounce(Lift { point, had_trap: @carried is not none })
   @held = none
-  watch_for_bounce(point)
 }
 
-action watch_for_bounce(point: Point) {
+action watch_for_bounce(last: Lift) {
   restart if running
 
-  @just_lifted = point
+  @just_lifted = last
   await sleep(gesture.bounce_time)
   @just_lifted = none
 }

@@ -1,6 +1,8 @@
 // The tools under the map, and the line that says what to do next.
 import icons { Icon }
+import page
 import ./forecast { Forecast }
+import ./frame
 import ./gesture { Tool }
 import ./hand { Notice }
 import ./plan
@@ -62,9 +64,11 @@ pub view Toolbar() {
 }
 
 view UndoButton() {
-  action tap() {
+  action tap(click: PointerEvent) {
     skip if running
 
+    map = page.rect("#map") else panic("the map is always drawn")
+    if hand.is_bounce_of_move(frame.point_beside(map, click)) { return }
     hand.undo()
     await sleep(gesture.bounce_time)
   }
@@ -72,7 +76,7 @@ view UndoButton() {
   // A click with no count comes from a key, which doesn't bounce.
   <button
     disabled={not hand.can_undo}
-    on.click={if event.click_count == 0 { hand.undo() } else { tap() }}
+    on.click={if event.click_count == 0 { hand.undo() } else { tap(event) }}
   >
     <Icon name={icons.undo_2}/>"Undo"
   </button>
