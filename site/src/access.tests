@@ -72,6 +72,13 @@ test "the help explains how to run the afternoon" {
   }
 }
 
+test "the Trap tool's hint and the help both mention dragging a trap" {
+  tab = open_with("Trap")
+  expect prompt(tab) == "A trap holds about 29 m³. Tap a stream to dig one, or drag one to move it."
+  tab.click("Help")
+  expect tab.has_text(css("dialog"), "drag a trap to try it somewhere else")
+}
+
 test "a saved layout that blocks the road isn't loaded" {
   tab = open_tab("/")
   (column, loaded) = each((29, 0), (14, 1))

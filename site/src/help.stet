@@ -25,6 +25,10 @@ pub view Help(on.close) {
       "Keep your finger down to try a piece, and lift to build it. "
       "Slide off the map to change your mind. The haul road has to stay open."
     </Topic>
+    <Topic title="Moving a trap">
+      "With the Trap tool, drag a trap to try it somewhere else, and lift to leave it there. "
+      "It keeps its name and takes no more digger time. Berms and ditches stay where they are."
+    </Topic>
     <Topic title="Where and how deep">
       "The job list measures each peg from the nearer fences. North is up. "
       "Heights and depths are from the bare ground, as if the piece were alone."
@@ -37,7 +41,7 @@ pub view Help(on.close) {
     </Topic>
     <Topic title="Ticking off">
       "Tap “Dug” when a job is done, and again to take that back. "
-      "On the map, a dug piece has a tick and a solid edge. It can’t be removed or cleared."
+      "On the map, a dug piece has a tick and a solid edge. It can’t be removed or cleared, and a dug trap can’t be moved."
     </Topic>
     <Topic title="If it rained now">
       "“As dug” shows the water with only the dug pieces. "
