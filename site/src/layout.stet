@@ -214,7 +214,8 @@ pub spec fn Layout.is_one_change_from(self, was: Layout) -> Bool {
   if @dug != was.dug { return @pieces == was.pieces }
   (@pieces.last() is some(added) and was.has_room_for(added) and @pieces == was.pieces + [added])
     or (@pieces != was.pieces and @pieces == was.pieces.filter(piece => @pieces.has(piece)))
-    or (@pieces != was.pieces and any move: Move { was.allows(move) and @pieces == was.pieces_after(move) })
+    or (@pieces != was.pieces
+      and any move: Move { was.allows(move) and @pieces == was.pieces_after(move) })
 }
 
 // Each kind is numbered from 1, in the order of placing.

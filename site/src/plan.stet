@@ -39,7 +39,9 @@ pub fn place(piece: Piece) fails Refusal {
 pub fn move(wanted: Move) -> Int fails MoveRefusal {
   claim any latest returned was { succeeds == was.allows(wanted) }
   claim if succeeds and wanted.to != wanted.from {
-    any save(was, now) returned _ { now.pieces == was.pieces_after(wanted) and now.dug == was.dug }
+    any save(was, now) returned _ {
+      now.pieces == was.pieces_after(wanted) and now.dug == was.dug
+    }
   }
 
   was = latest()

@@ -1,7 +1,7 @@
 // The order to dig in, and what would leave the site if the rain came early.
 import ./figures { Figures }
 import ./forecast { Forecast }
-import ./layout { Layout }
+import ./layout { Layout, Move }
 import ./pieces { Piece }
 import ./runoff { Rain }
 
@@ -79,4 +79,21 @@ fn with_stops(layout: Layout, order: [Piece], rain: Rain) -> List<Job> {
 fn escape_with(layout: Layout, done: [Piece], rain: Rain) -> Escape {
   forecast = Forecast(layout.only(done), rain)
   Escape { liters: forecast.balance.escaped.sum(), tenths: Figures(forecast).escaped }
+}
+
+// What a move saves has the very water and jobs of a layout that had the trap there from the start.
+pub proof fn move_leaves_no_trace(
+  layout: Layout,
+  move: Move,
+  saved: Layout,
+  placed_there: Layout,
+  position: Size,
+  rain: Rain,
+) {
+  require position < layout.pieces.size and layout.pieces[position] == :trap(move.from)
+  require saved.pieces == layout.pieces_after(move) and saved.dug == placed_there.dug
+  require placed_there.pieces
+    == layout.pieces[..position] + [Piece.trap(move.to)] + layout.pieces[position + 1..]
+  claim Forecast(saved, rain) == Forecast(placed_there, rain)
+  claim jobs(saved, rain) == jobs(placed_there, rain)
 }

@@ -16,7 +16,8 @@ fn prompt_for(forecast: Forecast) -> Notice {
 
   if hand.objection is some(text) { return Notice { text, is_refusal: true } }
   if hand.move is some(move) {
-    position = plan.current.pieces.find(:trap(move.from)) else panic("a trap that's gone is refused")
+    position =
+      plan.current.pieces.find(:trap(move.from)) else panic("a trap that's gone is refused")
     return Notice { text: "Lift to move {report.piece_name(plan.current, position)} here." }
   }
 
