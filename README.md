@@ -82,15 +82,22 @@ nothing of a call that panics or never ends.
 - **No layout breaks those rules,** so none has more than 120 pieces. For a saved layout, they're
   checked at run time, as it's read.
 - **Removing a piece gives exactly the forecast of a layout that never had it.**
+- **Moving a trap gives exactly the forecast and the jobs of a layout that had it there from the
+  start.** It changes no other piece, no tick, and neither the order of placing nor the digger's
+  time. It's refused exactly when the trap is gone or dug, or would have a patch of the road or of
+  another trap, and the layout is then as it was. The preview follows the same rule. That a drag
+  asks for the right move, and the wording of names and jobs, are only tested.
 - **The page makes only those changes.** Placing saves the latest layout with that piece added,
-  unless it's refused, and removing saves it with just that piece gone. A tick changes just that
-  piece's tick. Undo aside, every save adds one allowed piece, takes pieces out or changes only
-  ticks, so a refused piece is never saved. The proof stops at the call that saves, and assumes that
-  pages run as Stet's experimental model says. That a refusal makes no other change, that the
-  browser then holds what was saved, and Undo are only tested.
-- **A dug piece is never removed or cleared.** Undo aside, every save keeps each piece that's ticked
-  in the layout that it has just read. Clearing takes exactly the counted pieces that aren't ticked
-  there. Counting them, that a sleeping tab then reads another's ticks, and Undo are only tested.
+  unless it's refused. Moving saves it with just that trap moved, and removing with just that piece
+  gone. A tick changes just that piece's tick. Undo aside, every save adds one allowed piece, makes
+  one allowed move to a new center, takes pieces out or changes only ticks, so a refused piece is
+  never saved. The proof stops at the call that saves, and assumes that pages run as Stet's
+  experimental model says. That a refusal makes no other change, that the browser then holds what
+  was saved, and Undo are only tested.
+- **A dug piece is never moved, removed or cleared.** Undo aside, every save keeps each piece that's
+  ticked in the layout that it has just read, just where it is. Clearing takes exactly the counted
+  pieces that aren't ticked there. Counting them, that a sleeping tab then reads another's ticks,
+  and Undo are only tested.
 - **"As dug" has exactly the water of a layout with just the dug pieces.** That the page draws that
   water, under the whole plan's names, is only tested.
 - **The job list has every piece exactly once.** Drawing a row for each is only tested.
@@ -109,12 +116,13 @@ The rest is only tested.
   slow model that builds a site with just those pieces.
 - **All that the page draws and says.** Page tests read back the sentence, figures, bars, tints and
   pieces. They also try cut-off touches, a second finger, double taps, a simulated crash, and storage
-  that's full or holds a layout that breaks a rule. Long sessions of building, ticking, removing and
-  undoing are compared with a plain list, while another tab changes the layout too. The tests can't
-  read pixels, so they check how the lane is masked and what order the marker is drawn in. How those
-  look, and that the job list doesn't dim the map, have only been checked by eye.
-- **That one tap, with or without its bounce, changes the layout once at most.** The tests' clock
-  stands still while the page works, so a bounce during a slow reordering was only tried by hand.
+  that's full or holds a layout that breaks a rule. Long sessions of building, moving, ticking,
+  removing and undoing are compared with a plain list, while another tab changes the layout too. The
+  tests can't read pixels, so they check how the lane is masked and what order the marker is drawn
+  in. How those look, and that the job list doesn't dim the map, have only been checked by eye.
+- **That one tap, or one drag of a trap, with or without its bounce, changes the layout once at
+  most.** The tests' clock stands still while the page works, so a bounce during a slow reordering
+  was only tried by hand.
 - **That work which wasn't saved is never shown without the warning.** Sessions in which storage
   comes and goes are compared with what a reload shows.
 - **That lifting a finger gives just what was shown under it.**
@@ -133,6 +141,8 @@ The rest is only tested.
 - There's no Redo, and Undo's history isn't saved.
 - The tags of crowded pieces may overlap.
 - A glove's bounce is taken to come within 0.4 seconds, which is untried with a real glove.
+- When any drag but a move is called off, its bounce can still count as a tap: on Undo, if it slid
+  off the map to there, or on the map, if a key called it off.
 
 ## Decisions that the brief left open
 
@@ -162,6 +172,9 @@ The rest is only tested.
 - The order and "Makes it worse" go by exact liters, but a job's figure is rounded as "Leaves site"
   is. So a job can make it worse without its figure going up.
 - A dug trap can be dragged, but the move is refused, as removing it is: the hole is in the ground.
+- While a move would be refused, the trap and its water show in their old place, with a red square
+  under the finger. A drop on the old center says "Trap 1 stays where it was."
+- A move's bounce is ignored outside the fence and on Undo too, and even if the move was called off.
 - A touch outside the fence is inside no trap, so a drag from there places a new one.
 - A trap is known by its center. So if another tab takes it away and puts a trap on that very
   center, a drag moves that one.
@@ -183,6 +196,7 @@ The claims about the whole page are at the top of app.stet, and proofs/ has the 
 It uses Stet's look, icons, dialog, shortcuts and extra/undo. It leaves out these parts:
 
 - **toasts,** since a refusal should stay in large type beside the map until the next touch.
+- **extra/sortable,** since a trap is dragged to a place on a map, and not into a list.
 - **extra/zoomable,** since a drag lays a piece here, and the whole site fits a tablet.
 - **extra/data_table,** since the job list is a few sentences with no columns to sort.
 - **extra/panes,** since the map and the job list need no divider for a glove to drag.
