@@ -41,7 +41,8 @@ pub view Help(on.close) {
     </Topic>
     <Topic title="Ticking off">
       "Tap “Dug” when a job is done, and again to take that back. "
-      "On the map, a dug piece has a tick and a solid edge. It can’t be removed or cleared, and a dug trap can’t be moved."
+      "On the map, a dug piece has a tick and a solid edge. "
+      "It can’t be removed or cleared, and a dug trap can’t be moved."
     </Topic>
     <Topic title="If it rained now">
       "“As dug” shows the water with only the dug pieces. "

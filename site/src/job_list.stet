@@ -75,6 +75,7 @@ pub view JobList(forecast: Forecast, on.close) {
         position = @layout.pieces.find(piece) else panic("each job is one of the pieces")
         name = report.piece_name(@layout, position)
         is_dug = @layout.dug.has(piece)
+        performance = report.performance(forecast, position)
         <li>
           // A click with no count comes from a key, which doesn't bounce.
           <button
@@ -94,9 +95,7 @@ pub view JobList(forecast: Forecast, on.close) {
           <div>
             <h3><Spoken text="{name}: {report.size_and_time(piece)}"/></h3>
             for peg in report.pegs(piece) { <p><Spoken text={peg}/></p> }
-            <p>
-              <Spoken text="{report.height_or_depth(piece)} {report.performance(forecast, position)}"/>
-            </p>
+            <p><Spoken text="{report.height_or_depth(piece)} {performance}"/></p>
             if job.stop is some(stop) { <IfWorkStops stop={stop}/> }
           </div>
           <button
@@ -112,9 +111,8 @@ pub view JobList(forecast: Forecast, on.close) {
     if @jobs.is_empty() {
       <p>"No jobs yet. Pick Berm, Ditch or Trap, and tap the map."</p>
     } else {
-      <p id="job-total">
-        <Spoken text="That’s {report.duration(@used)} of the digger’s {report.duration(afternoon_minutes)}."/>
-      </p>
+      (taken, afternoon) = (report.duration(@used), report.duration(afternoon_minutes))
+      <p id="job-total"><Spoken text="That’s {taken} of the digger’s {afternoon}."/></p>
     }
     if not @layout.undug().is_empty() {
       <button on.click={ask_to_clear()}>"Clear the site"</button>
