@@ -58,56 +58,69 @@ Help lists the keys.
 
 ## The rules that it keeps
 
-These are proved for every layout and storm, and each says where its proof stops. A proof says
-nothing of a call that panics or never ends.
+These are proved for every layout and storm. A proof says nothing of a call that panics or never
+ends, and those about the page assume that it runs as Stet's experimental model says.
+
+The rules share three gaps, which are only tested:
+
+- **From the finger to the rule.** That the page asks about the piece and place that he touched, and
+  uses the layout and storm that he sees.
+- **From the rule to the screen.** All that's drawn or said, including the reason for a refusal, and
+  whether the strip is right about what changed.
+- **Storage and Undo.** That the layout which a tab reads is the latest, that the browser holds what
+  was saved, and all that Undo does. The rules about saves leave Undo out.
+
+### The water
 
 - **All the rain is accounted for.** Soaked in, held and escaped add up to what fell, to the liter,
   and none is negative. No pond holds more than its capacity, or spills before it's full. A
-  forecast's water always comes from its own layout and storm. Just how much a patch sheds, and that
-  the page forecasts the layout and storm that it shows, are only tested.
+  forecast's water always comes from its own layout and storm. Just how much a patch sheds is only
+  tested.
 - **The rounded figures add up too, and none is negative.** "Held" and "Leaves site" are never too
   low. "Soaks in" is never too high, and is low by at most 99 liters for each pond and each of the
   four exits. "Leaves site" is the sum of the exits' figures, and with up to 80 ponds, "Held" is the
-  sum of theirs. The share caught is never 100% while anything escapes. Writing the figures out is
-  only tested.
-- **Nothing blocks the haul road.** The road's patches are exactly those whose middle is within 4 m
-  of its center line, which the build checks for each patch. A trap's are its three by three. A
-  line's are all that it passes through, and no others but some whose corner it clips, with no gap.
-  No piece has a patch of the road, whose ground is never raised or dug. That these patches leave a
-  clear lane 5 m wide, and that no pond covers them, are only tested.
-- **A refused placement leaves the layout as it was.** A piece is refused exactly when it has a patch
-  of the road, is a line under 4 m, repeats a line, is a trap that shares a patch with a trap, or
-  would take the digger past four hours. The preview under a finger follows the same rule. Measuring
-  and timing a line are only tested, though for every length and slant that fits the site.
-- **No layout breaks those rules,** so none has more than 120 pieces. For a saved layout, they're
-  checked at run time, as it's read.
+  sum of theirs. The share caught is never 100% while anything escapes.
+- **No exit gets more water than the one that's picked as the worst.**
 - **Removing a piece gives exactly the forecast of a layout that never had it.**
 - **Moving a trap gives exactly the forecast and the jobs of a layout that had it there from the
-  start.** It changes no other piece, no tick, and neither the order of placing nor the digger's
-  time. It's refused exactly when the trap is gone or dug, or would have a patch of the road or of
-  another trap, and the layout is then as it was. The preview follows the same rule. That a drag
-  asks for the right move, and the wording of names and jobs, are only tested.
-- **The page makes only those changes.** Placing saves the latest layout with that piece added,
-  unless it's refused. Moving saves it with just that trap moved, and removing with just that piece
-  gone. A tick changes just that piece's tick. Undo aside, every save adds one allowed piece, makes
-  one allowed move to a new center, takes pieces out or changes only ticks, so a refused piece is
-  never saved. The proof stops at the call that saves, and assumes that pages run as Stet's
-  experimental model says. That a refusal makes no other change, that the browser then holds what
-  was saved, and Undo are only tested.
-- **A dug piece is never moved, removed or cleared.** Undo aside, every save keeps each piece that's
-  ticked in the layout that it has just read, just where it is. Clearing takes exactly the counted
-  pieces that aren't ticked there. Counting them, that a sleeping tab then reads another's ticks,
-  and Undo are only tested.
-- **"As dug" has exactly the water of a layout with just the dug pieces.** That the page draws that
-  water, under the whole plan's names, is only tested.
-- **The job list has every piece exactly once.** Drawing a row for each is only tested.
-- **Nothing clears the site without asking, and getting a yes.** What the question and its choices
-  say, and that a bounce of the tap that asked never answers it, are only tested.
-- **A touch anywhere in a trap picks that trap to remove.** Which patch a touch is on, whether it's
-  on the site at all, and which piece any other touch picks are only tested.
-- **No exit gets more water than the one that's picked as the worst.**
+  start.**
+- **"As dug" has exactly the water of a layout with just the dug pieces.**
 
-The rest is only tested.
+### The pieces
+
+- **Nothing blocks the haul road.** No piece takes up a patch of the road, and the road's ground is
+  never raised or dug. The road is every patch whose middle is within 4 m of its center line. A trap
+  takes up three patches by three. A line takes up an unbroken run of the patches that it crosses,
+  and may take one whose corner it clips. That this leaves a clear lane 5 m wide, and that no pond
+  covers the road, are only tested.
+- **A refused placement leaves the layout as it was.** A piece is refused exactly when it has a patch
+  of the road, is a line under 4 m, repeats a line, is a trap that shares a patch with a trap, or
+  would take the digger past four hours. The preview under a finger follows the same rule. A line's
+  length, and how long each piece takes, are only tested.
+- **No layout breaks those rules,** so none has more than 120 pieces. For a saved layout, they're
+  checked at run time, as it's read.
+- **A move changes only that trap's place.** The other pieces, the ticks, the order of placing and
+  the digger's time stay the same. It's refused exactly when the trap is gone or dug, or would have
+  a patch of the road or of another trap, and the layout is then as it was. The preview follows the
+  same rule.
+- **A touch anywhere in a trap picks that trap,** to move or to remove. Which piece any other touch
+  removes is only tested.
+- **The job list has every piece exactly once.**
+
+### What's saved
+
+- **Each save makes one allowed change** to the layout that the tab has just read. It adds a piece,
+  moves a trap, takes pieces out or changes ticks. So a refused piece or move is never saved.
+- **Placing, moving, removing and ticking each save the change that was asked for,** unless it's
+  refused or there's nothing to change. That they save nothing else as well, even after a refusal,
+  is only tested.
+- **A save never moves, removes or clears a piece that its tab knows is dug.** A tab with unsaved
+  work doesn't know of another's ticks, so its save can lose a piece that was ticked there.
+- **Clearing always asks first, and needs a yes.** It takes exactly the pieces that were counted for
+  the question, less any that have been ticked since. Counting them, and that a bounce of the tap
+  that asked never answers it, are only tested.
+
+### Only tested
 
 - **How high and deep the pieces are,** and that they change no ground but their own.
 - **Which way the water goes.** On generated layouts, the ponds, their capacities and each exit's
@@ -122,7 +135,7 @@ The rest is only tested.
   in. How those look, and that the job list doesn't dim the map, have only been checked by eye.
 - **That one tap, or one drag of a trap, with or without its bounce, changes the layout once at
   most.** The tests' clock stands still while the page works, so a bounce during a slow reordering
-  was only tried by hand.
+  was only tried by hand. REVIEWS.md lists the bounces that still get through.
 - **That work which wasn't saved is never shown without the warning.** Sessions in which storage
   comes and goes are compared with what a reload shows.
 - **That lifting a finger gives just what was shown under it.**
