@@ -1,6 +1,7 @@
 // Ways for page tests to work the map, and to read back what it draws.
 import json
 import test_tabs { BoundingBox, BrowserTab, css, open_tab }
+import ./frame
 import ./geometry { Point }
 import ./layout { Layout }
 import ./pieces { Piece }
@@ -51,17 +52,43 @@ pub fn touch(tab: BrowserTab, x: F64, y: F64) {
   tab.finger_up()
 }
 
-// Taps where something was, whatever is there by now.
-pub fn tap_middle_of(tab: BrowserTab, box: BoundingBox) {
-  top_layer =
+// The layer that's on top, and where one of the window's pixels is in it.
+fn in_top_layer(tab: BrowserTab, pixel: Point) -> (Text, Point) {
+  layer =
     css(["dialog.confirm", "dialog"].first_where(layer => tab.is_visible(css(layer))) else "html")
-  corner = tab.bounding_box(top_layer)
-  tab.finger_down(
-    top_layer,
-    box.x + box.width / 2.0 - corner.x,
-    box.y + box.height / 2.0 - corner.y,
-  )
+  corner = tab.bounding_box(layer)
+  (layer, pixel - Point(corner.x, corner.y))
+}
+
+// These three go by the window's pixels, whatever is there by now.
+pub fn press_pixel(tab: BrowserTab, pixel: Point) {
+  (layer, at) = in_top_layer(tab, pixel)
+  tab.finger_down(layer, at.x, at.y)
+}
+
+pub fn slide_to_pixel(tab: BrowserTab, pixel: Point) {
+  (layer, at) = in_top_layer(tab, pixel)
+  tab.finger_move(layer, at.x, at.y)
+}
+
+pub fn tap_pixel(tab: BrowserTab, pixel: Point) {
+  press_pixel(tab, pixel)
   tab.finger_up()
+}
+
+pub fn middle_of(box: BoundingBox) -> Point {
+  Point(box.x + box.width / 2.0, box.y + box.height / 2.0)
+}
+
+pub fn tap_middle_of(tab: BrowserTab, box: BoundingBox) { tap_pixel(tab, middle_of(box)) }
+
+// The pixel that shows a place on the map.
+pub fn pixel_of(tab: BrowserTab, x: F64, y: F64) -> Point {
+  map = tab.bounding_box(css("#map"))
+  Point(
+    map.x + (x - frame.left) / frame.width * map.width,
+    map.y + (y - frame.top) / frame.height * map.height,
+  )
 }
 
 pub fn prompt(tab: BrowserTab) -> Text { tab.texts(css("#prompt")).join("") }
