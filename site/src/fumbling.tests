@@ -1,0 +1,86 @@
+// Plays sessions of taps, drags and scrolls all over the page, and bounces after each of them.
+import random { Rng }
+import test_tabs { BoundingBox, BrowserTab, css, open_tab, wait }
+import ./driving { middle_of, pixel_of, press_pixel, prompt, slide_to_pixel, store_pieces }
+import ./frame
+import ./geometry { Point }
+import ./samples { full_plan }
+
+with test_tabs
+
+// All that a touch could change. While it rains, the words and the trail change by themselves.
+fn state_of(tab: BrowserTab) -> List<Text?> {
+  var state = ["layout", "storm"].map(key => tab.stored(:unsent, key))
+  state.push(tab.texts(css("[aria-pressed=true], dialog h2, button:focus:not(.play)")).join(", "))
+  state.push("{tab.count(css("#peg, #draft, #map:focus"))}")
+  if tab.is_visible(css(".rainfall")) { return state }
+  state.push(prompt(tab))
+  if tab.count(css(".trail")) > 0 { state.push(tab.attribute(css(".trail"), "d")) }
+  state
+}
+
+fn is_within(pixel: Point, box: BoundingBox) -> Bool {
+  0.0 <= pixel.x - box.x <= box.width and 0.0 <= pixel.y - box.y <= box.height
+}
+
+// The middle of one of the buttons that he can reach.
+fn any_button(tab: BrowserTab, edit dice: Rng, screen: BoundingBox) -> Point {
+  layer = ["dialog.confirm", "dialog"].first_where(layer => tab.is_visible(css(layer))) else "main"
+  middles = tab.bounding_boxes(css("{layer} button")).map(middle_of)
+  in_sight = middles.filter(middle => is_within(middle, screen))
+  in_sight[dice.below(in_sight.size)]
+}
+
+// Taps, drags or scrolls. Returns where the finger lifted, and how far off its bounce may be.
+fn make_gesture(tab: BrowserTab, edit dice: Rng, screen: BoundingBox) -> (Point, F64) {
+  (has_sheet, map) = (tab.is_visible(css("dialog")), tab.bounding_box(css("#map")))
+  button = any_button(tab, edit dice, screen)
+  ground = on_screen(pixel_of(tab, dice.float() * 100.0, dice.float() * 70.0), screen)
+  (from, to) = match dice.below(6) {
+    0 => (ground, ground)
+    1 | 2 if has_sheet => (button, Point(button.x, dice.float() * screen.height))
+    1 => (ground, button)
+    2 => (ground, on_screen(pixel_of(tab, dice.float() * 130.0 - 15.0, 65), screen))
+    else => (button, button)
+  }
+
+  press_pixel(tab, from)
+  if to != from { slide_to_pixel(tab, to) }
+  if to != from and not has_sheet and dice.below(4) == 0 { tab.press("escape") }
+  tab.finger_up()
+  is_on_map = not has_sheet and is_within(from, map) and is_within(to, map)
+  (to, if is_on_map { 3.9 * map.width / frame.width } else { 39.0 })
+}
+
+fn on_screen(pixel: Point, screen: BoundingBox) -> Point {
+  Point(pixel.x.clamp(1.0, screen.width - 1.0), pixel.y.clamp(1.0, screen.height - 1.0))
+}
+
+test "no bounce changes anything, whatever came before it and wherever it lands" {
+  set_time_limit(240s)
+  (width, height) = each((1024, 768), (1024, 600), (600, 960), (390, 844))
+  screen = BoundingBox { x: 0.0, y: 0.0, width: F64(width), height: F64(height) }
+  var dice = random.new(u32(width + height))
+  tab = open_tab("/")
+  tab.resize(width, height)
+  store_pieces(tab, full_plan[2..6])
+  for turn in 0..24 {
+    // Chance alone would seldom open a sheet.
+    if turn % 6 == 3 and not tab.is_visible(css("dialog")) {
+      tab.click(["Job list", "Job list", "Help"][dice.below(3)])
+      wait(1s)
+    }
+
+    (lifted, reach) = make_gesture(tab, edit dice, screen)
+    before = state_of(tab)
+    angle = (dice.float() * 360.0).to_radians()
+    stray = Point(angle.cos(), angle.sin()) * (reach * dice.float())
+    wait(Duration.from_ms(dice.below(400)))
+    press_pixel(tab, on_screen(lifted + stray, screen))
+    wait(Duration.from_ms(dice.below(600)))
+    tab.finger_up()
+    expect state_of(tab) == before
+    if tab.is_visible(css(".rainfall")) { tab.click(css(".play")) }
+    wait(600ms)
+  }
+}
