@@ -50,6 +50,12 @@ Chromium, with simulated touches. Nobody has yet tried it in real sun or a real 
   plan. It picks Raindrop, and any other tool returns to **Whole plan**, in which the page always
   opens. The job list and the digger's time read the same in both.
 - **Pick a storm,** and **Watch it rain** to see the traps fill and spill.
+- **A glove's bounce does nothing, anywhere on the page.** That's a touch which comes down within
+  0.4 seconds of a finger's lifting, and within 40 pixels of where it lifted, however long it stays
+  down. Between two touches on the map, with no sheet open, the distance is 4 m.
+  - It doesn't start the 0.4 seconds again, unless it slides. One that slides may scroll a sheet,
+    but not push it shut, or become a new drag on the map after 4 m.
+  - The mouse and the keys are outside this rule.
 
 The layout and the storm are saved in the browser, and outlast a crash. If a save fails, he can
 keep working, and "Not saved on this device" shows under the map and at the top of an open sheet. It
@@ -133,9 +139,9 @@ The rules share three gaps, which are only tested:
   removing and undoing are compared with a plain list, while another tab changes the layout too. The
   tests can't read pixels, so they check how the lane is masked and what order the marker is drawn
   in. How those look, and that the job list doesn't dim the map, have only been checked by eye.
-- **That one tap, or one drag of a trap, with or without its bounce, changes the layout once at
-  most.** The tests' clock stands still while the page works, so a bounce during a slow reordering
-  was only tried by hand. REVIEWS.md lists the bounces that still get through.
+- **That a tap, a drag or a scroll does the same with a bounce as without one.** Sessions of them on
+  four screens are each followed by a bounce that strays and lingers. The tests' clock stands still
+  while the page works, so a bounce during a slow reordering was only tried by hand.
 - **That work which wasn't saved is never shown without the warning.** Sessions in which storage
   comes and goes are compared with what a reload shows.
 - **That lifting a finger gives just what was shown under it.**
@@ -154,8 +160,7 @@ The rules share three gaps, which are only tested:
 - There's no Redo, and Undo's history isn't saved.
 - The tags of crowded pieces may overlap.
 - A glove's bounce is taken to come within 0.4 seconds, which is untried with a real glove.
-- When any drag but a move is called off, its bounce can still count as a tap: on Undo, if it slid
-  off the map to there, or on the map, if a key called it off.
+- A bounce stops a list that's still gliding after a flick, since the browser does that itself.
 
 ## Decisions that the brief left open
 
@@ -175,10 +180,13 @@ The rules share three gaps, which are only tested:
 - A tab with unsaved work keeps it when another tab saves, and its own next save replaces the other's.
   That goes for ticks too: such a tab doesn't see the other's, so its save can lose them, along with
   a piece that only the other had ticked.
-- A second tap within 0.4 seconds and 4 m of the first is taken for a glove's bounce, and ignored.
-  So is a tap on Undo within 0.4 seconds of the last one that counted. The Undo key never is, and
-  nor is Enter on that button. After a tap on a tick, the list's ticks, bins and "Clear the site"
-  take no taps until 0.4 seconds after it's redrawn. Enter on a tick always counts.
+- A touch is on the map only if it came down there, and hasn't slid off. A bounce that has become a
+  drag, or that the browser has taken for a scroll, has a bounce of its own when it lifts.
+- Some other quick presses are ignored, from a finger or a mouse. One is a second on the map within
+  0.4 seconds and 4 m of the first. Another is one anywhere on Undo within 0.4 seconds of the last
+  that counted. The Undo key never is, and nor is Enter on that button. After a press on a tick, the
+  list's ticks, bins and "Clear the site" take none until 0.4 seconds after it's redrawn. Enter on a
+  tick always counts.
 - A dug piece has a tick on its tag and a solid edge, and a planned one has a broken edge. In the
   list, a dug job's bin is disabled.
 - The job list is still a sheet, so a touch on the map closes it. On a phone it covers the map.
@@ -187,7 +195,8 @@ The rules share three gaps, which are only tested:
 - A dug trap can be dragged, but the move is refused, as removing it is: the hole is in the ground.
 - While a move would be refused, the trap and its water show in their old place, with a red square
   under the finger. A drop on the old center says "Trap 1 stays where it was."
-- A move's bounce is ignored outside the fence and on Undo too, and even if the move was called off.
+- A mouse's quick click after a move is ignored outside the fence and on Undo too, and even if the
+  move was called off.
 - A touch outside the fence is inside no trap, so a drag from there places a new one.
 - A trap is known by its center. So if another tab takes it away and puts a trap on that very
   center, a drag moves that one.
@@ -201,7 +210,7 @@ It's all in site/src, and each list is in the order to read it.
 |-|-|
 | Rules, with no vars or views | geometry, grid, terrain, pieces, layout, earthworks, drainage, survey, runoff, forecast |
 | Words, shapes and gestures, also pure | figures, schedule, report, frame, outlines, paths, streams, gesture |
-| State | plan, weather, hand, keyboard |
+| State | plan, weather, glove, hand, keyboard |
 | Views | app, site_map, scenery, tints, water, works, signs, toolbar, unsaved, panels, job_list, help |
 
 The claims about the whole page are at the top of app.stet, and proofs/ has the lemmas about lines.

@@ -2,6 +2,7 @@
 import icons { Icon }
 import widgets/dialog
 import ./forecast { Forecast }
+import ./glove
 import ./hand
 import ./help { Help }
 import ./job_list { JobList }
@@ -48,6 +49,7 @@ view Page() {
   <main
     class="light"
     class.beside-jobs={@sheet == :jobs}
+    on.mount={glove.listen()}
     on.keydown={keyboard.press_anywhere(event)}
   >
     <Headline/>

@@ -17,7 +17,6 @@ fn bounce_at(tab: BrowserTab, pixel: Point) {
 fn open_with_four_traps() -> BrowserTab {
   tab = open_tablet(:wide)
   dig(tab, four_traps)
-  wait(1s)
   tab
 }
 

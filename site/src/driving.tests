@@ -1,6 +1,6 @@
 // Ways for page tests to work the map, and to read back what it draws.
 import json
-import test_tabs { BoundingBox, BrowserTab, css, open_tab }
+import test_tabs { BoundingBox, BrowserTab, css, open_tab, wait }
 import ./frame
 import ./geometry { Point }
 import ./layout { Layout }
@@ -139,9 +139,16 @@ pub fn open_tablet(held: Held) -> BrowserTab {
 // There's one for each exit.
 pub const four_traps = [Point(93, 61), Point(27, 63), Point(5, 25), Point(95, 11)]
 
+// Reaching for a tool takes a moment, so his next touch isn't a bounce of the last.
+pub fn pick(tab: BrowserTab, tool: Str) {
+  wait(500ms)
+  tab.click(tool)
+}
+
 pub fn dig(tab: BrowserTab, places: [Point]) {
-  tab.click("Trap")
+  pick(tab, "Trap")
   for place in places { touch(tab, place.x, place.y) }
+  wait(500ms)
 }
 
 pub fn leaving(tab: BrowserTab) -> Text { tab.texts(css("#account dd"))[2] }

@@ -1,8 +1,8 @@
 // Page tests that a dug piece stays.
 import test_tabs { css }
 import ./driving {
-  Held, dig, four_traps, leaving, open_tablet, prompt, readings, saved_layout, store_pieces, tags,
-  tick, touch,
+  Held, dig, four_traps, leaving, open_tablet, pick, prompt, readings, saved_layout, store_pieces,
+  tags, tick, touch,
 }
 import ./samples { berm, full_plan, partly_dug, trap }
 
@@ -16,11 +16,11 @@ test "removing a dug piece is refused, and adds no step to Undo" {
   tab = open_tablet(each(Held.wide, :tall))
   dig(tab, four_traps)
   tick(tab, "Trap 3")
-  tab.click("Remove")
+  pick(tab, "Remove")
   touch(tab, 5, 25)
   expect prompt(tab) == "Trap 3 is already dug. Nothing was changed."
   expect saved_layout(tab) == partly_dug(traps, [trap_3])
-  tab.click("Undo")
+  pick(tab, "Undo")
   expect prompt(tab) == "Undone: Trap 3’s tick is taken back."
   touch(tab, 5, 25)
   expect tags(tab).size == 3

@@ -14,9 +14,9 @@ pub fn point_of(event: PointerEvent) -> Point {
   Point(left + event.x / event.width * width, top + event.y / event.height * height)
 }
 
-// The same for an event on some other element, given where the map is in the window.
-pub fn point_beside(map: Rect, event: PointerEvent) -> Point {
-  (x, y) = (event.client_x - map.x, event.client_y - map.y)
+// The same for one of the window's pixels, given where the map is in the window.
+pub fn point_under(map: Rect, pixel: Point) -> Point {
+  (x, y) = (pixel.x - map.x, pixel.y - map.y)
   Point(left + x / map.width * width, top + y / map.height * height)
 }
 

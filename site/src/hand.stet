@@ -3,6 +3,7 @@ import ./forecast { Scope }
 import ./frame
 import ./geometry { Point }
 import ./gesture { Stroke, Tool }
+import ./glove
 import ./grid { Spot }
 import ./layout { Layout, Move }
 import ./pieces { Piece, TrapCenter }
@@ -36,6 +37,8 @@ pub var raindrop: Spot? = none
 pub var notice: Notice? = none
 
 var held: Press? = none
+
+// glove.stet knows every finger's bounce. The map also ignores the second half of a double click.
 var just_lifted: Lift? = none
 
 // A finger whose move has been called off is no longer followed, but may still bounce as it lifts.
@@ -132,11 +135,15 @@ pub fn press(pointer: Int, point: Point, can_bounce: Bool = true) {
   if @held is not none and not is_following(pointer) { return }
   @held = none
   if not gesture.is_near_site(point) {
-    if not is_bounce_of_move(point) { refuse("That’s outside the fence.") }
+    if not (glove.is_bounce(pointer) or is_bounce_of_move(point)) {
+      refuse("That’s outside the fence.")
+    }
+
     return
   }
 
-  is_bounce = can_bounce and @just_lifted is some(last) and gesture.is_same_place(last.point, point)
+  is_bounce = glove.is_bounce(pointer)
+    or (can_bounce and @just_lifted is some(last) and gesture.is_same_place(last.point, point))
   trap = if @tool == :trap { gesture.trap_at(point, plan.current) } else { none }
   @held = Press { pointer, stroke: Stroke { from: point, to: point }, is_bounce, trap }
   slide(pointer, point)

@@ -1,7 +1,7 @@
 // Page tests of taking pieces away: by the Remove tool, by Undo and from the job list.
 import json
 import test_tabs { css, open_tab, wait }
-import ./driving { drag, open_with, prompt, readings, tags, touch }
+import ./driving { drag, open_with, pick, prompt, readings, tags, touch }
 import ./samples { layout_of, trap }
 
 with test_tabs
@@ -22,9 +22,9 @@ test "removing a piece shows just what a site that never had it shows" {
 test "Remove takes the trap and not its ditch, and nothing from bare ground" {
   tab = open_with("Ditch")
   drag(tab, 49, 67, 27, 63)
-  tab.click("Trap")
+  pick(tab, "Trap")
   touch(tab, 27, 63)
-  tab.click("Remove")
+  pick(tab, "Remove")
   touch(tab, 81, 21)
   expect prompt(tab) == "There’s nothing there to remove." and tags(tab).size == 2
   touch(tab, 29, 63)

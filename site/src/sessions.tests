@@ -3,7 +3,7 @@
 import json
 import random
 import test_tabs { BrowserTab, css, open_tab }
-import ./driving { drag, prompt, slide, tags, touch }
+import ./driving { drag, pick, prompt, slide, tags, touch }
 import ./figures { show_liters }
 import ./forecast { Forecast }
 import ./layout { Layout }
@@ -54,7 +54,7 @@ fn Model.flip_tick(edit self, job: Job) {
 }
 
 fn build(tab: BrowserTab, edit model: Model, job: Job) {
-  tab.click(job.piece.kind().label)
+  pick(tab, job.piece.kind().label)
   match job.piece {
     :trap(spot) => touch(tab, spot.center().x, spot.center().y)
     :berm(from, to) | :ditch(from, to) =>
@@ -67,7 +67,7 @@ fn build(tab: BrowserTab, edit model: Model, job: Job) {
 
 fn remove(tab: BrowserTab, edit model: Model, take job: Job) {
   [from, to] = job.piece.line()
-  tab.click("Remove")
+  pick(tab, "Remove")
   touch(tab, from.toward(to, 0.5).x, from.toward(to, 0.5).y)
   expect prompt(tab).contains("is already dug") == model.dug.has(job)
   if model.dug.has(job) { return }
@@ -76,7 +76,7 @@ fn remove(tab: BrowserTab, edit model: Model, take job: Job) {
 
 fn move(tab: BrowserTab, edit model: Model, job: Job, to: Job) {
   (start, end) = (job.piece.line()[0], to.piece.line()[0])
-  tab.click("Trap")
+  pick(tab, "Trap")
   slide(tab, start.x, start.y, 75, 25)
   tab.finger_move(css("#map"), end.x, end.y)
   tab.finger_up()

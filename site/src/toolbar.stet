@@ -3,6 +3,7 @@ import icons { Icon }
 import page
 import ./forecast { Forecast }
 import ./frame
+import ./geometry { Point }
 import ./gesture { Tool }
 import ./hand { Notice }
 import ./plan
@@ -69,7 +70,8 @@ view UndoButton() {
     skip if running
 
     map = page.rect("#map") else panic("the map is always drawn")
-    if hand.is_bounce_of_move(frame.point_beside(map, click)) { return }
+    pixel = Point(click.client_x, click.client_y)
+    if hand.is_bounce_of_move(frame.point_under(map, pixel)) { return }
     hand.undo()
     await sleep(gesture.bounce_time)
   }

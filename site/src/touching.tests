@@ -2,7 +2,7 @@
 import random
 import test_tabs { BrowserTab, css, open_tab, wait }
 import ./driving {
-  Held, dig, drag, four_traps, open_tablet, open_with, prompt, readings, strokes, tags,
+  Held, dig, drag, four_traps, open_tablet, open_with, pick, prompt, readings, strokes, tags,
   tap_middle_of, touch,
 }
 import ./frame
@@ -44,7 +44,7 @@ test "Remove takes the trap when it's touched on the side where its ditch comes 
   touch(tab, 27, 63)
   tab.click("Ditch")
   drag(tab, 49, 67, 27, 63)
-  tab.click("Remove")
+  pick(tab, "Remove")
   touch(tab, 29.5, 63.5)
   expect tags(tab) == ["D1"]
 }
@@ -90,7 +90,7 @@ test "a glove that bounces removes just one piece" {
   tab.click("Ditch")
   drag(tab, 49, 67, 27, 63)
   is_on_map = each(true, false)
-  tab.click(if is_on_map { "Remove" } else { "Job list" })
+  pick(tab, if is_on_map { "Remove" } else { "Job list" })
   for _ in 0..2 {
     if is_on_map {
       touch(tab, 27, 63)
@@ -153,7 +153,7 @@ test "a drag can carry straight on from the last, and a second removal needs onl
   drag(tab, 21, 41, 21, 51)
   expect tags(tab) == ["B1", "B2"]
   is_on_map = each(true, false)
-  tab.click(if is_on_map { "Remove" } else { "Job list" })
+  pick(tab, if is_on_map { "Remove" } else { "Job list" })
   for _ in 0..2 {
     if is_on_map { touch(tab, 21, 41) } else { tab.tap("Remove Berm 1") }
     wait(500ms)

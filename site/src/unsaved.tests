@@ -2,7 +2,9 @@
 import json
 import random
 import test_tabs { BrowserTab, css, open_tab, wait }
-import ./driving { Held, dig, four_traps, leaving, open_tablet, prompt, store_berms, tags, touch }
+import ./driving {
+  Held, dig, four_traps, leaving, open_tablet, pick, prompt, store_berms, tags, touch,
+}
 import ./runoff { Storm }
 import ./samples { layout_of, trap }
 
@@ -63,7 +65,7 @@ test "as storage comes and goes, he's warned exactly when a reload would lose so
       1 => tab.press("ctrl+z")
       2 => dig(tab, [place])
       else => {
-        tab.click("Remove")
+        pick(tab, "Remove")
         touch(tab, place.x, place.y)
       }
     }
