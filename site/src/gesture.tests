@@ -1,3 +1,4 @@
+import random
 import ./samples { berm, ditch, layout_of, spot, trap }
 
 fn stroke(x1: F64, y1: F64, x2: F64, y2: F64) -> Stroke {
@@ -39,4 +40,33 @@ test "a trap is picked up from inside it, and not from beside it or across the f
   expect [Point(97, 63.9), Point(100.1, 67), Point(97, 70.1), Point(81, 51)].all(
     point => trap_at(point, layout) is none
   )
+}
+
+test "a ditch is picked wherever it's drawn over a berm, and the berm where it lies clear" (
+  seed: u32,
+) {
+  var dice = random.new(seed)
+  y = 5.0 + dice.float() * 10.0
+  bank = berm(11, y, 41, y + dice.float() * 20.0)
+  [from, to] = bank.line()
+
+  // The ditch runs along the berm, or crosses it at any angle.
+  skew = [0.0, 2.0, 20.0][dice.below(3)]
+  (start, end) = (from.toward(to, dice.float() * 0.3), to.toward(from, dice.float() * 0.3))
+  cut = ditch(start.x, start.y + skew * dice.float(), end.x, end.y - skew * dice.float())
+  for layout in [layout_of([bank, cut]), layout_of([cut, bank])] {
+    for _ in 0..40 {
+      middle = from.toward(to, dice.float())
+      finger = middle
+        + Point(from.y - to.y, to.x - from.x) * ((dice.float() * 8.0 - 4.0) / from.distance_to(to))
+      (at_middle, at_finger) =
+        (middle.offset_from(cut.line()).away, finger.offset_from(cut.line()).away)
+
+      // A line is drawn 2.7 m wide.
+      if min(at_middle, at_finger) < 1.3 { expect piece_near(finger, layout) == cut }
+      if min(at_middle, at_finger) > 1.4 and finger.distance_to(middle) < 1.35 {
+        expect piece_near(finger, layout) == bank
+      }
+    }
+  }
 }
