@@ -32,6 +32,9 @@ Chromium, with simulated touches. Nobody has yet tried it in real sun or a real 
 - **Read a trap's tag** for how full it is. Where traps share a pond, the deepest names it and has
   the gauge, and the others read like "with T1".
 - **Remove** and **Undo** take pieces back, and the strip under the map says what was undone.
+  - A tap on a line's tag takes that line, unless the finger is inside a trap. Where tags overlap,
+    the one on top counts. Anywhere else that a ditch lies over a berm, the ditch goes, whichever
+    was placed first.
 - The **job list** is for the digger's driver. On a tablet, the whole site stays in view beside it.
   - **Where and how deep.** Each job gives its pegs: a trap's center, or a line's ends, a ditch's
     upper end first. They're measured from the nearer fence each way, and a tie goes to north, which
@@ -109,8 +112,9 @@ The rules share three gaps, which are only tested:
   the digger's time stay the same. It's refused exactly when the trap is gone or dug, or would have
   a patch of the road or of another trap, and the layout is then as it was. The preview follows the
   same rule.
-- **A touch anywhere in a trap picks that trap,** to move or to remove. Which piece any other touch
-  removes is only tested.
+- **A touch anywhere in a trap picks that trap,** to move or to remove. Outside a trap, a touch on a
+  line's tag picks the piece of the top tag there. Finding the tags under a finger and their order,
+  and which piece any other touch removes, are only tested.
 - **The job list has every piece exactly once.**
 
 ### What's saved
@@ -198,6 +202,9 @@ The rules share three gaps, which are only tested:
 - A mouse's quick click after a move is ignored outside the fence and on Undo too, and even if the
   move was called off.
 - A touch outside the fence is inside no trap, so a drag from there places a new one.
+- A gauge or a tick is part of its tag, so a gauge that covers a line's tag takes the trap. With no
+  line's tag under the finger, Remove goes by the nearest piece. A ditch lies over a berm where it's
+  drawn under the finger, or over the berm's middle beside the finger.
 - A trap is known by its center. So if another tab takes it away and puts a trap on that very
   center, a drag moves that one.
 - Pieces are numbered in the order of placing, so removing Trap 1 renames Trap 2.

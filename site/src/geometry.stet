@@ -29,7 +29,7 @@ pub fn Point.offset_from(self, corners: [Point]) -> Offset {
   nearest
 }
 
-fn Point.nearest_between(self, from: Point, to: Point) -> Point {
+pub fn Point.nearest_between(self, from: Point, to: Point) -> Point {
   if from == to { return from }
   (line, reach) = (to - from, self - from)
   share = (reach.x * line.x + reach.y * line.y) / (line.x * line.x + line.y * line.y)

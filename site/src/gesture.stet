@@ -19,6 +19,9 @@ const pick_reach = 4.0
 const fence_reach = 5.0
 pub const peg_radius = 3.0
 
+// This is how wide works.css draws a line.
+const drawn_width = 2.7
+
 // A glove often taps twice. A touch that comes this soon, and this near, is only a bounce.
 pub const bounce_time = 400ms
 const bounce_pixels = 40.0
@@ -90,8 +93,26 @@ fn trap_on(patch: Patch, layout: Layout) -> Piece? {
   layout.pieces.first_where(piece => piece is :trap(_) and piece.footprint().has(patch))
 }
 
-// The piece that a finger is on. A trap wins over the lines that end in it.
-pub fn piece_near(point: Point, layout: Layout) -> Piece? {
+// The piece that a finger is on, given those whose tags are under it, from the top down. A line's
+// tag counts outside a trap, and where tags overlap it's the top one that he sees.
+pub fn piece_touched(point: Point, tagged: [Piece], layout: Layout) -> Piece? {
+  spec is_on_line_tag = any piece in tagged { piece is not :trap(_) }
+  claim if result is some(piece) { layout.pieces.has(piece) or tagged.has(piece) }
+  claim every piece in layout.pieces {
+    if piece is :trap(_) and is_inside_fence(point) and piece.enters(Spot.nearest(point).patch()) {
+      result == piece
+    }
+  }
+
+  claim if is_on_line_tag and trap_at(point, layout) is none { result == tagged[0] }
+
+  if trap_at(point, layout) is some(center) { return Piece.trap(center) }
+  if tagged.any(piece => piece is not :trap(_)) { return tagged[0] }
+  piece_near(point, layout)
+}
+
+// A trap wins over the lines that end in it, and a ditch over a berm that it hides.
+fn piece_near(point: Point, layout: Layout) -> Piece? {
   claim if result is some(piece) { layout.pieces.has(piece) }
   claim every piece in layout.pieces {
     if piece is :trap(_) and is_near_site(point) and piece.enters(Spot.nearest(point).patch()) {
@@ -103,7 +124,19 @@ pub fn piece_near(point: Point, layout: Layout) -> Piece? {
   if trap is some(found) and is_near_site(point) { return found }
 
   near = layout.pieces.filter(piece => gap(point, piece) <= pick_reach)
-  near.min_by(piece => gap(point, piece))
+  nearest = try near.min_by(piece => gap(point, piece))
+  if nearest is not :berm(_, _) { return nearest }
+
+  // The finger may be beside the berm, so what lies on the berm's middle there counts too.
+  [from, to] = nearest.line()
+  middle = point.nearest_between(from, to)
+  hiding =
+    layout.pieces.filter(piece => is_ditch_over(point, piece) or is_ditch_over(middle, piece))
+  hiding.min_by(piece => gap(point, piece)) else nearest
+}
+
+fn is_ditch_over(point: Point, piece: Piece) -> Bool {
+  piece is :ditch(_, _) and point.offset_from(piece.line()).away <= drawn_width / 2.0
 }
 
 fn gap(point: Point, piece: Piece) -> F64 {

@@ -70,3 +70,10 @@ test "a ditch is picked wherever it's drawn over a berm, and the berm where it l
     }
   }
 }
+
+test "a trap's gauge picks the trap only where it covers a line's tag" {
+  (pit, bank, finger) = (trap(21, 25), berm(11, 19, 35, 19), Point(21, 19))
+  layout = layout_of([pit, bank])
+  expect piece_touched(finger, [pit], layout) == bank
+  expect piece_touched(finger, [pit, bank], layout) == pit
+}

@@ -9,6 +9,7 @@ import ./layout { Layout, Move }
 import ./pieces { Piece, TrapCenter }
 import ./plan
 import ./report
+import ./signs
 
 pub data Notice { text: Text, is_refusal: Bool = false }
 
@@ -225,9 +226,10 @@ fn put_down(wanted: Move) {
 }
 
 fn remove_near(point: Point) {
-  remove(
-    gesture.piece_near(point, plan.current) else return refuse("There’s nothing there to remove.")
-  )
+  tagged = signs.tags_at(point).map(position => plan.current.pieces[position])
+  piece = gesture.piece_touched(point, tagged, plan.current)
+    else return refuse("There’s nothing there to remove.")
+  remove(piece)
 }
 
 pub fn remove(piece: Piece) {

@@ -13,7 +13,7 @@
 .exit strong { display: block; font-size: 1.25em; font-weight: 800; }
 .exit.worst { box-shadow: 0 0 0 0.2em var(--ink); }
 
-.tag { padding: 0.1em 0.25em; border-radius: 0.3em; background: var(--ink); color: white; font-size: max(10px, 1.9cqw); }
+.tag { z-index: 0; padding: 0.1em 0.25em; border-radius: 0.3em; background: var(--ink); color: white; font-size: max(10px, 1.9cqw); }
 
 .tag span {
   position: absolute;

@@ -1,5 +1,7 @@
 // The words that stand on the map. They're HTML, so that they stay readable when the map is small.
+import browser
 import icons { Icon }
+import page
 import ./figures { show_liters }
 import ./forecast { Forecast }
 import ./frame
@@ -79,6 +81,29 @@ pub view PieceTags(forecast: Forecast) {
       }
     </Sign>
   }
+}
+
+// The positions of the pieces whose tags are drawn over a place, from the top down. A tag's size and
+// layer come from the style sheet, so they're read back from the page.
+pub fn tags_at(point: Point) -> List<Int> {
+  map = page.rect("#map") else panic("the map is always drawn")
+  var found = List<(Int, Int)>()
+  for position, tag in document.query_selector_all(".tag") {
+    // A gauge or a tick sticks out of its tag.
+    if is_over(point, tag, map) or tag.children.any(part => is_over(point, part, map)) {
+      layer = window.get_computed_style(tag).get_property_value("z-index")
+      found.push((layer.to_int() else panic("each tag has a layer"), position))
+    }
+  }
+
+  found.sorted().reversed().map(((_, position)) => position)
+}
+
+fn is_over(point: Point, element: browser.Element, map: page.Rect) -> Bool {
+  box = element.get_bounding_client_rect()
+  from = frame.point_under(map, Point(box.left, box.top))
+  to = frame.point_under(map, Point(box.right, box.bottom))
+  from.x <= point.x <= to.x and from.y <= point.y <= to.y
 }
 
 view DugMark() {
