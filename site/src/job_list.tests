@@ -1,6 +1,6 @@
 // Page tests of what the job list tells the driver.
-import test_tabs { css, open_tab, wait }
-import ./driving { Held, listed, open_tablet, store_pieces }
+import test_tabs { BrowserTab, css, open_tab, wait }
+import ./driving { Held, listed, open_tablet, prompt, store_pieces, touch }
 import ./samples { berm, ditch, full_plan, trap }
 
 with test_tabs
@@ -114,4 +114,29 @@ fn count_units(text: Str) -> Int {
   [" m ", " m,", " m³", " cm", " min", " h ", " h."].sum(
     unit => text.split_text(unit).list().size - 1
   )
+}
+
+// What each job's row says of its water, in the order of the jobs' names.
+fn credits(tab: BrowserTab) -> List<Text> {
+  rows = tab.texts(css("#jobs li > div")).sorted()
+  rows.flat_map(
+    row => row.split_text(". ")
+      .list()
+      .filter(said => said.starts_with("Holds") or said.starts_with("Works"))
+      .map(said => "{row.cut(':').0}: {said}")
+  )
+}
+
+test "a berm that a ditch has cut away earns no credit, until the ditch is removed" {
+  set_time_limit(120s)
+  tab = open_tablet(:wide)
+  lines = [berm(5, 69, 49, 69), ditch(5, 69, 49, 69)]
+  store_pieces(tab, [trap(27, 63)] + if each(true, false) { lines } else { lines.reversed() })
+  touch(tab, 7, 69)
+  expect prompt(tab) == "This raindrop is held by Ditch 1."
+  tab.click("Job list")
+  expect credits(tab)
+    == ["Berm 1: Holds no water of its own", "Ditch 1: Holds 10.6 m³", "Trap 1: Holds 23.4 m³"]
+  tab.click("Remove Ditch 1")
+  expect credits(tab) == ["Berm 1: Works with Trap 1", "Trap 1: Holds 28.4 m³"]
 }
