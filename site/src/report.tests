@@ -64,6 +64,61 @@ test "every pond is named after a piece that touches it" (wanted: List<Piece>) {
   }
 }
 
+// A crowded layout, in which each berm has a ditch along some or all of it.
+fn with_cut_berms(seed: u32) -> Layout {
+  var dice = random.new(seed), wanted = List<Piece>()
+  for piece in samples.crowded_layout(seed).pieces {
+    wanted.push(piece)
+    if piece is not :berm(_, _) { continue }
+    [from, to] = piece.line()
+    end = from.toward(to, [0.5, 0.8, 1.0][dice.below(3)])
+    wanted.insert(dice.below(wanted.size + 1), ditch(from.x, from.y, end.x, end.y))
+  }
+
+  samples.layout_trying(wanted)
+}
+
+test "a berm is credited only for a pond that it really stands beside" (seed: u32) {
+  set_time_limit(120s)
+  forecast = Forecast(with_cut_berms(seed), 60)
+  (ground, ponds) = (earthworks.ground_with(forecast.layout), forecast.drainage.ponds)
+  for position, piece in forecast.layout.pieces {
+    if piece is not :berm(_, _) { continue }
+    raised = piece.footprint().filter(patch => ground[patch] > terrain.natural_ground[patch])
+    beside = raised.flat_map(grid.neighbors)
+    var is_beside_any = false
+    for i, pond in ponds {
+      is_beside = pond.patches.any(patch => beside.has(patch))
+      if pond_name(forecast, i) == piece_name(forecast.layout, position) { expect is_beside }
+      if is_beside { is_beside_any = true }
+    }
+
+    if not is_beside_any {
+      expect performance(forecast, position) == "Holds no water of its own."
+    }
+  }
+}
+
+test "a berm that's wholly cut away changes nothing that's said of the water" (seed: u32) {
+  set_time_limit(120s)
+  layout = samples.layout_trying(
+    samples.crowded_layout(seed).pieces.filter(piece => piece is not :berm(_, _))
+  )
+  cut = layout.pieces.first_where(piece => piece is :ditch(_, _)) else return
+  (from, to) = cut.ends()
+  crowded = samples.layout_trying([Piece.berm(from, to)] + layout.pieces)
+  if not crowded.pieces.has(cut) { return }
+  (with_berm, without) = (Forecast(crowded, 60), Forecast(crowded.without(:berm(from, to)), 60))
+  expect headline(with_berm) == headline(without)
+  for position in 0..without.layout.pieces.size {
+    expect performance(with_berm, position + 1) == performance(without, position)
+  }
+
+  for pond in without.drainage.ponds {
+    expect raindrop_story(with_berm, pond.bottom()) == raindrop_story(without, pond.bottom())
+  }
+}
+
 test "a pond is named after the trap where its raindrops end, or else its deepest" (seed: u32) {
   set_time_limit(120s)
   var dice = random.new(seed), wanted = List<Piece>()
