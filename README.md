@@ -44,6 +44,9 @@ Chromium, with simulated touches. Nobody has yet tried it in real sun or a real 
     leaving the site per minute, over the whole storm. Ties go to the earlier placed. With over 20
     to dig, they're in the order of placing, and the list says so. Each shows when it's finished,
     what would leave if work stopped there, and "Makes it worse" if that's more than before it.
+  - **What it holds.** A stretch of berm that a ditch or a trap has cut away earns it no credit,
+    here, in the big sentence or in a raindrop's story. One that's wholly cut away "Holds no water of
+    its own."
   - **Dug** ticks a job off, in any order, or takes the tick back. Each is a step for Undo, and is
     saved with the layout. Dug jobs come last, in the order of placing.
   - **Clear the site** asks first, saying how many undug pieces would go, and takes no others.

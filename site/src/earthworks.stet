@@ -43,6 +43,12 @@ pub fn ground_with(layout: Layout) -> List<Int> {
   ground
 }
 
+// The patches that the ditches and traps dig out.
+pub fn cuts_in(layout: Layout) -> Set<Patch> {
+  digs = layout.pieces.filter(piece => piece is not :berm(_, _))
+  Set.of(digs.flat_map(piece => piece.footprint()))
+}
+
 // How far a piece would raise or lower each patch of the bare ground, if it were alone.
 pub fn changes_by(piece: Piece) -> List<Int> {
   var ground = copy natural_ground

@@ -150,7 +150,8 @@ pub fn performance(forecast: Forecast, position: Int) -> Text {
 }
 
 fn supporting_role(forecast: Forecast, piece: Piece) -> Text {
-  pond = forecast.drainage.ponds.find_where(pond => contact(piece, pond) > 0)
+  cuts = earthworks.cuts_in(forecast.layout)
+  pond = forecast.drainage.ponds.find_where(pond => contact(piece, pond, cuts) > 0)
     else return "Holds no water of its own."
   "Works with {pond_name(forecast, pond)}."
 }
@@ -226,12 +227,14 @@ pub fn maker_of(layout: Layout, pond: Pond) -> Int {
   })
 
   if deepest is some(trap) { return trap }
-  positions.max_by(position => contact(layout.pieces[position], pond))
+  cuts = earthworks.cuts_in(layout)
+  positions.max_by(position => contact(layout.pieces[position], pond, cuts))
     else panic("the bare site has no ponds")
 }
 
-// How many of a piece's patches are in a pond or beside it.
-fn contact(piece: Piece, pond: Pond) -> Int {
+// How many of a piece's patches are in a pond or beside it. Nothing is left of a berm in a cut.
+fn contact(piece: Piece, pond: Pond, cuts: Set<Patch>) -> Int {
   reach = Set.of(pond.patches.flat_map(grid.neighbors))
-  piece.footprint().count(patch => reach.has(patch))
+  is_berm = piece is :berm(_, _)
+  piece.footprint().count(patch => reach.has(patch) and not (is_berm and cuts.has(patch)))
 }

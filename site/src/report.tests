@@ -59,8 +59,9 @@ test "what spills from one of a berm's ponds into another isn't counted twice" {
 test "every pond is named after a piece that touches it" (wanted: List<Piece>) {
   set_time_limit(120s)
   forecast = Forecast(samples.layout_trying(wanted), 60)
+  cuts = earthworks.cuts_in(forecast.layout)
   for pond in forecast.drainage.ponds {
-    expect contact(forecast.layout.pieces[maker_of(forecast.layout, pond)], pond) > 0
+    expect contact(forecast.layout.pieces[maker_of(forecast.layout, pond)], pond, cuts) > 0
   }
 }
 
