@@ -233,7 +233,7 @@ fn remove_near(point: Point) {
 }
 
 pub fn remove(piece: Piece) {
-  claim plan.remove(piece) called
+  claim plan.remove(piece) returned _ or (plan.remove(piece) failed _ and refuse called)
   claim never uses Storage.set except [plan.remove]
 
   plan.remove(piece) catch dug {

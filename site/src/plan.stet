@@ -53,10 +53,9 @@ pub fn move(wanted: Move) -> Int fails MoveRefusal {
 
 // Another tab may have removed the piece already, or ticked it.
 pub fn remove(piece: Piece) fails AlreadyDug {
-  claim any latest returned was { fails == was.dug.has(piece) }
+  claim any latest returned was { succeeds == (was.pieces.has(piece) and not was.dug.has(piece)) }
   claim if succeeds {
-    (any save(was, now) returned _ { now.pieces == was.all_but(piece) })
-      or (any latest returned was { not was.pieces.has(piece) })
+    any save(was, now) returned _ { now.pieces == was.all_but(piece) }
   }
 
   was = latest()

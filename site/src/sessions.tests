@@ -70,8 +70,9 @@ fn remove(tab: BrowserTab, edit model: Model, take job: Job) {
   pick(tab, "Remove")
   touch(tab, from.toward(to, 0.5).x, from.toward(to, 0.5).y)
   expect prompt(tab).contains("is already dug") == model.dug.has(job)
-  if model.dug.has(job) { return }
-  if model.built.has(job) { model.change_to(model.built.filter(other => other != job)) }
+  is_allowed = model.built.has(job) and not model.dug.has(job)
+  expect prompt(tab).ends_with("Nothing was changed.") != is_allowed
+  if is_allowed { model.change_to(model.built.filter(other => other != job)) }
 }
 
 fn move(tab: BrowserTab, edit model: Model, job: Job, to: Job) {
@@ -92,6 +93,7 @@ fn move(tab: BrowserTab, edit model: Model, job: Job, to: Job) {
 fn tick(tab: BrowserTab, edit model: Model, shown: Model, position: Int) {
   job = shown.built[position]
   driving.tick(tab, report.piece_name(shown.layout(), position))
+  expect prompt(tab).ends_with("Nothing was changed.") != model.built.has(job)
   if model.built.has(job) and model.dug.has(job) == shown.dug.has(job) {
     model.change_to(model.built)
     model.flip_tick(job)
@@ -101,11 +103,13 @@ fn tick(tab: BrowserTab, edit model: Model, shown: Model, position: Int) {
 fn clear(tab: BrowserTab, edit model: Model, counted: [Job]) {
   for button in ["Job list", "Clear the site", "Clear", "Close"] { tab.click(button) }
   kept = model.built.filter(job => model.dug.has(job) or not counted.has(job))
+  expect prompt(tab).ends_with("Nothing was changed.") == (kept == model.built)
   if kept != model.built { model.change_to(kept) }
 }
 
 fn undo(tab: BrowserTab, edit model: Model) {
   tab.press("ctrl+z")
+  expect prompt(tab).starts_with("Undone") != model.earlier.is_empty()
   if model.earlier.pop() is some((built, dug)) { (model.built, model.dug) = (built, dug) }
 }
 
