@@ -51,6 +51,8 @@ Chromium, with simulated touches. Nobody has yet tried it in real sun or a real 
     saved with the layout. Dug jobs come last, in the order of placing.
   - **Clear the site** asks first, saying how many undug pieces would go, and takes no others.
     Closing the question keeps them, and it closes if another tab changes them.
+- **If another tab has meanwhile moved or removed a piece,** Remove, its bin and its tick change
+  nothing, and the strip says that another tab has changed it.
 - **Dug is dug.** A dug piece is never moved, removed or cleared until its tick is taken back.
 - **As dug** shows the water of just the dug pieces, under the names that they have in the whole
   plan. It picks Raindrop, and any other tool returns to **Whole plan**, in which the page always
@@ -125,8 +127,8 @@ The rules share three gaps, which are only tested:
 - **Each save makes one allowed change** to the layout that the tab has just read. It adds a piece,
   moves a trap, takes pieces out or changes ticks. So a refused piece or move is never saved.
 - **Placing, moving, removing and ticking each save the change that was asked for,** unless it's
-  refused or there's nothing to change. That they save nothing else as well, even after a refusal,
-  is only tested.
+  refused, or is a move or a tick with nothing to change. A removal is refused exactly when the piece
+  is gone or dug. That they save nothing else as well, even after a refusal, is only tested.
 - **A save never moves, removes or clears a piece that its tab knows is dug.** A tab with unsaved
   work doesn't know of another's ticks, so its save can lose a piece that was ticked there.
 - **Clearing always asks first, and needs a yes.** It takes exactly the pieces that were counted for
@@ -210,6 +212,8 @@ The rules share three gaps, which are only tested:
   drawn under the finger, or over the berm's middle beside the finger.
 - A trap is known by its center. So if another tab takes it away and puts a trap on that very
   center, a drag moves that one.
+- If another tab has already made the same tick, the strip still says "Trap 1 is ticked as dug.",
+  since it is. Nothing is saved, and there's no step for Undo.
 - Pieces are numbered in the order of placing, so removing Trap 1 renames Trap 2.
 
 ## The code

@@ -236,9 +236,8 @@ pub fn remove(piece: Piece) {
   claim plan.remove(piece) returned _ or (plan.remove(piece) failed _ and refuse called)
   claim never uses Storage.set except [plan.remove]
 
-  plan.remove(piece) catch dug {
-    name = report.piece_name(plan.current, dug.position)
-    return refuse("{name} is already dug. Nothing was changed.")
+  plan.remove(piece) catch reason {
+    return refuse("{report.remove_refusal(plan.current, piece, reason)} Nothing was changed.")
   }
 
   freed = report.duration(piece.minutes())
@@ -254,7 +253,7 @@ pub fn clear(counted: [Piece]) {
 pub fn mark(piece: Piece, is_dug: Bool) {
   plan.mark(piece, is_dug)
   position = plan.current.pieces.find(piece)
-    else return refuse("Another tab has removed that piece. Nothing was changed.")
+    else return refuse("{report.changed_elsewhere(piece.kind())} Nothing was changed.")
   name = report.piece_name(plan.current, position)
   @notice = Notice {
     text: if is_dug { "{name} is ticked as dug." } else { "{name} is still to dig." },

@@ -8,7 +8,7 @@ pub const afternoon_minutes = 240
 pub const shortest_line_meters = 4
 
 pub type Refusal = blocks_road | too_short | already_there | out_of_time(needed: Int, left: Int)
-pub data AlreadyDug { position: Int }
+pub type RemoveRefusal = gone | already_dug(position: Int)
 
 // Only traps move, and each is known by its center.
 pub data Move { from: TrapCenter, to: TrapCenter }

@@ -1,7 +1,7 @@
 // The foreman's layout, which is saved in the browser, and the steps that he can undo.
 import storage
 import extra/undo { History }
-import ./layout { AlreadyDug, Layout, Move, MoveRefusal, Refusal }
+import ./layout { Layout, Move, MoveRefusal, Refusal, RemoveRefusal }
 import ./pieces { Piece }
 
 var history = History<Layout>.new()
@@ -51,16 +51,16 @@ pub fn move(wanted: Move) -> Int fails MoveRefusal {
   position
 }
 
-// Another tab may have removed the piece already, or ticked it.
-pub fn remove(piece: Piece) fails AlreadyDug {
+// Another tab may have moved or removed the piece already, or ticked it.
+pub fn remove(piece: Piece) fails RemoveRefusal {
   claim any latest returned was { succeeds == (was.pieces.has(piece) and not was.dug.has(piece)) }
   claim if succeeds {
     any save(was, now) returned _ { now.pieces == was.all_but(piece) }
   }
 
   was = latest()
-  position = was.pieces.find(piece) else return
-  if was.dug.has(piece) { fail AlreadyDug { position } }
+  position = was.pieces.find(piece) else fail RemoveRefusal.gone
+  if was.dug.has(piece) { fail RemoveRefusal.already_dug(position) }
   save(was, was.without(piece))
 }
 
@@ -75,7 +75,7 @@ pub fn clear(counted: [Piece]) -> Int {
   was.pieces.size - now.pieces.size
 }
 
-// Another tab may have done the same already, or removed the piece.
+// Another tab may have done the same already, or moved or removed the piece.
 pub fn mark(piece: Piece, is_dug: Bool) {
   claim (any save(was, now) returned _ { now == was.marked(piece, is_dug) })
     or (any latest returned was { not was.pieces.has(piece) or was.dug.has(piece) == is_dug })

@@ -4,8 +4,8 @@ import ./earthworks
 import ./figures { show_liters, show_tenths, tenths }
 import ./forecast { Forecast }
 import ./grid { Patch, Spot }
-import ./layout { Layout, MoveRefusal, Refusal, shortest_line_meters }
-import ./pieces { Piece }
+import ./layout { Layout, MoveRefusal, Refusal, RemoveRefusal, shortest_line_meters }
+import ./pieces { Kind, Piece }
 import ./terrain { Exit }
 
 pub fn headline(forecast: Forecast) -> Text {
@@ -186,10 +186,23 @@ pub fn refusal(reason: Refusal) -> Text {
 
 pub fn move_refusal(layout: Layout, reason: MoveRefusal) -> Text {
   match reason {
-    :gone => "Another tab has changed that trap."
-    :already_dug(position) => "{piece_name(layout, position)} is already dug."
+    :gone => changed_elsewhere(:trap)
+    :already_dug(position) => already_dug(layout, position)
     :no_room(obstacle) => refusal(obstacle)
   }
+}
+
+pub fn remove_refusal(layout: Layout, piece: Piece, reason: RemoveRefusal) -> Text {
+  match reason {
+    :gone => changed_elsewhere(piece.kind())
+    :already_dug(position) => already_dug(layout, position)
+  }
+}
+
+pub fn changed_elsewhere(kind: Kind) -> Text { "Another tab has changed that {kind.name}." }
+
+fn already_dug(layout: Layout, position: Int) -> Text {
+  "{piece_name(layout, position)} is already dug."
 }
 
 // The pond in a trap. There's none if a deep ditch drains it, or the forecast leaves it out.
