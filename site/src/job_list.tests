@@ -1,6 +1,6 @@
 // Page tests of what the job list tells the driver.
 import test_tabs { BrowserTab, css, open_tab, wait }
-import ./driving { Held, listed, open_tablet, prompt, store_pieces, touch }
+import ./driving { Held, leaving, listed, open_tablet, prompt, store_pieces, touch }
 import ./samples { berm, ditch, full_plan, trap }
 
 with test_tabs
@@ -139,4 +139,13 @@ test "a berm that a ditch has cut away earns no credit, until the ditch is remov
     == ["Berm 1: Holds no water of its own", "Ditch 1: Holds 10.6 m³", "Trap 1: Holds 23.4 m³"]
   tab.click("Remove Ditch 1")
   expect credits(tab) == ["Berm 1: Works with Trap 1", "Trap 1: Holds 28.4 m³"]
+}
+
+test "a berm's spill isn't counted twice when it comes back by way of another berm" {
+  tab = open_tablet(:wide)
+  store_pieces(tab, [berm(95, 45, 83, 65), berm(75, 47, 99, 69), berm(95, 57, 99, 69)])
+  expect tab.texts(css(".exit.to-creek")) == ["Creek 29.2 m³"] and leaving(tab) == "121.0 m³"
+  tab.click("Job list")
+  expect credits(tab)[..2]
+    == ["Berm 1: Holds 2.1 m³ and spills 26.9 m³", "Berm 2: Holds 8.5 m³ and spills 25.8 m³"]
 }
