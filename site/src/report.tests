@@ -1,4 +1,6 @@
 import random
+import ./geometry { Point }
+import ./runoff
 import ./samples { berm, ditch, layout_of, patch_near, trap }
 
 expect headline(Forecast(Layout(), 0)) == "No muddy water leaves the site."
@@ -54,6 +56,48 @@ test "what spills from one of a berm's ponds into another isn't counted twice" {
     == [(2752, 8804), (4152, 7596)]
   expect forecast.drainage.ponds[1].spills_to == :pond(0)
   expect performance(forecast, 0) == "Holds 7.0 m³ and spills 8.9 m³."
+}
+
+// A long berm down the creek's gully with dams across it, so that water often leaves it and
+// returns.
+fn crossed_berms(seed: u32) -> Layout {
+  var dice = random.new(seed)
+  (top, foot) = (Point(68.0 + dice.float() * 10.0, 40.0 + dice.float() * 10.0), Point(99, 69))
+  var wanted: List<Piece> = [berm(top.x, top.y, foot.x, foot.y)]
+  for _ in 0..6 {
+    at = top.toward(foot, dice.float())
+    (east, north) = (2.0 + dice.float() * 8.0, 2.0 + dice.float() * 10.0)
+    wanted.push(berm(at.x + east, at.y - north, at.x - east, at.y + north))
+  }
+
+  samples.layout_trying(wanted)
+}
+
+// The ponds that a raindrop's path goes through the bottom of, in order.
+fn ponds_on_path(forecast: Forecast, start: Patch) -> List<Size> {
+  forecast.trace(start)
+    .filter_map(patch => forecast.drainage.ponds.find_where(pond => pond.bottom() == patch))
+}
+
+test "a piece spills just the water that never comes back to it, and no more than reaches it" (
+  seed: u32,
+) {
+  set_time_limit(120s)
+  forecast = Forecast(crossed_berms(seed), [20, 35, 60][seed % 3])
+  (ponds, fills) = (forecast.drainage.ponds, forecast.balance.fills)
+  makers = ponds.map(pond => maker_of(forecast.layout, pond))
+  visited = ponds.map(pond => ponds_on_path(forecast, pond.bottom()).map(i => makers[i]))
+  for position in 0..forecast.layout.pieces.size {
+    figure = performance(forecast, position).cut_text("spills ").1 else "0.0 m³."
+    said = figure.cut(' ').0.replace(".", "").to_int() else panic("that's a volume")
+    own = List.filled_by(ponds.size, i => i).filter(i => makers[i] == position)
+    expect said
+      == own.filter(i => not visited[i][1..].has(position)).sum(i => tenths(fills[i].spilled))
+    reaching = grid.site_patches.filter(
+      patch => forecast.drainage.sinks[patch] is :pond(first) and visited[first].has(position)
+    )
+    expect said * 100 <= reaching.sum(patch => runoff.liters_shed(patch, forecast.rain))
+  }
 }
 
 test "every pond is named after a piece that touches it" (wanted: List<Piece>) {
