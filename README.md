@@ -46,7 +46,8 @@ Chromium, with simulated touches. Nobody has yet tried it in real sun or a real 
     what would leave if work stopped there, and "Makes it worse" if that's more than before it.
   - **What it holds.** A stretch of berm that a ditch or a trap has cut away earns it no credit,
     here, in the big sentence or in a raindrop's story. One that's wholly cut away "Holds no water of
-    its own."
+    its own." A pond's spill doesn't count for its piece if it runs on into another of that piece's
+    ponds, directly or through ponds that spill in their turn.
   - **Dug** ticks a job off, in any order, or takes the tick back. Each is a step for Undo, and is
     saved with the layout. Dug jobs come last, in the order of placing.
   - **Clear the site** asks first, saying how many undug pieces would go, and takes no others.
@@ -140,6 +141,8 @@ The rules share three gaps, which are only tested:
 - **How high and deep the pieces are,** and that they change no ground but their own.
 - **Which way the water goes.** On generated layouts, the ponds, their capacities and each exit's
   share match slow models, and a raindrop ends where its tint says.
+- **Which piece is credited with a pond, and what it's said to spill.** On generated layouts, a berm
+  is credited only where it still stands, and no piece spills more than reaches it.
 - **The jobs' order, and each one's figure for stopping there.** On generated layouts, they match a
   slow model that builds a site with just those pieces.
 - **All that the page draws and says.** Page tests read back the sentence, figures, bars, tints and

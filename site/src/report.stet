@@ -128,16 +128,15 @@ pub fn height_or_depth(piece: Piece) -> Text {
   }
 }
 
-// What the ponds that are named after a piece do with their water. A spill from one of them into
-// another hasn't left the piece.
+// What the ponds that are named after a piece do with their water. A spill that runs on from one of
+// them into another hasn't left the piece.
 pub fn performance(forecast: Forecast, position: Int) -> Text {
-  ponds = forecast.drainage.ponds
-  makers = ponds.map(pond => maker_of(forecast.layout, pond))
+  makers = forecast.drainage.ponds.map(pond => maker_of(forecast.layout, pond))
   var held = 0, spilled = 0
   for i, fill in forecast.balance.fills {
     if makers[i] != position { continue }
     held += tenths(fill.held)
-    stays = ponds[i].spills_to is :pond(next) and makers[next] == position
+    stays = ponds_below(forecast, i).any(lower => makers[lower] == position)
     if not stays { spilled += tenths(fill.spilled) }
   }
 
@@ -147,6 +146,17 @@ pub fn performance(forecast: Forecast, position: Int) -> Text {
 
   if spilled == 0 { return "Holds {show_tenths(held)}." }
   "Holds {show_tenths(held)} and spills {show_tenths(spilled)}."
+}
+
+// The ponds that a pond's spill runs into, directly or through those that spill in their turn.
+fn ponds_below(forecast: Forecast, start: Size) -> List<Size> {
+  var below = List<Size>(), pond = start
+  while forecast.is_spilling(pond) and forecast.drainage.ponds[pond].spills_to is :pond(next) {
+    below.push(next)
+    pond = next
+  }
+
+  below
 }
 
 fn supporting_role(forecast: Forecast, piece: Piece) -> Text {
