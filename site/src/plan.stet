@@ -53,7 +53,10 @@ pub fn move(wanted: Move) -> Int fails MoveRefusal {
 
 // Another tab may have moved or removed the piece already, or ticked it.
 pub fn remove(piece: Piece) fails RemoveRefusal {
-  claim any latest returned was { succeeds == (was.pieces.has(piece) and not was.dug.has(piece)) }
+  claim any latest returned was {
+    succeeds == (was.pieces.has(piece) and not was.dug.has(piece))
+  }
+
   claim if succeeds {
     any save(was, now) returned _ { now.pieces == was.all_but(piece) }
   }

@@ -83,8 +83,8 @@ pub view PieceTags(forecast: Forecast) {
   }
 }
 
-// The positions of the pieces whose tags are drawn over a place, from the top down. A tag's size and
-// layer come from the style sheet, so they're read back from the page.
+// The positions of the pieces whose tags are drawn over a place, from the top down. A tag's size
+// and layer come from the style sheet, so they're read back from the page.
 pub fn tags_at(point: Point) -> List<Int> {
   map = page.rect("#map") else panic("the map is always drawn")
   var found = List<(Int, Int)>()
