@@ -45,9 +45,9 @@ Chromium, with simulated touches. Nobody has yet tried it in real sun or a real 
     to dig, they're in the order of placing, and the list says so. Each shows when it's finished,
     what would leave if work stopped there, and "Makes it worse" if that's more than before it.
   - **What it holds.** A stretch of berm that a ditch or a trap has cut away earns it no credit,
-    here, in the big sentence or in a raindrop's story. One that's wholly cut away "Holds no water of
-    its own." A pond's spill doesn't count for its piece if it runs on into another of that piece's
-    ponds, directly or through ponds that spill in their turn.
+    here, in the big sentence or in a raindrop's story. One that's wholly cut away "Holds no water
+    of its own." A pond's spill doesn't count for its piece if it runs on into another of that
+    piece's ponds, directly or through ponds that spill in their turn.
   - **Dug** ticks a job off, in any order, or takes the tick back. Each is a step for Undo, and is
     saved with the layout. Dug jobs come last, in the order of placing.
   - **Clear the site** asks first, saying how many undug pieces would go, and takes no others.
@@ -128,8 +128,8 @@ The rules share three gaps, which are only tested:
 - **Each save makes one allowed change** to the layout that the tab has just read. It adds a piece,
   moves a trap, takes pieces out or changes ticks. So a refused piece or move is never saved.
 - **Placing, moving, removing and ticking each save the change that was asked for,** unless it's
-  refused, or is a move or a tick with nothing to change. A removal is refused exactly when the piece
-  is gone or dug. That they save nothing else as well, even after a refusal, is only tested.
+  refused, or is a move or a tick with nothing to change. A removal is refused exactly when the
+  piece is gone or dug. That they save nothing else as well, even after a refusal, is only tested.
 - **A save never moves, removes or clears a piece that its tab knows is dug.** A tab with unsaved
   work doesn't know of another's ticks, so its save can lose a piece that was ticked there.
 - **Clearing always asks first, and needs a yes.** It takes exactly the pieces that were counted for
@@ -173,6 +173,12 @@ The rules share three gaps, which are only tested:
 - The tags of crowded pieces may overlap.
 - A glove's bounce is taken to come within 0.4 seconds, which is untried with a real glove.
 - A bounce stops a list that's still gliding after a flick, since the browser does that itself.
+- A bounce that slides 4 m on the map is a new drag.
+- A line's end jumps to another within 4 m, even onto a berm. A ditch that lands there cuts it away.
+- A pinch doesn't zoom, and its first finger drags.
+- Undo waits until the job list is closed.
+- The next message replaces the warning about an unreadable layout.
+- An unsaved tab's next save replaces another tab's work.
 
 ## Decisions that the brief left open
 
@@ -187,8 +193,8 @@ The rules share three gaps, which are only tested:
 - Held and escaped volumes are shown rounded up to 0.1 m³, so that no leak reads as nothing. "Soaks
   in" takes up the difference, so the figures add up as shown. If there were ever so many ponds
   that it would go below zero, "Held" would be rounded up by less.
-- A saved layout that breaks a rule isn't loaded at all, and the page says so until the next save.
-  Its text is then kept under the key "layout.unread".
+- A saved layout that breaks a rule isn't loaded at all, and the strip says so while it has nothing
+  else to say. At the next save, its text is kept under the key "layout.unread".
 - A tab with unsaved work keeps it when another tab saves, and its own next save replaces the other's.
   That goes for ticks too: such a tab doesn't see the other's, so its save can lose them, along with
   a piece that only the other had ticked.

@@ -1,5 +1,7 @@
 # Reviews
 
+The twelve bugs below have since been fixed. The owner kept the gaps that README.md gives as limits.
+
 ## 2027-01-08, at 1a1b3e0
 
 I drove the built page in Chromium with simulated touches and a real clock, at tablet and phone
