@@ -161,7 +161,7 @@ fn ponds_below(forecast: Forecast, start: Size) -> List<Size> {
 
 fn supporting_role(forecast: Forecast, piece: Piece) -> Text {
   cuts = earthworks.cuts_in(forecast.layout)
-  pond = forecast.drainage.ponds.find_where(pond => contact(piece, pond, cuts) > 0)
+  pond = forecast.drainage.ponds.find_where(pond => contact(piece, reach_of(pond), cuts) > 0)
     else return "Holds no water of its own."
   "Works with {pond_name(forecast, pond)}."
 }
@@ -250,14 +250,16 @@ pub fn maker_of(layout: Layout, pond: Pond) -> Int {
   })
 
   if deepest is some(trap) { return trap }
-  cuts = earthworks.cuts_in(layout)
-  positions.max_by(position => contact(layout.pieces[position], pond, cuts))
+  (reach, cuts) = (reach_of(pond), earthworks.cuts_in(layout))
+  positions.max_by(position => contact(layout.pieces[position], reach, cuts))
     else panic("the bare site has no ponds")
 }
 
-// How many of a piece's patches are in a pond or beside it. Nothing is left of a berm in a cut.
-fn contact(piece: Piece, pond: Pond, cuts: Set<Patch>) -> Int {
-  reach = Set.of(pond.patches.flat_map(grid.neighbors))
+// The patches that are in a pond or beside it.
+fn reach_of(pond: Pond) -> Set<Patch> { Set.of(pond.patches.flat_map(grid.neighbors)) }
+
+// How many of a piece's patches are in a pond's reach. Nothing is left of a berm in a cut.
+fn contact(piece: Piece, reach: Set<Patch>, cuts: Set<Patch>) -> Int {
   is_berm = piece is :berm(_, _)
   piece.footprint().count(patch => reach.has(patch) and not (is_berm and cuts.has(patch)))
 }

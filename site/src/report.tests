@@ -105,7 +105,8 @@ test "every pond is named after a piece that touches it" (wanted: List<Piece>) {
   forecast = Forecast(samples.layout_trying(wanted), 60)
   cuts = earthworks.cuts_in(forecast.layout)
   for pond in forecast.drainage.ponds {
-    expect contact(forecast.layout.pieces[maker_of(forecast.layout, pond)], pond, cuts) > 0
+    expect contact(forecast.layout.pieces[maker_of(forecast.layout, pond)], reach_of(pond), cuts)
+      > 0
   }
 }
 
