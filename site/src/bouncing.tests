@@ -1,23 +1,17 @@
 // Page tests that a glove's bounce does nothing, wherever it lands.
 import test_tabs { BrowserTab, css, wait }
 import ./driving {
-  dig, drag, four_traps, leaving, middle_of, open_tablet, pixel_of, press_pixel, prompt, readings,
-  saved_layout, slide, slide_to_pixel, store_pieces, strokes, tap_pixel, touch,
+  drag, leaving, middle_of, open_tablet, open_with_four_traps, pixel_of, press_pixel, prompt,
+  readings, saved_layout, slide, slide_to_pixel, store_pieces, strokes, tap_pixel, touch,
 }
 import ./geometry { Point }
-import ./samples { full_plan, layout_of }
+import ./samples { four_traps, full_plan, layout_of }
 
 with test_tabs
 
 fn bounce_at(tab: BrowserTab, pixel: Point) {
   wait(150ms)
   tap_pixel(tab, pixel)
-}
-
-fn open_with_four_traps() -> BrowserTab {
-  tab = open_tablet(:wide)
-  dig(tab, four_traps)
-  tab
 }
 
 fn open_jobs(tab: BrowserTab) {
@@ -34,7 +28,7 @@ test "the bounce of a tap that closes the job list removes and digs nothing" {
   tap_pixel(tab, pixel)
   bounce_at(tab, pixel)
   expect tab.count(css("dialog")) == 0 and leaving(tab) == "28.8 m³"
-  expect saved_layout(tab) == layout_of(full_plan[..4])
+  expect saved_layout(tab) == layout_of(four_traps)
 }
 
 test "a tap half a second after the one that closes the job list counts" {
@@ -45,7 +39,7 @@ test "a tap half a second after the one that closes the job list counts" {
   tap_pixel(tab, Point(256, 487))
   wait(500ms)
   tap_pixel(tab, Point(256, 487))
-  expect saved_layout(tab) == layout_of(full_plan[..1] + full_plan[2..4])
+  expect saved_layout(tab) == layout_of(four_traps[..1] + four_traps[2..])
   expect leaving(tab) == "52.2 m³"
 }
 
@@ -92,7 +86,7 @@ test "the bounce of a berm that slides off the map onto Undo undoes nothing" {
   slide_to_pixel(tab, undo)
   tab.finger_up()
   bounce_at(tab, undo)
-  expect saved_layout(tab) == layout_of(full_plan[..4])
+  expect saved_layout(tab) == layout_of(four_traps)
 }
 
 test "the bounce of a new trap that Escape calls off digs nothing" {
@@ -102,7 +96,7 @@ test "the bounce of a new trap that Escape calls off digs nothing" {
   tab.press("escape")
   tab.finger_up()
   bounce_at(tab, pixel_of(tab, 81, 53))
-  expect saved_layout(tab) == layout_of(full_plan[..4])
+  expect saved_layout(tab) == layout_of(four_traps)
 }
 
 test "a bounce on Undo does nothing, however long it stays down" {
@@ -114,7 +108,7 @@ test "a bounce on Undo does nothing, however long it stays down" {
   press_pixel(tab, undo)
   wait(each(300ms, 2s))
   tab.finger_up()
-  expect saved_layout(tab) == layout_of(full_plan[..3]) and leaving(tab) == "50.3 m³"
+  expect saved_layout(tab) == layout_of(four_traps[..3]) and leaving(tab) == "50.3 m³"
 }
 
 test "a bounce doesn't start the time again" {
@@ -125,7 +119,7 @@ test "a bounce doesn't start the time again" {
     wait(300ms)
   }
 
-  expect saved_layout(tab) == layout_of(full_plan[..2]) and leaving(tab) == "79.1 m³"
+  expect saved_layout(tab) == layout_of(four_traps[..2]) and leaving(tab) == "79.1 m³"
 }
 
 test "a bounce that slides on the map is a new drag, and has a bounce of its own" {

@@ -1,8 +1,7 @@
 // Page tests that the site is cleared only when he means it.
 import test_tabs { css, open_tab, wait }
-import ./driving {
-  Held, dig, four_traps, leaving, open_tablet, readings, store_berms, tags, tap_middle_of,
-}
+import ./driving { Held, dig, leaving, open_tablet, readings, store_berms, tags, tap_middle_of }
+import ./samples { four_traps }
 
 with test_tabs
 

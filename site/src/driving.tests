@@ -5,7 +5,7 @@ import ./frame
 import ./geometry { Point }
 import ./layout { Layout }
 import ./pieces { Piece }
-import ./samples
+import ./samples { four_traps }
 import ./terrain { Exit }
 
 fn read_point(word: Str) -> Point? {
@@ -50,6 +50,12 @@ pub fn tint_at(tab: BrowserTab, x: F64, y: F64) -> Text {
 pub fn touch(tab: BrowserTab, x: F64, y: F64) {
   tab.finger_down(css("#map"), x, y)
   tab.finger_up()
+}
+
+pub fn touch_center_of(tab: BrowserTab, piece: Piece) {
+  [from, to] = piece.line()
+  center = from.toward(to, 0.5)
+  touch(tab, center.x, center.y)
 }
 
 // The layer that's on top, and where one of the window's pixels is in it.
@@ -136,19 +142,22 @@ pub fn open_tablet(held: Held) -> BrowserTab {
   tab
 }
 
-// There's one for each exit.
-pub const four_traps = [Point(93, 61), Point(27, 63), Point(5, 25), Point(95, 11)]
-
 // Reaching for a tool takes a moment, so his next touch isn't a bounce of the last.
 pub fn pick(tab: BrowserTab, tool: Str) {
   wait(500ms)
   tab.click(tool)
 }
 
-pub fn dig(tab: BrowserTab, places: [Point]) {
+pub fn dig(tab: BrowserTab, traps: [Piece]) {
   pick(tab, "Trap")
-  for place in places { touch(tab, place.x, place.y) }
+  for piece in traps { touch_center_of(tab, piece) }
   wait(500ms)
+}
+
+pub fn open_with_four_traps() -> BrowserTab {
+  tab = open_tablet(:wide)
+  dig(tab, four_traps)
+  tab
 }
 
 pub fn leaving(tab: BrowserTab) -> Text { tab.texts(css("#account dd"))[2] }

@@ -1,11 +1,11 @@
 // Page tests that however a move ends, its bounce does nothing.
 import test_tabs { css, wait }
 import ./driving {
-  Held, dig, drag, four_traps, open_tablet, prompt, readings, saved_layout, slide, tags,
+  Held, dig, drag, open_tablet, open_with_four_traps, prompt, readings, saved_layout, slide, tags,
   tap_middle_of, touch,
 }
 import ./frame
-import ./samples { full_plan, layout_of, trap }
+import ./samples { four_traps, layout_of, trap }
 
 with test_tabs
 
@@ -23,8 +23,7 @@ test "the bounce of a drop outside the fence isn't refused, but a later tap ther
 
 test "a key or a cut-off touch calls off a move, and a bounce then digs and removes nothing" {
   set_time_limit(120s)
-  tab = open_tablet(:wide)
-  dig(tab, four_traps)
+  tab = open_with_four_traps()
   before = readings(tab)
   tab.focus(css("#map"))
 
@@ -40,7 +39,7 @@ test "a key or a cut-off touch calls off a move, and a bounce then digs and remo
     tab.cancel_touch()
   }
 
-  expect readings(tab) == before and saved_layout(tab) == layout_of(full_plan[..4])
+  expect readings(tab) == before and saved_layout(tab) == layout_of(four_traps)
   tab.press("ctrl+z")
   expect prompt(tab) == "Undone: Trap 4 is taken out."
 }
@@ -59,7 +58,7 @@ test "the bounce of a move that slides off onto Undo undoes nothing, but a later
   )
   wait(150ms)
   tap_middle_of(tab, undo)
-  expect saved_layout(tab) == layout_of(full_plan[..4])
+  expect saved_layout(tab) == layout_of(four_traps)
   wait(300ms)
   tap_middle_of(tab, undo)
   expect tags(tab).size == 3

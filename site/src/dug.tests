@@ -1,15 +1,14 @@
 // Page tests that a dug piece stays.
 import test_tabs { css }
 import ./driving {
-  Held, dig, four_traps, leaving, open_tablet, pick, prompt, readings, saved_layout, store_pieces,
-  tags, tick, touch,
+  Held, dig, leaving, open_tablet, pick, prompt, readings, saved_layout, store_pieces, tags, tick,
+  touch,
 }
-import ./samples { berm, full_plan, partly_dug, trap }
+import ./samples { berm, four_traps, partly_dug }
 
 with test_tabs
 
-const traps = full_plan.filter(piece => piece is :trap(_))
-const trap_3 = trap(5, 25)
+const trap_3 = four_traps[2]
 
 test "removing a dug piece is refused, and adds no step to Undo" {
   set_time_limit(120s)
@@ -19,7 +18,7 @@ test "removing a dug piece is refused, and adds no step to Undo" {
   pick(tab, "Remove")
   touch(tab, 5, 25)
   expect prompt(tab) == "Trap 3 is already dug. Nothing was changed."
-  expect saved_layout(tab) == partly_dug(traps, [trap_3])
+  expect saved_layout(tab) == partly_dug(four_traps, [trap_3])
   pick(tab, "Undo")
   expect prompt(tab) == "Undone: Trap 3’s tick is taken back."
   touch(tab, 5, 25)
@@ -43,15 +42,15 @@ test "the list can neither remove nor clear a dug piece" {
   expect prompt(tab) == "Cleared 3 pieces, and kept 1. Undo brings it all back."
   tab.click("Undo")
   expect prompt(tab) == "Undone: the 3 cleared pieces are back."
-  expect readings(tab) == before and saved_layout(tab) == partly_dug(traps, [trap_3])
+  expect readings(tab) == before and saved_layout(tab) == partly_dug(four_traps, [trap_3])
 }
 
 test "a tab that slept through a tick can't remove that piece, or clear what it didn't count" {
   set_time_limit(120s)
   tab = open_tablet(each(Held.wide, :tall))
-  store_pieces(tab, traps)
+  store_pieces(tab, four_traps)
   unseen = berm(1, 9, 1, 45)
-  store_pieces(tab, traps + [unseen], dug: [trap_3], is_heard: false)
+  store_pieces(tab, four_traps + [unseen], dug: [trap_3], is_heard: false)
   buttons: List<Text> =
     each(["Remove"], ["Job list", "Remove Trap 3"], ["Job list", "Clear the site"])
   for button in buttons { tab.click(button) }
@@ -62,16 +61,16 @@ test "a tab that slept through a tick can't remove that piece, or clear what it 
     expect saved_layout(tab) == partly_dug([trap_3, unseen], [trap_3])
     expect prompt(tab) == "Cleared 3 pieces, and kept 2. Undo brings it all back."
   } else {
-    expect saved_layout(tab) == partly_dug(traps + [unseen], [trap_3])
+    expect saved_layout(tab) == partly_dug(four_traps + [unseen], [trap_3])
     expect prompt(tab) == "Trap 3 is already dug. Nothing was changed."
   }
 }
 
 test "if all that it counted has been dug since, Clear changes nothing and says so" {
   tab = open_tablet(:wide)
-  store_pieces(tab, traps)
+  store_pieces(tab, four_traps)
   for button in ["Job list", "Clear the site"] { tab.click(button) }
-  store_pieces(tab, traps, dug: traps, is_heard: false)
+  store_pieces(tab, four_traps, dug: four_traps, is_heard: false)
   for button in ["Clear", "Close"] { tab.click(button) }
   expect prompt(tab) == "Those pieces are already dug or gone. Nothing was changed."
   expect tags(tab).size == 4 and tab.is_disabled("Undo")
@@ -79,9 +78,9 @@ test "if all that it counted has been dug since, Clear changes nothing and says 
 
 test "the question goes if another tab ticks a piece" {
   tab = open_tablet(:wide)
-  store_pieces(tab, traps)
+  store_pieces(tab, four_traps)
   for button in ["Job list", "Clear the site"] { tab.click(button) }
-  store_pieces(tab, traps, dug: [trap_3])
+  store_pieces(tab, four_traps, dug: [trap_3])
   expect tab.count(css("dialog.confirm")) == 0
   tab.click("Clear the site")
   expect tab.is_visible("Clear 3 pieces?")

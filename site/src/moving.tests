@@ -1,12 +1,12 @@
 // Page tests of dragging a trap to move it.
 import test_tabs { BrowserTab, css, wait }
 import ./driving {
-  Held, covers, dig, drag, four_traps, leaving, listed, open_tablet, prompt, readings, saved_layout,
-  slide, store_pieces, strokes, tags, touch,
+  Held, covers, dig, drag, leaving, listed, open_tablet, open_with_four_traps, prompt, readings,
+  saved_layout, slide, store_pieces, strokes, tags, touch,
 }
 import ./geometry { Point }
 import ./pieces { Piece }
-import ./samples { ditch, full_plan, layout_of, partly_dug, trap }
+import ./samples { ditch, four_traps, full_plan, layout_of, partly_dug, trap }
 
 with test_tabs
 
@@ -25,7 +25,7 @@ fn is_said_of(tab: BrowserTab, name: Str, words: Str) -> Bool {
 test "the water follows a dragged trap, which stays where it's left, in spite of a bounce" {
   set_time_limit(120s)
   tab = open_tablet(each(Held.wide, :tall))
-  dig(tab, [Point(75, 45)])
+  dig(tab, [trap(75, 45)])
   expect leaving(tab) == "115.8 m³"
   slide(tab, 75, 45, 93, 61)
   expect prompt(tab) == "Lift to move Trap 1 here." and leaving(tab) == "102.5 m³"
@@ -120,7 +120,7 @@ test "a drop on another trap or the road is refused, and sliding off the map cal
   tab.finger_move(css("#map"), 33, -9)
   expect prompt(tab) == "You’re off the map. Lift to call it off."
   tab.finger_up()
-  expect saved_layout(tab) == layout_of(full_plan[..4])
+  expect saved_layout(tab) == layout_of(four_traps)
   expect readings(tab) == before and leaving(tab) == "28.8 m³"
   tab.click("Undo")
   expect prompt(tab) == "Undone: Trap 4 is taken out."
@@ -151,14 +151,12 @@ test "a trap stops at the fence, and a drag from outside every trap digs a new o
   expect prompt(tab) == "Trap 2 added: 6 × 6 m, 35 min." and tags(tab).size == 2
 }
 
-const traps: List<Piece> = full_plan[..4]
-
 test "a sleeping tab can't move a trap that another has moved or removed" {
   set_time_limit(120s)
   tab = open_tablet(each(Held.wide, :tall))
   dig(tab, four_traps)
   instead: List<Piece> = each([], [trap(29, 63)])
-  left = traps[..1] + instead + traps[2..]
+  left = four_traps[..1] + instead + four_traps[2..]
   store_pieces(tab, left, is_heard: false)
   drag(tab, 27, 63, 33, 45)
   wait(150ms)
@@ -173,7 +171,7 @@ test "a sleeping tab's move, and the Undo of it, keep another's changes to other
   tab = open_tablet(each(Held.wide, :tall))
   dig(tab, four_traps)
   (left, name): (List<Piece>, Str) =
-    each((traps + full_plan[7..], "Trap 2"), (traps[1..], "Trap 1"))
+    each((four_traps + full_plan[7..], "Trap 2"), (four_traps[1..], "Trap 1"))
   store_pieces(tab, left, is_heard: false)
   drag(tab, 27, 63, 33, 45)
   expect prompt(tab) == "{name} moved."
@@ -185,10 +183,9 @@ test "a sleeping tab's move, and the Undo of it, keep another's changes to other
 
 test "if another tab takes the trap from under his finger, no other is moved or dug" {
   set_time_limit(120s)
-  tab = open_tablet(:wide)
-  dig(tab, four_traps)
+  tab = open_with_four_traps()
   slide(tab, 27, 63, each(27.0, 33.0), 63)
-  left = [traps[0], trap(29, 63)] + traps[2..]
+  left = [four_traps[0], trap(29, 63)] + four_traps[2..]
   store_pieces(tab, left)
   tab.finger_move(css("#map"), 33, 45)
   expect prompt(tab) == "Another tab has changed that trap."
@@ -199,10 +196,9 @@ test "if another tab takes the trap from under his finger, no other is moved or 
 
 test "a dug trap stays where it is, whichever tab ticked it" {
   set_time_limit(120s)
-  tab = open_tablet(:wide)
-  dig(tab, four_traps)
+  tab = open_with_four_traps()
   is_heard = each(true, false)
-  store_pieces(tab, traps, dug: [traps[1]], is_heard: is_heard)
+  store_pieces(tab, four_traps, dug: [four_traps[1]], is_heard: is_heard)
   slide(tab, 27, 63, 33, 45)
   if is_heard {
     expect prompt(tab) == "Trap 2 is already dug." and leaving(tab) == "28.8 m³"
@@ -210,7 +206,7 @@ test "a dug trap stays where it is, whichever tab ticked it" {
 
   tab.finger_up()
   expect prompt(tab) == "Trap 2 is already dug. Nothing was changed."
-  expect saved_layout(tab) == partly_dug(traps, [traps[1]]) and tab.is_disabled("Undo")
+  expect saved_layout(tab) == partly_dug(four_traps, [four_traps[1]]) and tab.is_disabled("Undo")
 }
 
 test "with storage full, a move shows, and so does the warning" {

@@ -2,11 +2,11 @@
 import json
 import test_tabs { css, open_tab, wait }
 import ./driving {
-  dig, drag, four_traps, leaving, open_tablet, open_with, pick, prompt, readings, saved_layout,
+  drag, leaving, open_with, open_with_four_traps, pick, prompt, readings, saved_layout,
   store_pieces, tags, touch,
 }
 import ./pieces { Piece }
-import ./samples { berm, ditch, full_plan, layout_of, trap }
+import ./samples { berm, ditch, four_traps, layout_of, trap }
 
 with test_tabs
 
@@ -60,13 +60,12 @@ test "Undo never erases another tab's work" {
 
 test "Remove, the bin and the tick change nothing once another tab has moved or removed the trap" {
   set_time_limit(120s)
-  tab = open_tablet(:wide)
-  dig(tab, four_traps)
+  tab = open_with_four_traps()
   button = each(none, "Remove Trap 2", "Dug: Trap 2")
   (instead, leaves): (List<Piece>, Str) = each(([trap(33, 45)], "41.4 m³"), ([], "52.2 m³"))
   tab.click(if button is none { "Remove" } else { "Job list" })
   wait(1s)
-  left = full_plan[..1] + instead + full_plan[2..4]
+  left = four_traps[..1] + instead + four_traps[2..]
   store_pieces(tab, left, is_heard: false)
   if button is some(label) { tab.tap(label) } else { touch(tab, 27, 63) }
   expect prompt(tab) == "Another tab has changed that trap. Nothing was changed."

@@ -2,18 +2,19 @@
 import test_tabs { BrowserTab, css }
 import ./driving { Held, dig, open_tablet, open_with, prompt, strokes, tags }
 import ./geometry { Point }
+import ./samples { trap }
 
 with test_tabs
 
 test "the nearest traps that are allowed leave the drawn road whole" {
   set_time_limit(120s)
   tab = open_tablet(each(Held.wide, :tall))
-  for place in [Point(49, 45), Point(57, 39)] {
-    dig(tab, [place])
+  for piece in [trap(49, 45), trap(57, 39)] {
+    dig(tab, [piece])
     expect prompt(tab) == "That would block the haul road. Nothing was changed."
   }
 
-  dig(tab, [Point(47, 45), Point(59, 39)])
+  dig(tab, [trap(47, 45), trap(59, 39)])
   expect tags(tab).size == 2
   width = (tab.attribute(css(".road"), "stroke-width") else "").to_float()
     else panic("the road has a width")

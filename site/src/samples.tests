@@ -17,11 +17,12 @@ pub fn move(x1: F64, y1: F64, x2: F64, y2: F64) -> Move {
   Move { from: spot(x1, y1), to: spot(x2, y2) }
 }
 
-// A trap for each exit, and then berms along the fences below them.
-pub const full_plan: List<Piece> = [
-  trap(93, 61), trap(27, 63), trap(5, 25), trap(95, 11),
-  berm(99, 51, 99, 69), berm(99, 69, 65, 69), berm(5, 69, 49, 69), berm(1, 9, 1, 45),
-]
+// There's one for each exit.
+pub const four_traps: List<Piece> = [trap(93, 61), trap(27, 63), trap(5, 25), trap(95, 11)]
+
+// The four traps, and then berms along the fences below them.
+pub const full_plan: List<Piece> =
+  four_traps + [berm(99, 51, 99, 69), berm(99, 69, 65, 69), berm(5, 69, 49, 69), berm(1, 9, 1, 45)]
 
 pub fn layout_of(wanted: [Piece]) -> Layout {
   layout = layout_trying(wanted)

@@ -3,7 +3,7 @@
 import json
 import random
 import test_tabs { BrowserTab, css, open_tab }
-import ./driving { drag, pick, prompt, slide, tags, touch }
+import ./driving { drag, pick, prompt, slide, tags, touch_center_of }
 import ./figures { show_liters }
 import ./forecast { Forecast }
 import ./layout { Layout }
@@ -56,7 +56,7 @@ fn Model.flip_tick(edit self, job: Job) {
 fn build(tab: BrowserTab, edit model: Model, job: Job) {
   pick(tab, job.piece.kind().label)
   match job.piece {
-    :trap(spot) => touch(tab, spot.center().x, spot.center().y)
+    :trap(_) => touch_center_of(tab, job.piece)
     :berm(from, to) | :ditch(from, to) =>
       drag(tab, from.center().x, from.center().y, to.center().x, to.center().y)
   }
@@ -66,9 +66,8 @@ fn build(tab: BrowserTab, edit model: Model, job: Job) {
 }
 
 fn remove(tab: BrowserTab, edit model: Model, take job: Job) {
-  [from, to] = job.piece.line()
   pick(tab, "Remove")
-  touch(tab, from.toward(to, 0.5).x, from.toward(to, 0.5).y)
+  touch_center_of(tab, job.piece)
   expect prompt(tab).contains("is already dug") == model.dug.has(job)
   is_allowed = model.built.has(job) and not model.dug.has(job)
   expect prompt(tab).ends_with("Nothing was changed.") != is_allowed

@@ -3,7 +3,6 @@ import random
 import test_tabs { BrowserTab, css, open_tab, wait }
 import ./driving { Held, dig, open_tablet, prompt, store_pieces, tags, tap_middle_of, touch }
 import ./forecast { Forecast }
-import ./geometry { Point }
 import ./report
 import ./samples { berm, crowded_layout, layout_trying, trap }
 
@@ -13,13 +12,13 @@ test "of two traps that share a pond, only the one with the water has a gauge" {
   set_time_limit(120s)
   tab = open_tablet(each(Held.wide, :tall))
   tab.click("Shower 10 mm")
-  dig(tab, [Point(93, 61), Point(87, 55)])
+  dig(tab, [trap(93, 61), trap(87, 55)])
   expect tags(tab) == ["T1 15%", "T2 with T1"] and tab.texts(css("#account dd"))[1] == "7.0 m³"
   tab.click("Deluge 60 mm")
   expect tags(tab) == ["T1 Spills", "T2 with T1"] and tab.texts(css(".spilling")) == ["Spills"]
   for _ in 0..2 { tab.press("ctrl+z") }
   tab.click("Shower 10 mm")
-  dig(tab, [Point(87, 55), Point(93, 61)])
+  dig(tab, [trap(87, 55), trap(93, 61)])
   expect tags(tab) == ["T1 with T2", "T2 15%"]
 }
 
@@ -55,7 +54,7 @@ fn is_marker_over_every_sign(tab: BrowserTab) -> Bool {
 test "a raindrop's marker shows over the gauge of the trap beside it" {
   set_time_limit(120s)
   tab = open_tablet(each(Held.wide, :tall))
-  dig(tab, [Point(93, 61)])
+  dig(tab, [trap(93, 61)])
   tab.click("Raindrop")
   touch(tab, 93, 55)
   expect prompt(tab) == "This raindrop spills from Trap 1, and reaches the creek."

@@ -3,7 +3,7 @@ import test_tabs { css, open_tab, wait }
 import ./driving {
   Held, open_tablet, prompt, readings, saved_layout, store_pieces, tap_middle_of, tick,
 }
-import ./samples { ditch, full_plan, partly_dug, trap }
+import ./samples { ditch, four_traps, full_plan, partly_dug, trap }
 
 with test_tabs
 
@@ -95,7 +95,7 @@ test "a sleeping tab's tick keeps another's ticks, and doesn't bring back what i
 test "a tick's bounce does nothing, even if it strays onto another button" {
   set_time_limit(120s)
   tab = open_tablet(:wide)
-  traps = [trap(93, 61), trap(27, 63)]
+  traps = four_traps[..2]
   store_pieces(tab, traps)
   for button in ["Job list", "Dug: Trap 1"] { tab.click(button) }
   wait(350ms)
@@ -111,7 +111,7 @@ test "no row's button can appear under the finger that opens the list" {
   (width, height) = each((1024, 768), (768, 1024), (600, 880), (390, 800), (800, 390))
   tab = open_tab("/")
   tab.resize(width, height)
-  store_pieces(tab, full_plan[..1])
+  store_pieces(tab, four_traps[..1])
   opener = tab.bounding_box("Job list")
   tab.click("Job list")
   wait(1s)

@@ -2,10 +2,10 @@
 import random
 import test_tabs { BrowserTab, css, open_tab, wait }
 import ./driving {
-  Held, dig, drag, four_traps, open_tablet, open_with, pick, prompt, readings, strokes, tags,
-  tap_middle_of, touch,
+  dig, drag, open_tablet, open_with, pick, prompt, readings, strokes, tags, tap_middle_of, touch,
 }
 import ./frame
+import ./samples { four_traps }
 
 with test_tabs
 

@@ -1,6 +1,9 @@
 // Page tests of how much Undo takes back, and what it says.
 import test_tabs { css, wait }
-import ./driving { Held, dig, drag, four_traps, leaving, open_tablet, prompt, tags, touch }
+import ./driving {
+  Held, dig, drag, leaving, open_tablet, open_with_four_traps, prompt, tags, touch,
+}
+import ./samples { four_traps }
 
 with test_tabs
 
@@ -37,8 +40,7 @@ test "a bounce on Undo takes the peg, and leaves the trap" {
 
 test "a bounce is timed from the last tap that counted, and Enter on Undo isn't one" {
   set_time_limit(120s)
-  tab = open_tablet(:wide)
-  dig(tab, four_traps)
+  tab = open_with_four_traps()
   for (pause, left) in [(0ms, 3), (350ms, 3), (100ms, 2)] {
     wait(pause)
     tab.tap("Undo")

@@ -3,10 +3,10 @@ import json
 import random
 import test_tabs { BrowserTab, css, open_tab, wait }
 import ./driving {
-  Held, dig, four_traps, leaving, open_tablet, pick, prompt, store_berms, tags, touch,
+  Held, dig, leaving, open_tablet, pick, prompt, store_berms, tags, touch, touch_center_of,
 }
 import ./runoff { Storm }
-import ./samples { layout_of, trap }
+import ./samples { four_traps, layout_of, trap }
 
 with test_tabs
 
@@ -59,14 +59,14 @@ test "as storage comes and goes, he's warned exactly when a reload would lose so
   tab.click("Steady 20 mm")
   for _ in 0..20 {
     tab.set_storage_full(dice.below(2) == 0)
-    (place, storm) = (four_traps[dice.below(4)], Storm.all[dice.below(4)])
+    (piece, storm) = (four_traps[dice.below(4)], Storm.all[dice.below(4)])
     match dice.below(4) {
       0 => tab.click("{storm.label} {storm.rain} mm")
       1 => tab.press("ctrl+z")
-      2 => dig(tab, [place])
+      2 => dig(tab, [piece])
       else => {
         pick(tab, "Remove")
-        touch(tab, place.x, place.y)
+        touch_center_of(tab, piece)
       }
     }
 
