@@ -1,6 +1,7 @@
 import test_tabs { BoundingBox, becomes_true, css, open_tab, wait }
-import ./driving { open_with, prompt, readings, strokes, tags, tint_at, touch }
+import ./driving { open_with, prompt, strokes, tags, tint_at, touch }
 import ./geometry { Point }
+import ./snapshots { plan_and_water }
 import ./terrain
 
 with test_tabs
@@ -54,13 +55,13 @@ test "watching it rain fills a trap until it spills" {
   set_time_limit(120s)
   tab = open_with("Trap")
   touch(tab, 95, 63)
-  at_the_end = readings(tab)
+  at_the_end = plan_and_water(tab)
   tab.click("Watch it rain")
   expect tags(tab) == ["T1 0%"] and tab.texts(css("#headline")) == ["Nothing has escaped yet."]
   expect becomes_true(6s, () => tab.texts(css(".play")) == ["20 of 35 mm Skip"])
   expect tags(tab) == ["T1 69%"] and tab.texts(css("#account h2")) == ["Rain on site 140.0 m³"]
   if each(true, false) { wait(5s) } else { tab.click(css(".play")) }
-  expect readings(tab) == at_the_end and tab.is_visible("Watch it rain")
+  expect plan_and_water(tab) == at_the_end and tab.is_visible("Watch it rain")
 }
 
 test "picking another storm ends the one that's playing" {

@@ -3,6 +3,7 @@ import random
 import test_tabs { BrowserTab, becomes_true, css, open_tab }
 import ./driving { Held, leaving, open_tablet, prompt, store_pieces, tags, tick, touch }
 import ./samples { crowded_layout, full_plan, trap }
+import ./snapshots { water_alone }
 
 with test_tabs
 
@@ -80,19 +81,6 @@ test "watching it rain fills only what's dug" {
   expect tags(tab) == ["T1", "T2 69%"]
 }
 
-fn water_shown(tab: BrowserTab) -> List<Text> {
-  shapes = [
-    ".tint.held",
-    ".to-creek .tint.spills",
-    ".to-drain .tint.escapes",
-    ".size-trickle",
-    ".ponds",
-    ".trail",
-  ]
-  tab.texts(css(".exit, .gauge, #account"))
-    + shapes.filter_map(shape => tab.attribute(css(shape), "d"))
-}
-
 test "as dug, a crowded site shows the water of one with just those pieces" {
   set_time_limit(120s)
   seed: u32 = each(1, 2, 3, 4)
@@ -104,9 +92,9 @@ test "as dug, a crowded site shows the water of one with just those pieces" {
   store_pieces(other, dug)
   tab.click("As dug")
   for page in [tab, other] { touch(page, 75, 45) }
-  expect water_shown(tab) == water_shown(other)
+  expect water_alone(tab) == water_alone(other)
   tab.click("Whole plan")
-  expect water_shown(tab) != water_shown(other)
+  expect water_alone(tab) != water_alone(other)
 }
 
 test "the switch pushes no button off a tablet's screen" {

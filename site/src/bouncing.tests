@@ -2,10 +2,11 @@
 import test_tabs { BrowserTab, css, wait }
 import ./driving {
   drag, leaving, middle_of, open_tablet, open_with_four_traps, pixel_of, press_pixel, prompt,
-  readings, saved_layout, slide, slide_to_pixel, store_pieces, strokes, tap_pixel, touch,
+  saved_layout, slide, slide_to_pixel, store_pieces, strokes, tap_pixel, touch,
 }
 import ./geometry { Point }
 import ./samples { four_traps, full_plan, layout_of }
+import ./snapshots { plan_and_water }
 
 with test_tabs
 
@@ -191,9 +192,9 @@ test "two fingers that lift together each have a bounce" {
   tab.finger_down(css("html"), storm.x, storm.y, finger: 2)
   tab.finger_up()
   tab.finger_up(finger: 2)
-  before = readings(tab)
+  before = plan_and_water(tab)
   for pixel in [undo, storm] { bounce_at(tab, pixel) }
-  expect readings(tab) == before
+  expect plan_and_water(tab) == before
 }
 
 // Presses the mouse's button on the map, and lets go of it somewhere else or in the same place.

@@ -1,7 +1,8 @@
 // Page tests of placing pieces, and of the slips that a gloved hand makes.
 import test_tabs { css, wait }
-import ./driving { covers, drag, open_with, prompt, readings, strokes, tags, tint_at, touch }
+import ./driving { covers, drag, open_with, prompt, strokes, tags, tint_at, touch }
 import ./geometry { Point }
+import ./snapshots { plan_and_water }
 
 with test_tabs
 
@@ -42,13 +43,13 @@ test "a piece across the haul road is refused, and nothing changes" {
   set_time_limit(120s)
   tab = open_with(each("Berm", "Ditch", "Trap"))
   drag(tab, 75, 65, 95, 55)
-  (before, saved) = (readings(tab), tab.stored(:unsent, "layout"))
+  (before, saved) = (plan_and_water(tab), tab.stored(:unsent, "layout"))
   tab.finger_down(css("#map"), 35, 55)
   tab.finger_move(css("#map"), 61, 55)
-  expect tab.count(css("#draft.refused")) == 1 and readings(tab) == before
+  expect tab.count(css("#draft.refused")) == 1 and plan_and_water(tab) == before
   tab.finger_up()
   expect prompt(tab) == "That would block the haul road. Nothing was changed."
-  expect readings(tab) == before and tab.stored(:unsent, "layout") == saved
+  expect plan_and_water(tab) == before and tab.stored(:unsent, "layout") == saved
 }
 
 test "the digger runs out of time" {
@@ -61,7 +62,7 @@ test "the digger runs out of time" {
 test "the water follows a draft, which is dropped if the touch is cut off or slides off the map" {
   set_time_limit(120s)
   tab = open_with("Trap")
-  before = readings(tab)
+  before = plan_and_water(tab)
   tab.finger_down(css("#map"), 79, 51)
   expect prompt(tab) == "Lift to add this trap: 6 × 6 m, 35 min." and tint_at(tab, 75, 45) == "held"
   if each(true, false) {
@@ -71,7 +72,7 @@ test "the water follows a draft, which is dropped if the touch is cut off or sli
     tab.finger_up()
   }
 
-  expect readings(tab) == before and tab.stored(:unsent, "layout") is none
+  expect plan_and_water(tab) == before and tab.stored(:unsent, "layout") is none
 }
 
 test "a second finger doesn't disturb the first" {
@@ -123,9 +124,9 @@ test "a ditch that ends near a trap joins it, and the raindrop follows" {
 test "the layout outlasts a reload" {
   tab = open_with("Berm")
   drag(tab, 15, 59, 41, 65)
-  before = readings(tab)
+  before = plan_and_water(tab)
   tab.reload()
-  expect tags(tab) == ["B1"] and readings(tab) == before
+  expect tags(tab) == ["B1"] and plan_and_water(tab) == before
 }
 
 test "pieces can still be placed and undone when the browser can't save them" {

@@ -1,7 +1,8 @@
 // Page tests that the site is cleared only when he means it.
 import test_tabs { css, open_tab, wait }
-import ./driving { Held, dig, leaving, open_tablet, readings, store_berms, tags, tap_middle_of }
+import ./driving { Held, dig, leaving, open_tablet, store_berms, tags, tap_middle_of }
 import ./samples { four_traps }
+import ./snapshots { plan_and_water }
 
 with test_tabs
 
@@ -9,7 +10,7 @@ test "clearing the site asks first, and can still be undone" {
   set_time_limit(120s)
   tab = open_tablet(each(Held.wide, :tall))
   dig(tab, four_traps)
-  (before, saved) = (readings(tab), tab.stored(:unsent, "layout"))
+  (before, saved) = (plan_and_water(tab), tab.stored(:unsent, "layout"))
   tab.click("Job list")
   tab.hover("Clear the site")
   button = tab.bounding_box("Clear the site")
@@ -23,7 +24,7 @@ test "clearing the site asks first, and can still be undone" {
   for label in ["Clear the site", "Clear", "Close"] { tab.click(label) }
   expect tags(tab).is_empty() and leaving(tab) == "131.3 m³"
   tab.click("Undo")
-  expect readings(tab) == before
+  expect plan_and_water(tab) == before
 
   // "Keep them" added no step.
   tab.press("ctrl+z")

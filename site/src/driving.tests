@@ -112,19 +112,6 @@ pub fn drag(tab: BrowserTab, x1: F64, y1: F64, x2: F64, y2: F64) {
 
 pub fn tags(tab: BrowserTab) -> List<Text> { tab.texts(css(".tag")) }
 
-// All that the page says and draws about the layout and its water, to compare with another time.
-pub fn readings(tab: BrowserTab) -> List<Text> {
-  shapes = [
-    ".tint.held",
-    ".to-creek .tint.escapes",
-    ".to-creek .tint.spills",
-    ".size-trickle",
-    ".ponds",
-  ]
-  tab.texts(css("#headline, .sign, #account, #digger"))
-    + shapes.filter_map(shape => tab.attribute(css(shape), "d"))
-}
-
 pub fn open_with(tool: Str) -> BrowserTab {
   tab = open_tab("/")
   tab.click(tool)

@@ -1,11 +1,12 @@
 // Page tests that however a move ends, its bounce does nothing.
 import test_tabs { css, wait }
 import ./driving {
-  Held, dig, drag, open_tablet, open_with_four_traps, prompt, readings, saved_layout, slide, tags,
+  Held, dig, drag, open_tablet, open_with_four_traps, prompt, saved_layout, slide, tags,
   tap_middle_of, touch,
 }
 import ./frame
 import ./samples { four_traps, layout_of, trap }
+import ./snapshots { plan_and_water }
 
 with test_tabs
 
@@ -24,7 +25,7 @@ test "the bounce of a drop outside the fence isn't refused, but a later tap ther
 test "a key or a cut-off touch calls off a move, and a bounce then digs and removes nothing" {
   set_time_limit(120s)
   tab = open_with_four_traps()
-  before = readings(tab)
+  before = plan_and_water(tab)
   tab.focus(css("#map"))
 
   // The finger ends near enough to Trap 3 to remove it, and far enough to dig another.
@@ -39,7 +40,7 @@ test "a key or a cut-off touch calls off a move, and a bounce then digs and remo
     tab.cancel_touch()
   }
 
-  expect readings(tab) == before and saved_layout(tab) == layout_of(four_traps)
+  expect plan_and_water(tab) == before and saved_layout(tab) == layout_of(four_traps)
   tab.press("ctrl+z")
   expect prompt(tab) == "Undone: Trap 4 is taken out."
 }

@@ -1,10 +1,10 @@
 // Page tests that a dug piece stays.
 import test_tabs { css }
 import ./driving {
-  Held, dig, leaving, open_tablet, pick, prompt, readings, saved_layout, store_pieces, tags, tick,
-  touch,
+  Held, dig, leaving, open_tablet, pick, prompt, saved_layout, store_pieces, tags, tick, touch,
 }
 import ./samples { berm, four_traps, partly_dug }
+import ./snapshots { plan_and_water }
 
 with test_tabs
 
@@ -30,7 +30,7 @@ test "the list can neither remove nor clear a dug piece" {
   tab = open_tablet(each(Held.wide, :tall))
   dig(tab, four_traps)
   tick(tab, "Trap 3")
-  before = readings(tab)
+  before = plan_and_water(tab)
   tab.click("Job list")
   expect tab.is_disabled("Remove Trap 3")
   tab.click("Clear the site")
@@ -42,7 +42,7 @@ test "the list can neither remove nor clear a dug piece" {
   expect prompt(tab) == "Cleared 3 pieces, and kept 1. Undo brings it all back."
   tab.click("Undo")
   expect prompt(tab) == "Undone: the 3 cleared pieces are back."
-  expect readings(tab) == before and saved_layout(tab) == partly_dug(four_traps, [trap_3])
+  expect plan_and_water(tab) == before and saved_layout(tab) == partly_dug(four_traps, [trap_3])
 }
 
 test "a tab that slept through a tick can't remove that piece, or clear what it didn't count" {

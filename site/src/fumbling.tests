@@ -1,23 +1,13 @@
 // Plays sessions of taps, drags and scrolls all over the page, and bounces after each of them.
 import random { Rng }
 import test_tabs { BoundingBox, BrowserTab, css, open_tab, wait }
-import ./driving { middle_of, pixel_of, press_pixel, prompt, slide_to_pixel, store_pieces }
+import ./driving { middle_of, pixel_of, press_pixel, slide_to_pixel, store_pieces }
 import ./frame
 import ./geometry { Point }
 import ./samples { full_plan }
+import ./snapshots { all_that_a_touch_can_change }
 
 with test_tabs
-
-// All that a touch could change. While it rains, the words and the trail change by themselves.
-fn state_of(tab: BrowserTab) -> List<Text?> {
-  var state = ["layout", "storm"].map(key => tab.stored(:unsent, key))
-  state.push(tab.texts(css("[aria-pressed=true], dialog h2, button:focus:not(.play)")).join(", "))
-  state.push("{tab.count(css("#peg, #draft, #map:focus"))}")
-  if tab.is_visible(css(".rainfall")) { return state }
-  state.push(prompt(tab))
-  if tab.count(css(".trail")) > 0 { state.push(tab.attribute(css(".trail"), "d")) }
-  state
-}
 
 fn is_within(pixel: Point, box: BoundingBox) -> Bool {
   0.0 <= pixel.x - box.x <= box.width and 0.0 <= pixel.y - box.y <= box.height
@@ -72,14 +62,14 @@ test "no bounce changes anything, whatever came before it and wherever it lands"
     }
 
     (lifted, reach) = make_gesture(tab, edit dice, screen)
-    before = state_of(tab)
+    before = all_that_a_touch_can_change(tab)
     angle = (dice.float() * 360.0).to_radians()
     stray = Point(angle.cos(), angle.sin()) * (reach * dice.float())
     wait(Duration.from_ms(dice.below(400)))
     press_pixel(tab, on_screen(lifted + stray, screen))
     wait(Duration.from_ms(dice.below(600)))
     tab.finger_up()
-    expect state_of(tab) == before
+    expect all_that_a_touch_can_change(tab) == before
     if tab.is_visible(css(".rainfall")) { tab.click(css(".play")) }
     wait(600ms)
   }

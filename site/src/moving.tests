@@ -1,12 +1,13 @@
 // Page tests of dragging a trap to move it.
 import test_tabs { BrowserTab, css, wait }
 import ./driving {
-  Held, covers, dig, drag, leaving, listed, open_tablet, open_with_four_traps, prompt, readings,
-  saved_layout, slide, store_pieces, strokes, tags, touch,
+  Held, covers, dig, drag, leaving, listed, open_tablet, open_with_four_traps, prompt, saved_layout,
+  slide, store_pieces, strokes, tags, touch,
 }
 import ./geometry { Point }
 import ./pieces { Piece }
 import ./samples { ditch, four_traps, full_plan, layout_of, partly_dug, trap }
+import ./snapshots { plan_and_water }
 
 with test_tabs
 
@@ -47,7 +48,7 @@ test "a move keeps every name, takes no time, and is one step for Undo" {
   set_time_limit(120s)
   tab = open_tablet(each(Held.wide, :tall))
   store_pieces(tab, full_plan)
-  before = readings(tab)
+  before = plan_and_water(tab)
   tab.click("Trap")
   drag(tab, 93, 61, 75, 45)
   expect saved_layout(tab) == layout_of([trap(75, 45)] + full_plan[1..])
@@ -59,7 +60,7 @@ test "a move keeps every name, takes no time, and is one step for Undo" {
   expect listed(tab)[4] == "Trap 1, 2 h 29 min, 37.1 m³"
   for button in ["Close", "Undo"] { tab.click(button) }
   expect prompt(tab) == "Undone: Trap 1 is moved back." and leaving(tab) == "11.1 m³"
-  expect readings(tab) == before and tab.is_disabled("Undo")
+  expect plan_and_water(tab) == before and tab.is_disabled("Undo")
 }
 
 test "a moved trap gives the water and the job list of one that was placed there from the start" {
@@ -69,7 +70,7 @@ test "a moved trap gives the water and the job list of one that was placed there
   store_pieces(placed, [full_plan[0], trap(21, 67)] + full_plan[2..], dug: full_plan[2..5])
   moved.click("Trap")
   drag(moved, 27, 63, 21, 67)
-  expect readings(moved) == readings(placed) and job_texts(moved) == job_texts(placed)
+  expect plan_and_water(moved) == plan_and_water(placed) and job_texts(moved) == job_texts(placed)
 }
 
 test "once it's picked up, a trap can come back onto its old ground" {
@@ -104,13 +105,15 @@ test "a drop on another trap or the road is refused, and sliding off the map cal
   set_time_limit(120s)
   tab = open_tablet(each(Held.wide, :tall))
   dig(tab, four_traps)
-  before = readings(tab)
+  before = plan_and_water(tab)
   for (x, y, said) in [
     (7.0, 27.0, "There’s one there already."),
     (57.0, 59.0, "That would block the haul road."),
   ] {
     slide(tab, 27, 63, x, y)
-    expect prompt(tab) == said and tab.count(css("#draft.refused")) == 1 and readings(tab) == before
+    expect prompt(tab) == said
+      and tab.count(css("#draft.refused")) == 1
+      and plan_and_water(tab) == before
     tab.finger_up()
     expect prompt(tab) == "{said} Nothing was changed."
   }
@@ -121,7 +124,7 @@ test "a drop on another trap or the road is refused, and sliding off the map cal
   expect prompt(tab) == "You’re off the map. Lift to call it off."
   tab.finger_up()
   expect saved_layout(tab) == layout_of(four_traps)
-  expect readings(tab) == before and leaving(tab) == "28.8 m³"
+  expect plan_and_water(tab) == before and leaving(tab) == "28.8 m³"
   tab.click("Undo")
   expect prompt(tab) == "Undone: Trap 4 is taken out."
 }

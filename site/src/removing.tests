@@ -2,11 +2,12 @@
 import json
 import test_tabs { css, open_tab, wait }
 import ./driving {
-  drag, leaving, open_with, open_with_four_traps, pick, prompt, readings, saved_layout,
-  store_pieces, tags, touch,
+  drag, leaving, open_with, open_with_four_traps, pick, prompt, saved_layout, store_pieces, tags,
+  touch,
 }
 import ./pieces { Piece }
 import ./samples { berm, ditch, four_traps, layout_of, trap }
+import ./snapshots { plan_and_water }
 
 with test_tabs
 
@@ -17,10 +18,11 @@ test "removing a piece shows just what a site that never had it shows" {
   other = open_tab("/", browser: "another tablet")
   other.click("Trap")
   touch(other, 95, 63)
-  expect readings(tab) != readings(other)
+  expect plan_and_water(tab) != plan_and_water(other)
   tab.click("Remove")
   touch(tab, 82, 51)
-  expect prompt(tab) == "Trap removed, which frees 35 min." and readings(tab) == readings(other)
+  expect prompt(tab) == "Trap removed, which frees 35 min."
+    and plan_and_water(tab) == plan_and_water(other)
 }
 
 test "Remove takes the trap and not its ditch, and nothing from bare ground" {
@@ -37,7 +39,7 @@ test "Remove takes the trap and not its ditch, and nothing from bare ground" {
 
 test "Undo takes back a peg and then each change, and a refusal isn't one" {
   tab = open_with("Berm")
-  bare = readings(tab)
+  bare = plan_and_water(tab)
   expect tab.is_disabled("Undo")
   drag(tab, 15, 59, 41, 65)
   drag(tab, 41, 41, 71, 41)
@@ -46,7 +48,7 @@ test "Undo takes back a peg and then each change, and a refusal isn't one" {
   expect tab.count(css("#peg")) == 0 and tags(tab) == ["B1"]
   wait(500ms)
   tab.click("Undo")
-  expect readings(tab) == bare and tab.is_disabled("Undo")
+  expect plan_and_water(tab) == bare and tab.is_disabled("Undo")
 }
 
 test "Undo never erases another tab's work" {
@@ -106,12 +108,12 @@ test "the job list says where each piece goes and what it does, and can remove i
 test "clearing the site can be undone" {
   tab = open_with("Trap")
   touch(tab, 95, 63)
-  before = readings(tab)
+  before = plan_and_water(tab)
   tab.click("Job list")
   tab.click("Clear the site")
   tab.click("Clear")
   expect tab.is_visible("No jobs yet. Pick Berm, Ditch or Trap, and tap the map.")
   tab.click("Close")
   tab.click("Undo")
-  expect readings(tab) == before
+  expect plan_and_water(tab) == before
 }

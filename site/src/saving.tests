@@ -1,9 +1,10 @@
 // Page tests that the foreman's work is still there when he comes back.
 import json
 import test_tabs { BrowserTab, open_blank_tab, open_tab }
-import ./driving { drag, open_with, prompt, readings, tags, touch }
+import ./driving { drag, open_with, prompt, tags, touch }
 import ./layout { Layout }
 import ./pieces { Piece }
+import ./snapshots { plan_and_water }
 
 with test_tabs
 
@@ -35,9 +36,9 @@ test "whatever he did last, the page reads the same after a crash" {
   )
   for button in buttons { tab.click(button) }
   drag(tab, 91, 11, 81, 15)
-  before = readings(tab)
+  before = plan_and_water(tab)
   crash_and_reopen(tab)
-  expect readings(tab) == before
+  expect plan_and_water(tab) == before
 }
 
 test "the layout and storm that an earlier version saved are carried on" {

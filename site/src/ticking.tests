@@ -1,9 +1,8 @@
 // Page tests of ticking jobs off.
 import test_tabs { css, open_tab, wait }
-import ./driving {
-  Held, open_tablet, prompt, readings, saved_layout, store_pieces, tap_middle_of, tick,
-}
+import ./driving { Held, open_tablet, prompt, saved_layout, store_pieces, tap_middle_of, tick }
 import ./samples { ditch, four_traps, full_plan, partly_dug, trap }
+import ./snapshots { plan_and_water }
 
 with test_tabs
 
@@ -11,7 +10,7 @@ test "a tick and its bounce tick one job, which is saved, and changes no water o
   set_time_limit(120s)
   tab = open_tablet(each(Held.wide, :tall))
   store_pieces(tab, full_plan)
-  before = readings(tab)
+  before = plan_and_water(tab)
   tab.click("Job list")
   wait(1s)
   tab.hover("Dug: Trap 3")
@@ -27,7 +26,7 @@ test "a tick and its bounce tick one job, which is saved, and changes no water o
     expect jobs[2..6].map(job => job.first_bytes(6)) == ["Trap 2", "Trap 4", "Berm 3", "Berm 4"]
     expect jobs[6..] == ["Berm 2, 2 h 51 min, 11.1 m³", "Trap 3"]
     tab.click("Close")
-    expect readings(tab) == before and driving.leaving(tab) == "11.1 m³"
+    expect plan_and_water(tab) == before and driving.leaving(tab) == "11.1 m³"
     expect tab.texts(css("#digger")) == ["Digger 34 min left"]
     tab.reload()
     tab.click("Job list")

@@ -2,20 +2,21 @@
 import random
 import test_tabs { BrowserTab, css, open_tab, wait }
 import ./driving {
-  dig, drag, open_tablet, open_with, pick, prompt, readings, strokes, tags, tap_middle_of, touch,
+  dig, drag, open_tablet, open_with, pick, prompt, strokes, tags, tap_middle_of, touch,
 }
 import ./frame
 import ./samples { four_traps }
+import ./snapshots { all_that_a_touch_can_change, plan_and_water }
 
 with test_tabs
 
 test "a line that's dragged off the map is no longer promised" {
   tab = open_with("Berm")
-  before = readings(tab)
+  before = plan_and_water(tab)
   tab.finger_down(css("#map"), 81, 21)
   tab.finger_move(css("#map"), 81, -4)
   expect prompt(tab) == "You’re off the map. Lift to call it off."
-  expect tab.count(css("#draft")) == 0 and readings(tab) == before
+  expect tab.count(css("#draft")) == 0 and plan_and_water(tab) == before
   tab.finger_move(css("#map"), 81, -2)
   tab.finger_up()
   expect prompt(tab) == "Berm 1 added: 20 m, 10 min."
@@ -31,11 +32,11 @@ test "wherever a finger lifts, he gets just what was shown under it" {
     (x, y) = (dice.float() * 100.0, dice.float() * 70.0)
     tab.finger_down(css("#map"), x, y)
     tab.finger_move(css("#map"), x + dice.float() * 80.0 - 40.0, dice.float() * 115.0 - 18.0)
-    (shown, trail) = (readings(tab), strokes(tab, ".trail"))
+    (shown, trail) = (plan_and_water(tab), strokes(tab, ".trail"))
     is_promised = prompt(tab).starts_with("Lift to add")
     tab.finger_up()
     expect prompt(tab).contains("added") == is_promised
-    expect readings(tab) == shown and strokes(tab, ".trail") == trail
+    expect plan_and_water(tab) == shown and strokes(tab, ".trail") == trail
   }
 }
 
@@ -104,10 +105,6 @@ test "a glove that bounces removes just one piece" {
   expect tags(tab) == ["D1"]
 }
 
-fn outcome(tab: BrowserTab) -> (List<Text>, Int, Text?) {
-  (tab.texts(css("#prompt, .tag")), tab.count(css("#peg")), tab.stored(:unsent, "layout"))
-}
-
 test "a glove that bounces on every tap does just what a steady hand does" {
   set_time_limit(240s)
   var dice = random.new(1)
@@ -122,7 +119,7 @@ test "a glove that bounces on every tap does just what a steady hand does" {
       touch(gloved, x, y)
       wait(Duration.from_ms(dice.below(200)))
       touch(gloved, x, y)
-      expect outcome(gloved) == outcome(steady)
+      expect all_that_a_touch_can_change(gloved) == all_that_a_touch_can_change(steady)
       wait(500ms)
     }
   }

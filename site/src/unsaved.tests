@@ -1,12 +1,13 @@
 // Page tests that work which couldn't be saved never looks saved.
 import json
 import random
-import test_tabs { BrowserTab, css, open_tab, wait }
+import test_tabs { css, open_tab, wait }
 import ./driving {
   Held, dig, leaving, open_tablet, pick, prompt, store_berms, tags, touch, touch_center_of,
 }
 import ./runoff { Storm }
 import ./samples { four_traps, layout_of, trap }
+import ./snapshots { what_a_reload_keeps }
 
 with test_tabs
 
@@ -47,10 +48,6 @@ test "saving the storm doesn't pass for saving the layout" {
   expect tab.is_visible(warning)
 }
 
-fn work_shown(tab: BrowserTab) -> List<Text> {
-  tab.texts(css(".sign, .storms [aria-pressed=true]"))
-}
-
 test "as storage comes and goes, he's warned exactly when a reload would lose something" {
   set_time_limit(240s)
   var dice = random.new(each(1, 2, 3))
@@ -71,7 +68,7 @@ test "as storage comes and goes, he's warned exactly when a reload would lose so
     }
 
     reloaded.reload()
-    expect tab.is_visible(warning) == (work_shown(reloaded) != work_shown(tab))
+    expect tab.is_visible(warning) == (what_a_reload_keeps(reloaded) != what_a_reload_keeps(tab))
   }
 }
 
@@ -84,7 +81,7 @@ test "another tab's save doesn't pass for this one's" {
   tab.store(:unsent, "layout", json.encode(layout_of([trap(95, 11)])), is_heard: each(true, false))
   reloaded = open_tab("/")
   for _ in 0..2 {
-    expect tab.is_visible(warning) == (work_shown(reloaded) != work_shown(tab))
+    expect tab.is_visible(warning) == (what_a_reload_keeps(reloaded) != what_a_reload_keeps(tab))
     tab.press("ctrl+z")
   }
 }
