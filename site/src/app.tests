@@ -1,5 +1,5 @@
 import test_tabs { BoundingBox, becomes_true, css, open_tab, wait }
-import ./driving { open_with, prompt, strokes, tags, tint_at, touch }
+import ./driving { middle_of, open_with, prompt, strokes, tags, tint_at, touch }
 import ./geometry { Point }
 import ./snapshots { plan_and_water }
 import ./terrain
@@ -91,14 +91,8 @@ test "the arrows at the fence point off the site" {
   tab = open_tab("/")
   fence = tab.bounding_box(css(".fence"))
   for arrow in tab.bounding_boxes(css(".outfall")) {
-    middle = BoundingBox {
-      x: arrow.x + arrow.width / 2.0,
-      y: arrow.y + arrow.height / 2.0,
-      width: 0.1,
-      height: 0.1,
-    }
-
-    expect not middle.overlaps(fence)
+    middle = middle_of(arrow)
+    expect not BoundingBox { x: middle.x, y: middle.y, width: 0.1, height: 0.1 }.overlaps(fence)
   }
 }
 

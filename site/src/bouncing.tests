@@ -1,9 +1,6 @@
 // Page tests that a glove's bounce does nothing, wherever it lands.
 import test_tabs { BrowserTab, css, wait }
-import ./driving {
-  drag, leaving, middle_of, open_tablet, open_with_four_traps, pixel_of, press_pixel, prompt,
-  saved_layout, slide, slide_to_pixel, store_pieces, strokes, tap_pixel, touch,
-}
+import ./driving { drag, leaving, middle_of, open_tablet, open_with_four_traps, pixel_of, press_pixel, prompt, saved_layout, slide, slide_to_pixel, store_pieces, strokes, tap_pixel, touch }
 import ./geometry { Point }
 import ./samples { four_traps, full_plan, layout_of }
 import ./snapshots { plan_and_water }

@@ -82,8 +82,15 @@ pub fn tap_pixel(tab: BrowserTab, pixel: Point) {
   tab.finger_up()
 }
 
-pub fn middle_of(box: BoundingBox) -> Point {
-  Point(box.x + box.width / 2.0, box.y + box.height / 2.0)
+// The pixel that's this share of the way across a box, and down it.
+pub fn pixel_in(box: BoundingBox, across: F64, down: F64) -> Point {
+  Point(box.x + box.width * across, box.y + box.height * down)
+}
+
+pub fn middle_of(box: BoundingBox) -> Point { pixel_in(box, 0.5, 0.5) }
+
+pub fn has_pixel(box: BoundingBox, pixel: Point) -> Bool {
+  0.0 <= pixel.x - box.x <= box.width and 0.0 <= pixel.y - box.y <= box.height
 }
 
 pub fn tap_middle_of(tab: BrowserTab, box: BoundingBox) { tap_pixel(tab, middle_of(box)) }
@@ -95,6 +102,13 @@ pub fn pixel_of(tab: BrowserTab, x: F64, y: F64) -> Point {
     map.x + (x - frame.left) / frame.width * map.width,
     map.y + (y - frame.top) / frame.height * map.height,
   )
+}
+
+// The place on the map that a pixel shows.
+pub fn point_under(tab: BrowserTab, pixel: Point) -> Point {
+  corner = pixel_of(tab, 0, 0)
+  meters_per_pixel = 1.0 / corner.distance_to(pixel_of(tab, 1, 0))
+  (pixel - corner) * meters_per_pixel
 }
 
 pub fn prompt(tab: BrowserTab) -> Text { tab.texts(css("#prompt")).join("") }

@@ -1,10 +1,9 @@
 // Page tests that however a move ends, its bounce does nothing.
 import test_tabs { css, wait }
 import ./driving {
-  Held, dig, drag, open_tablet, open_with_four_traps, prompt, saved_layout, slide, tags,
-  tap_middle_of, touch,
+  Held, dig, drag, middle_of, open_tablet, open_with_four_traps, pixel_of, press_pixel, prompt,
+  saved_layout, slide, slide_to_pixel, tags, tap_middle_of, touch,
 }
-import ./frame
 import ./samples { four_traps, layout_of, trap }
 import ./snapshots { plan_and_water }
 
@@ -49,14 +48,10 @@ test "the bounce of a move that slides off onto Undo undoes nothing, but a later
   set_time_limit(120s)
   tab = open_tablet(each(Held.wide, :tall))
   dig(tab, four_traps)
-  (undo, map) = (tab.bounding_box("Undo"), tab.bounding_box(css("#map")))
-  drag(
-    tab,
-    93,
-    61,
-    frame.left + (undo.x + undo.width / 2.0 - map.x) / map.width * frame.width,
-    frame.top + (undo.y + undo.height / 2.0 - map.y) / map.height * frame.height,
-  )
+  undo = tab.bounding_box("Undo")
+  press_pixel(tab, pixel_of(tab, 93, 61))
+  slide_to_pixel(tab, middle_of(undo))
+  tab.finger_up()
   wait(150ms)
   tap_middle_of(tab, undo)
   expect saved_layout(tab) == layout_of(four_traps)

@@ -1,8 +1,6 @@
 // Page tests that a dug piece stays.
 import test_tabs { css }
-import ./driving {
-  Held, dig, leaving, open_tablet, pick, prompt, saved_layout, store_pieces, tags, tick, touch,
-}
+import ./driving { Held, dig, leaving, open_tablet, pick, prompt, saved_layout, store_pieces, tags, tick, touch }
 import ./samples { berm, four_traps, partly_dug }
 import ./snapshots { plan_and_water }
 

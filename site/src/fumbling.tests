@@ -1,7 +1,7 @@
 // Plays sessions of taps, drags and scrolls all over the page, and bounces after each of them.
 import random { Rng }
 import test_tabs { BoundingBox, BrowserTab, css, open_tab, wait }
-import ./driving { middle_of, pixel_of, press_pixel, slide_to_pixel, store_pieces }
+import ./driving { has_pixel, middle_of, pixel_of, press_pixel, slide_to_pixel, store_pieces }
 import ./frame
 import ./geometry { Point }
 import ./samples { full_plan }
@@ -9,15 +9,11 @@ import ./snapshots { all_that_a_touch_can_change }
 
 with test_tabs
 
-fn is_within(pixel: Point, box: BoundingBox) -> Bool {
-  0.0 <= pixel.x - box.x <= box.width and 0.0 <= pixel.y - box.y <= box.height
-}
-
 // The middle of one of the buttons that he can reach.
 fn any_button(tab: BrowserTab, edit dice: Rng, screen: BoundingBox) -> Point {
   layer = ["dialog.confirm", "dialog"].first_where(layer => tab.is_visible(css(layer))) else "main"
   middles = tab.bounding_boxes(css("{layer} button")).map(middle_of)
-  in_sight = middles.filter(middle => is_within(middle, screen))
+  in_sight = middles.filter(middle => has_pixel(screen, middle))
   in_sight[dice.below(in_sight.size)]
 }
 
@@ -38,7 +34,7 @@ fn make_gesture(tab: BrowserTab, edit dice: Rng, screen: BoundingBox) -> (Point,
   if to != from { slide_to_pixel(tab, to) }
   if to != from and not has_sheet and dice.below(4) == 0 { tab.press("escape") }
   tab.finger_up()
-  is_on_map = not has_sheet and is_within(from, map) and is_within(to, map)
+  is_on_map = not has_sheet and has_pixel(map, from) and has_pixel(map, to)
   (to, if is_on_map { 3.9 * map.width / frame.width } else { 39.0 })
 }
 

@@ -1,9 +1,6 @@
 // Page tests of dragging a trap to move it.
 import test_tabs { BrowserTab, css, wait }
-import ./driving {
-  Held, covers, dig, drag, leaving, listed, open_tablet, open_with_four_traps, prompt, saved_layout,
-  slide, store_pieces, strokes, tags, touch,
-}
+import ./driving { Held, covers, dig, drag, leaving, listed, open_tablet, open_with_four_traps, prompt, saved_layout, slide, store_pieces, strokes, tags, touch }
 import ./geometry { Point }
 import ./pieces { Piece }
 import ./samples { ditch, four_traps, full_plan, layout_of, partly_dug, trap }

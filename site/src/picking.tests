@@ -2,7 +2,8 @@
 import random
 import test_tabs { BoundingBox, BrowserTab, css, wait }
 import ./driving {
-  leaving, open_tablet, pixel_of, prompt, saved_layout, store_pieces, tap_middle_of, touch,
+  has_pixel, leaving, open_tablet, pixel_in, point_under, prompt, saved_layout, store_pieces,
+  tap_middle_of, touch,
 }
 import ./geometry { Point }
 import ./pieces { Piece }
@@ -51,10 +52,6 @@ fn tags_from_the_bottom(tab: BrowserTab, placed: [Piece]) -> List<(Piece, Boundi
   lower + upper
 }
 
-fn has_pixel(box: BoundingBox, pixel: Point) -> Bool {
-  0.0 <= pixel.x - box.x <= box.width and 0.0 <= pixel.y - box.y <= box.height
-}
-
 fn is_inside(piece: Piece, point: Point) -> Bool {
   :trap(spot) = piece else return false
   (point.x - spot.center().x).abs() < 3.0 and (point.y - spot.center().y).abs() < 3.0
@@ -74,12 +71,11 @@ test "a tap on a line's tag takes the trap that it's in, or else the piece whose
 
   placed = layout_trying(wanted).pieces
   tab = open_to_remove(placed)
-  (drawn, corner) = (tags_from_the_bottom(tab, placed), pixel_of(tab, 0, 0))
-  meters_per_pixel = 1.0 / corner.distance_to(pixel_of(tab, 1, 0))
+  drawn = tags_from_the_bottom(tab, placed)
   for (piece, box) in drawn {
     if piece is :trap(_) { continue }
-    pixel = Point(box.x + box.width * dice.float(), box.y + box.height * dice.float())
-    point = (pixel - corner) * meters_per_pixel
+    pixel = pixel_in(box, dice.float(), dice.float())
+    point = point_under(tab, pixel)
     (on_top, _) =
       drawn.last_where(((_, other)) => has_pixel(other, pixel)) else panic("it's on a tag")
     touched = placed.first_where(other => is_inside(other, point)) else on_top

@@ -2,9 +2,9 @@
 import random
 import test_tabs { BrowserTab, css, open_tab, wait }
 import ./driving {
-  dig, drag, open_tablet, open_with, pick, prompt, strokes, tags, tap_middle_of, touch,
+  dig, drag, open_tablet, open_with, pick, pixel_in, prompt, strokes, tags, tap_middle_of,
+  tap_pixel, touch,
 }
-import ./frame
 import ./samples { four_traps }
 import ./snapshots { all_that_a_touch_can_change, plan_and_water }
 
@@ -50,14 +50,8 @@ test "Remove takes the trap when it's touched on the side where its ditch comes 
   expect tags(tab) == ["D1"]
 }
 
-// Touches something on the map, so far across and down the box that it's drawn in.
 fn touch_part_of(tab: BrowserTab, selector: Str, across: F64, down: F64) {
-  (box, map) = (tab.bounding_box(css(selector)), tab.bounding_box(css("#map")))
-  touch(
-    tab,
-    frame.left + (box.x + box.width * across - map.x) / map.width * frame.width,
-    frame.top + (box.y + box.height * down - map.y) / map.height * frame.height,
-  )
+  tap_pixel(tab, pixel_in(tab.bounding_box(css(selector)), across, down))
 }
 
 test "tapping a peg's flag pulls it out" {

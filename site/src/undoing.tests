@@ -1,8 +1,6 @@
 // Page tests of how much Undo takes back, and what it says.
 import test_tabs { css, wait }
-import ./driving {
-  Held, dig, drag, leaving, open_tablet, open_with_four_traps, prompt, tags, touch,
-}
+import ./driving { Held, dig, drag, leaving, open_tablet, open_with_four_traps, prompt, tags, touch }
 import ./samples { four_traps }
 
 with test_tabs

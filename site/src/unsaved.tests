@@ -2,9 +2,7 @@
 import json
 import random
 import test_tabs { css, open_tab, wait }
-import ./driving {
-  Held, dig, leaving, open_tablet, pick, prompt, store_berms, tags, touch, touch_center_of,
-}
+import ./driving { Held, dig, leaving, open_tablet, pick, prompt, store_berms, tags, touch, touch_center_of }
 import ./runoff { Storm }
 import ./samples { four_traps, layout_of, trap }
 import ./snapshots { what_a_reload_keeps }
