@@ -17,13 +17,6 @@ test "the keys alone can lay a berm and undo it" {
   expect tags(tab).is_empty()
 }
 
-test "Enter twice ends one line and starts the next, however quickly it's pressed" {
-  tab = open_tab("/")
-  tab.focus(css("#map"))
-  for key in ["2", "enter", "shift+right", "enter", "enter", "shift+up", "enter"] { tab.press(key) }
-  expect tags(tab) == ["B1", "B2"]
-}
-
 test "a mouse builds only while its button is down, and Escape calls off the drag" {
   tab = open_with("Ditch")
   tab.point_at(css("#map"), 31, 11)

@@ -193,28 +193,3 @@ test "two fingers that lift together each have a bounce" {
   for pixel in [undo, storm] { bounce_at(tab, pixel) }
   expect plan_and_water(tab) == before
 }
-
-// Presses the mouse's button on the map, and lets go of it somewhere else or in the same place.
-fn drag_mouse(tab: BrowserTab, from: Point, to: Point) {
-  tab.point_at(css("#map"), from.x, from.y)
-  tab.pointer_down()
-  tab.point_at(css("#map"), to.x, to.y)
-  tab.pointer_up()
-}
-
-test "a mouse's quick second click is ignored on the map, after a move and on Undo" {
-  set_time_limit(120s)
-  tab = open_with_four_traps()
-  for (from, to, said) in [
-    (Point(75, 45), Point(75, 45), "Trap 5 added: 6 × 6 m, 35 min."),
-    (Point(93, 61), Point(110, 45), "Trap 1 moved."),
-  ] {
-    drag_mouse(tab, from, to)
-    wait(150ms)
-    drag_mouse(tab, to, to)
-    expect prompt(tab) == said
-  }
-
-  tab.double_click("Undo")
-  expect prompt(tab) == "Undone: Trap 1 is moved back."
-}

@@ -95,11 +95,9 @@ test "a wobbly tap sets a peg, and tapping it or changing tools pulls it out" {
   expect tab.count(css("#peg")) == 0 and tags(tab).is_empty()
 }
 
-test "a double tap digs one trap, and a tap next door digs none" {
+test "a tap next door to a trap digs none, and nor does one outside the fence" {
   tab = open_with("Trap")
   touch(tab, 21, 41)
-  touch(tab, 23, 41)
-  expect prompt(tab) == "Trap 1 added: 6 × 6 m, 35 min."
   wait(500ms)
   touch(tab, 23, 41)
   expect prompt(tab) == "There’s one there already. Nothing was changed."

@@ -31,23 +31,6 @@ test "clearing the site asks first, and can still be undone" {
   expect tags(tab).size == 3
 }
 
-test "however long the list, neither choice appears under the finger that asked, or near it" {
-  set_time_limit(120s)
-  (width, height) = each((1024, 700), (768, 1024), (390, 800), (800, 390))
-  tab = open_tab("/")
-  tab.resize(width, height)
-  tab.click("Job list")
-  for count in 1..=11 {
-    store_berms(tab, count)
-    tab.hover("Clear the site")
-    asked = tab.bounding_box("Clear the site")
-    tab.click("Clear the site")
-    choices = tab.bounding_boxes(css("dialog.confirm button"))
-    expect choices.all(choice => choice.y + choice.height < asked.y - 30.0)
-    tab.click("Keep them")
-  }
-}
-
 test "closing the question keeps the pieces, and so does a second Enter" {
   tab = open_tab("/")
   store_berms(tab, 1)

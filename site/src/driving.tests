@@ -95,6 +95,40 @@ pub fn has_pixel(box: BoundingBox, pixel: Point) -> Bool {
 
 pub fn tap_middle_of(tab: BrowserTab, box: BoundingBox) { tap_pixel(tab, middle_of(box)) }
 
+pub type Pointer = mouse | finger
+
+// These do the same with a finger or with the mouse's button.
+pub fn Pointer.press(self, tab: BrowserTab, pixel: Point) {
+  if self == :finger { return press_pixel(tab, pixel) }
+  @slide_to(tab, pixel)
+  tab.pointer_down()
+}
+
+pub fn Pointer.slide_to(self, tab: BrowserTab, pixel: Point) {
+  if self == :finger { return slide_to_pixel(tab, pixel) }
+  (layer, at) = in_top_layer(tab, pixel)
+  tab.point_at(layer, at.x, at.y)
+}
+
+pub fn Pointer.lift(self, tab: BrowserTab) {
+  if self == :finger { tab.finger_up() } else { tab.pointer_up() }
+}
+
+pub fn Pointer.drag(self, tab: BrowserTab, from: Point, to: Point) {
+  @press(tab, from)
+  @slide_to(tab, to)
+  @lift(tab)
+}
+
+pub fn Pointer.tap(self, tab: BrowserTab, pixel: Point) {
+  @press(tab, pixel)
+  @lift(tab)
+}
+
+pub fn Pointer.tap_on(self, tab: BrowserTab, target: Str) {
+  if self == :finger { tab.tap(target) } else { tab.click(target) }
+}
+
 // The pixel that shows a place on the map.
 pub fn pixel_of(tab: BrowserTab, x: F64, y: F64) -> Point {
   map = tab.bounding_box(css("#map"))

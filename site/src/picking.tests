@@ -1,10 +1,7 @@
 // Page tests that Remove takes the piece that he touched.
 import random
 import test_tabs { BoundingBox, BrowserTab, css, wait }
-import ./driving {
-  has_pixel, leaving, open_tablet, pixel_in, point_under, prompt, saved_layout, store_pieces,
-  tap_middle_of, touch,
-}
+import ./driving { has_pixel, leaving, open_tablet, pixel_in, point_under, prompt, saved_layout, store_pieces, tap_middle_of, touch }
 import ./geometry { Point }
 import ./pieces { Piece }
 import ./samples { berm, ditch, layout_trying, trap }

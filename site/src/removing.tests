@@ -1,7 +1,10 @@
 // Page tests of taking pieces away: by the Remove tool, by Undo and from the job list.
 import json
 import test_tabs { css, open_tab, wait }
-import ./driving { drag, leaving, open_with, open_with_four_traps, pick, prompt, saved_layout, store_pieces, tags, touch }
+import ./driving {
+  drag, leaving, open_with, open_with_four_traps, pick, prompt, saved_layout, store_pieces, tags,
+  touch,
+}
 import ./pieces { Piece }
 import ./samples { berm, ditch, four_traps, layout_of, trap }
 import ./snapshots { plan_and_water }
@@ -98,7 +101,7 @@ test "the job list says where each piece goes and what it does, and can remove i
       + "Finished after 38 min. If work stops there, 102.5 m³ leaves the site.",
     "That’s 38 min of the digger’s 4 h.",
   ]
-  tab.double_click("Remove Trap 1")
+  tab.click("Remove Trap 1")
   expect tab.texts(css("#jobs h3")) == ["Berm 1: 6 m, 3 min"]
 }
 

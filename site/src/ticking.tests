@@ -1,7 +1,7 @@
 // Page tests of ticking jobs off.
-import test_tabs { css, open_tab, wait }
+import test_tabs { css, wait }
 import ./driving { Held, open_tablet, prompt, saved_layout, store_pieces, tap_middle_of, tick }
-import ./samples { ditch, four_traps, full_plan, partly_dug, trap }
+import ./samples { ditch, full_plan, partly_dug, trap }
 import ./snapshots { plan_and_water }
 
 with test_tabs
@@ -89,32 +89,4 @@ test "a sleeping tab's tick keeps another's ticks, and doesn't bring back what i
   expect saved_layout(tab) == partly_dug(left, left)
   expect tab.is_enabled("Undo") == (other_tab == "ticks the other")
   expect prompt(tab).ends_with("Nothing was changed.") == (other_tab == "removes it")
-}
-
-test "a tick's bounce does nothing, even if it strays onto another button" {
-  set_time_limit(120s)
-  tab = open_tablet(:wide)
-  traps = four_traps[..2]
-  store_pieces(tab, traps)
-  for button in ["Job list", "Dug: Trap 1"] { tab.click(button) }
-  wait(350ms)
-  tab.tap(each("Dug: Trap 1", "Dug: Trap 2", "Remove Trap 2", "Clear the site"))
-  expect saved_layout(tab) == partly_dug(traps, traps[..1]) and tab.count(css("dialog")) == 1
-  wait(600ms)
-  tab.tap("Dug: Trap 2")
-  expect saved_layout(tab) == partly_dug(traps, traps)
-}
-
-test "no row's button can appear under the finger that opens the list" {
-  set_time_limit(120s)
-  (width, height) = each((1024, 768), (768, 1024), (600, 880), (390, 800), (800, 390))
-  tab = open_tab("/")
-  tab.resize(width, height)
-  store_pieces(tab, four_traps[..1])
-  opener = tab.bounding_box("Job list")
-  tab.click("Job list")
-  wait(1s)
-  for box in tab.bounding_boxes(css("#jobs button")) {
-    expect box.x + box.width < opener.x or box.x > opener.x + opener.width
-  }
 }

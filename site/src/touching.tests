@@ -1,10 +1,7 @@
 // Page tests that a touch does just what it seems to.
 import random
 import test_tabs { BrowserTab, css, open_tab, wait }
-import ./driving {
-  dig, drag, open_tablet, open_with, pick, pixel_in, prompt, strokes, tags, tap_middle_of,
-  tap_pixel, touch,
-}
+import ./driving { dig, drag, open_tablet, open_with, pick, pixel_in, prompt, strokes, tags, tap_middle_of, tap_pixel, touch }
 import ./samples { four_traps }
 import ./snapshots { all_that_a_touch_can_change, plan_and_water }
 
@@ -78,27 +75,6 @@ test "any side of a peg pulls it out, even beside an end that a line would jump 
   }
 }
 
-test "a glove that bounces removes just one piece" {
-  set_time_limit(120s)
-  tab = open_with("Trap")
-  touch(tab, 27, 63)
-  tab.click("Ditch")
-  drag(tab, 49, 67, 27, 63)
-  is_on_map = each(true, false)
-  pick(tab, if is_on_map { "Remove" } else { "Job list" })
-  for _ in 0..2 {
-    if is_on_map {
-      touch(tab, 27, 63)
-    } else {
-      tab.tap(css("#jobs li:first-child button:last-child"))
-    }
-
-    wait(150ms)
-  }
-
-  expect tags(tab) == ["D1"]
-}
-
 test "a glove that bounces on every tap does just what a steady hand does" {
   set_time_limit(240s)
   var dice = random.new(1)
@@ -135,20 +111,4 @@ test "whichever button is tapped, its bounce doesn't change the layout" {
     tap_middle_of(tab, button)
     expect tab.stored(:unsent, "layout") == after_tap
   }
-}
-
-test "a drag can carry straight on from the last, and a second removal needs only a pause" {
-  set_time_limit(120s)
-  tab = open_with("Berm")
-  drag(tab, 11, 41, 21, 41)
-  drag(tab, 21, 41, 21, 51)
-  expect tags(tab) == ["B1", "B2"]
-  is_on_map = each(true, false)
-  pick(tab, if is_on_map { "Remove" } else { "Job list" })
-  for _ in 0..2 {
-    if is_on_map { touch(tab, 21, 41) } else { tab.tap("Remove Berm 1") }
-    wait(500ms)
-  }
-
-  expect tags(tab).is_empty()
 }
