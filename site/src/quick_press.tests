@@ -3,7 +3,7 @@
 import test_tabs { css, open_tab, wait }
 import ./driving {
   Held, Pointer, dig, drag, leaving, middle_of, open_tablet, open_with, open_with_four_traps, pick,
-  pixel_of, prompt, saved_layout, store_berms, store_pieces, tags, touch,
+  pixel_of, prompt, saved_layout, store_berms, store_pieces, tags, tick, touch,
 }
 import ./samples { berm, four_traps, layout_of, partly_dug, trap }
 import ./snapshots { plan_and_water }
@@ -68,6 +68,26 @@ test "Enter twice ends one line and starts the next, however quickly it's presse
   expect tags(tab) == ["B1", "B2"]
 }
 
+test "a quick second Space counts, and so does one with another tool" {
+  tab = open_tablet(:wide)
+  tab.focus(css("#map"))
+  for key in ["4", "space"] { tab.press(key) }
+  expect prompt(tab) == "Trap 1 added: 6 × 6 m, 35 min." and leaving(tab) == "115.8 m³"
+  tab.press("space")
+  expect prompt(tab) == "There’s one there already. Nothing was changed."
+  for key in ["5", "space"] { tab.press(key) }
+  expect prompt(tab) == "Trap removed, which frees 35 min." and leaving(tab) == "131.3 m³"
+}
+
+test "a quick click on the map counts once he has picked another tool" {
+  tab = open_with("Trap")
+  place = pixel_of(tab, 75, 45)
+  Pointer.mouse.tap(tab, place)
+  tab.press("5")
+  Pointer.mouse.tap(tab, place)
+  expect prompt(tab) == "Trap removed, which frees 35 min."
+}
+
 test "the mouse's quick second click is ignored after a new trap, after a move and on Undo" {
   set_time_limit(120s)
   tab = open_with_four_traps()
@@ -120,6 +140,21 @@ test "a key calls off a move, and a quick press where it ends digs and removes n
   expect prompt(tab) == "Undone: Trap 4 is taken out."
 }
 
+test "where Escape has called off a move, a later click digs a trap" {
+  tab = open_with_four_traps()
+  end = pixel_of(tab, 33, 45)
+  Pointer.mouse.press(tab, pixel_of(tab, 27, 63))
+  Pointer.mouse.slide_to(tab, end)
+  tab.press("escape")
+  tab.pointer_up()
+  wait(150ms)
+  Pointer.mouse.tap(tab, end)
+  expect saved_layout(tab) == layout_of(four_traps)
+  wait(500ms)
+  Pointer.mouse.tap(tab, end)
+  expect prompt(tab) == "Trap 5 added: 6 × 6 m, 35 min."
+}
+
 test "after a move that slides off onto Undo, a quick press undoes nothing, but a later one does" {
   set_time_limit(120s)
   pointer = each(Pointer.mouse, :finger)
@@ -134,6 +169,20 @@ test "after a move that slides off onto Undo, a quick press undoes nothing, but 
   pointer.tap(tab, undo)
   expect tags(tab).size == 3
   expect prompt(tab) == "Undone: Trap 4 is taken out." and leaving(tab) == "50.3 m³"
+}
+
+test "after a new line, the mouse's quick click counts outside the fence and on Undo" {
+  set_time_limit(120s)
+  tab = open_with_four_traps()
+  tab.click("Berm")
+  (end, said) = each(
+    (pixel_of(tab, 110, 65), "That’s outside the fence."),
+    (middle_of(tab.bounding_box("Undo")), "Undone: Trap 4 is taken out."),
+  )
+  Pointer.mouse.drag(tab, pixel_of(tab, 85, 65), end)
+  wait(150ms)
+  Pointer.mouse.tap(tab, end)
+  expect prompt(tab) == said
 }
 
 test "a quick second press on Undo is ignored, but a later one and the Undo key aren't" {
@@ -197,6 +246,43 @@ test "a quick press after a tick does nothing, even on another of the list's but
   wait(600ms)
   pointer.tap_on(tab, "Dug: Trap 2")
   expect saved_layout(tab) == partly_dug(traps, traps)
+}
+
+test "a quick click ticks nothing after a bin, and removes nothing after a tick" {
+  set_time_limit(120s)
+  tab = open_with_four_traps()
+  for button in ["Job list", "Remove Trap 4"] { tab.click(button) }
+  wait(150ms)
+  tab.click("Dug: Trap 2")
+  expect saved_layout(tab) == layout_of(four_traps[..3])
+  wait(600ms)
+  tab.click("Dug: Trap 2")
+  expect prompt(tab) == "Trap 2 is ticked as dug."
+  wait(150ms)
+  tab.click("Remove Trap 1")
+  expect saved_layout(tab) == partly_dug(four_traps[..3], [four_traps[1]])
+}
+
+test "just after a bin, another bin waits even for Enter, but the question doesn't" {
+  tab = open_tablet(:wide)
+  store_pieces(tab, four_traps)
+  for button in ["Job list", "Remove Trap 4"] { tab.click(button) }
+  if each(true, false) {
+    tab.click("Remove Trap 2")
+  } else {
+    tab.press_in("Remove Trap 2", "enter")
+  }
+
+  tab.click("Clear the site")
+  expect tab.is_visible("Clear 3 pieces?")
+}
+
+test "a list that's opened again takes a press at once" {
+  tab = open_tablet(:wide)
+  store_pieces(tab, four_traps)
+  for button in ["Job list", each("Dug: Trap 4", "Remove Trap 4"), "Close"] { tab.click(button) }
+  tick(tab, "Trap 2")
+  expect prompt(tab) == "Trap 2 is ticked as dug."
 }
 
 test "a double click on a bin removes one piece" {
