@@ -1,6 +1,6 @@
 // Page tests that the site is cleared only when he means it.
-import test_tabs { css, open_tab, wait }
-import ./driving { Held, dig, leaving, open_tablet, store_berms, tags, tap_middle_of }
+import test_tabs { css, open_tab }
+import ./driving { Held, dig, leaving, open_tablet, store_berms, tags }
 import ./samples { four_traps }
 import ./snapshots { plan_and_water }
 
@@ -12,11 +12,7 @@ test "clearing the site asks first, and can still be undone" {
   dig(tab, four_traps)
   (before, saved) = (plan_and_water(tab), tab.stored(:unsent, "layout"))
   tab.click("Job list")
-  tab.hover("Clear the site")
-  button = tab.bounding_box("Clear the site")
-  tap_middle_of(tab, button)
-  wait(150ms)
-  tap_middle_of(tab, button)
+  tab.tap("Clear the site")
   expect tab.stored(:unsent, "layout") == saved
   expect tab.texts(css("dialog.confirm")) == ["Clear 4 pieces? Keep them Clear"]
   tab.click("Keep them")

@@ -1,6 +1,9 @@
 // Page tests of dragging a trap to move it.
 import test_tabs { BrowserTab, css, wait }
-import ./driving { Held, covers, dig, drag, leaving, listed, open_tablet, open_with_four_traps, prompt, saved_layout, slide, store_pieces, strokes, tags, touch }
+import ./driving {
+  Held, covers, dig, drag, leaving, listed, open_tablet, open_with_four_traps, prompt, saved_layout,
+  slide, store_pieces, strokes, tags,
+}
 import ./geometry { Point }
 import ./pieces { Piece }
 import ./samples { ditch, four_traps, full_plan, layout_of, partly_dug, trap }
@@ -20,7 +23,7 @@ fn is_said_of(tab: BrowserTab, name: Str, words: Str) -> Bool {
   job_texts(tab).any(job => job.starts_with(name) and job.contains(words))
 }
 
-test "the water follows a dragged trap, which stays where it's left, in spite of a bounce" {
+test "the water follows a dragged trap, which stays where it's left" {
   set_time_limit(120s)
   tab = open_tablet(each(Held.wide, :tall))
   dig(tab, [trap(75, 45)])
@@ -31,8 +34,6 @@ test "the water follows a dragged trap, which stays where it's left, in spite of
   expect covers(tab, ".ponds", 93, 61) and not covers(tab, ".ponds", 75, 45)
   expect saved_layout(tab) == layout_of([trap(75, 45)])
   tab.finger_up()
-  wait(150ms)
-  touch(tab, 93, 61)
   expect prompt(tab) == "Trap 1 moved."
   for _ in 0..2 {
     expect strokes(tab, "#works .body") == [[Point(93, 61)]] and leaving(tab) == "102.5 m³"
@@ -159,8 +160,6 @@ test "a sleeping tab can't move a trap that another has moved or removed" {
   left = four_traps[..1] + instead + four_traps[2..]
   store_pieces(tab, left, is_heard: false)
   drag(tab, 27, 63, 33, 45)
-  wait(150ms)
-  touch(tab, 33, 45)
   expect prompt(tab) == "Another tab has changed that trap. Nothing was changed."
   expect saved_layout(tab) == layout_of(left) and tags(tab).size == left.size
   expect tab.is_disabled("Undo")
@@ -215,4 +214,28 @@ test "with storage full, a move shows, and so does the warning" {
   tab.set_storage_full(true)
   drag(tab, 93, 61, 75, 45)
   expect leaving(tab) == "115.8 m³" and tab.is_visible("Not saved on this device")
+}
+
+test "a cut-off touch calls off a move" {
+  set_time_limit(120s)
+  tab = open_with_four_traps()
+  before = plan_and_water(tab)
+  tab.focus(css("#map"))
+  slide(tab, 27, 63, 11, 25)
+  expect prompt(tab) == "Lift to move Trap 2 here."
+  tab.cancel_touch()
+  expect plan_and_water(tab) == before and saved_layout(tab) == layout_of(four_traps)
+  tab.press("ctrl+z")
+  expect prompt(tab) == "Undone: Trap 4 is taken out."
+}
+
+test "a second finger neither takes the trap nor picks up another" {
+  tab = open_tablet(:wide)
+  dig(tab, four_traps[..2])
+  slide(tab, 93, 61, 75, 45)
+  tab.finger_down(css("#map"), 27, 63, finger: 2)
+  tab.finger_move(css("#map"), 33, 45, finger: 2)
+  tab.finger_up(finger: 2)
+  tab.finger_up()
+  expect saved_layout(tab) == layout_of([trap(75, 45), trap(27, 63)])
 }

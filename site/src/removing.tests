@@ -1,10 +1,7 @@
 // Page tests of taking pieces away: by the Remove tool, by Undo and from the job list.
 import json
 import test_tabs { css, open_tab, wait }
-import ./driving {
-  drag, leaving, open_with, open_with_four_traps, pick, prompt, saved_layout, store_pieces, tags,
-  touch,
-}
+import ./driving { drag, leaving, open_with, open_with_four_traps, pick, prompt, saved_layout, store_pieces, tags, touch }
 import ./pieces { Piece }
 import ./samples { berm, ditch, four_traps, layout_of, trap }
 import ./snapshots { plan_and_water }

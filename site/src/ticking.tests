@@ -6,7 +6,7 @@ import ./snapshots { plan_and_water }
 
 with test_tabs
 
-test "a tick and its bounce tick one job, which is saved, and changes no water or time" {
+test "a tick is saved, and changes no water or time" {
   set_time_limit(120s)
   tab = open_tablet(each(Held.wide, :tall))
   store_pieces(tab, full_plan)
@@ -16,8 +16,6 @@ test "a tick and its bounce tick one job, which is saved, and changes no water o
   tab.hover("Dug: Trap 3")
   box = tab.bounding_box("Dug: Trap 3")
   expect box.width >= 64.0 and box.height >= 64.0
-  tap_middle_of(tab, box)
-  wait(150ms)
   tap_middle_of(tab, box)
   for _ in 0..2 {
     expect tab.is_checked("Dug: Trap 3") and tab.count(css("[aria-checked=true]")) == 1

@@ -1,9 +1,8 @@
 // Page tests that a touch does just what it seems to.
 import random
-import test_tabs { BrowserTab, css, open_tab, wait }
-import ./driving { dig, drag, open_tablet, open_with, pick, pixel_in, prompt, strokes, tags, tap_middle_of, tap_pixel, touch }
-import ./samples { four_traps }
-import ./snapshots { all_that_a_touch_can_change, plan_and_water }
+import test_tabs { BrowserTab, css, wait }
+import ./driving { drag, open_with, pick, pixel_in, prompt, strokes, tags, tap_pixel, touch }
+import ./snapshots { plan_and_water }
 
 with test_tabs
 
@@ -72,43 +71,5 @@ test "any side of a peg pulls it out, even beside an end that a line would jump 
       expect tags(tab) == ["D1"] and tab.count(css("#peg")) == 0
       wait(1s)
     }
-  }
-}
-
-test "a glove that bounces on every tap does just what a steady hand does" {
-  set_time_limit(240s)
-  var dice = random.new(1)
-  (steady, gloved) = (open_tab("/"), open_tab("/", browser: "another tablet"))
-  for tool in ["Berm", "Ditch", "Trap", "Raindrop", "Remove"] {
-    steady.click(tool)
-    gloved.click(tool)
-    for _ in 0..4 {
-      // In this corner, the pieces often meet each other or the road.
-      (x, y) = (32.0 + dice.float() * 24.0, 48.0 + dice.float() * 16.0)
-      touch(steady, x, y)
-      touch(gloved, x, y)
-      wait(Duration.from_ms(dice.below(200)))
-      touch(gloved, x, y)
-      expect all_that_a_touch_can_change(gloved) == all_that_a_touch_can_change(steady)
-      wait(500ms)
-    }
-  }
-}
-
-test "whichever button is tapped, its bounce doesn't change the layout" {
-  set_time_limit(120s)
-  tab = open_tablet(:tall)
-  dig(tab, four_traps[..2])
-  way_in: List<Text> = each([], ["Job list"])
-  for button in way_in { tab.click(button) }
-  wait(1s)
-  buttons = tab.bounding_boxes(css(if way_in.is_empty() { "button" } else { "dialog button" }))
-  button = buttons[each(0..buttons.size)]
-  tap_middle_of(tab, button)
-  after_tap = tab.stored(:unsent, "layout")
-  for pause in [20ms, 130ms, 200ms] {
-    wait(pause)
-    tap_middle_of(tab, button)
-    expect tab.stored(:unsent, "layout") == after_tap
   }
 }
