@@ -72,29 +72,6 @@ test "the Trap tool's hint and the help both mention dragging a trap" {
   expect tab.has_text(css("dialog"), "drag a trap to try it somewhere else")
 }
 
-test "a saved layout that blocks the road isn't loaded" {
-  tab = open_tab("/")
-  (column, loaded) = each((29, 0), (14, 1))
-  tab.store(
-    each(:unsent, :local),
-    "layout",
-    `{"pieces":[{"trap":{"row":30,"column":` + "{column}}}]}",
-  )
-  tab.reload()
-  expect tags(tab).size == loaded
-}
-
-test "a saved layout with the same trap twice isn't loaded, and is kept aside" {
-  tab = open_tab("/")
-  twice = `{"pieces":[{"trap":{"column":14,"row":30}},{"trap":{"column":14,"row":30}}]}`
-  tab.store(:unsent, "layout", twice)
-  tab.reload()
-  expect tags(tab).is_empty()
-  tab.click("Trap")
-  touch(tab, 27, 59)
-  expect tags(tab).size == 1 and tab.stored(:unsent, "layout.unread") == twice
-}
-
 test "pressing things at random never breaks the page" {
   set_time_limit(120s)
   open_with("Trap").run_random_steps(40)

@@ -1,11 +1,7 @@
 // Page tests that a glove's bounce does nothing, wherever it lands. The rule is in glove.stet.
 import random { Rng }
 import test_tabs { BoundingBox, BrowserTab, css, open_tab, wait }
-import ./driving {
-  Held, dig, drag, has_pixel, leaving, middle_of, open_tablet, open_with_four_traps, pixel_of,
-  press_pixel, prompt, saved_layout, slide, slide_to_pixel, store_pieces, strokes, tap_middle_of,
-  tap_pixel, touch,
-}
+import ./driving { Held, dig, drag, has_pixel, leaving, middle_of, open_tablet, open_with_four_traps, pixel_of, press_pixel, prompt, saved_layout, slide, slide_to_pixel, store_pieces, strokes, tap_middle_of, tap_pixel, touch }
 import ./frame
 import ./geometry { Point }
 import ./samples { four_traps, full_plan, layout_of, partly_dug, trap }

@@ -119,24 +119,6 @@ test "a ditch that ends near a trap joins it, and the raindrop follows" {
   expect strokes(tab, ".trail")[0].last() == Point(27, 63)
 }
 
-test "the layout outlasts a reload" {
-  tab = open_with("Berm")
-  drag(tab, 15, 59, 41, 65)
-  before = plan_and_water(tab)
-  tab.reload()
-  expect tags(tab) == ["B1"] and plan_and_water(tab) == before
-}
-
-test "pieces can still be placed and undone when the browser can't save them" {
-  tab = open_with("Trap")
-  tab.set_storage_full(true)
-  touch(tab, 81, 21)
-  touch(tab, 21, 21)
-  expect prompt(tab) == "Trap 2 added: 6 × 6 m, 35 min."
-  tab.click("Undo")
-  expect tags(tab).size == 1
-}
-
 test "a berm's tag makes way for a trap at its middle" {
   tab = open_with("Berm")
   drag(tab, 7, 69, 49, 69)

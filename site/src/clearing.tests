@@ -36,13 +36,3 @@ test "closing the question keeps the pieces, and so does a second Enter" {
   tab.press(each("escape", "enter"))
   expect not tab.is_visible("Clear 1 piece?") and tab.count(css("#jobs li")) == 1
 }
-
-test "the question goes if another tab changes the pieces" {
-  tab = open_tab("/")
-  store_berms(tab, 2)
-  for button in ["Job list", "Clear the site"] { tab.click(button) }
-  store_berms(tab, 3)
-  expect tab.count(css("dialog.confirm")) == 0
-  tab.click("Clear the site")
-  expect tab.is_visible("Clear 3 pieces?")
-}

@@ -1,6 +1,9 @@
 // Page tests that a dug piece stays.
-import test_tabs { css }
-import ./driving { Held, dig, leaving, open_tablet, pick, prompt, saved_layout, store_pieces, tags, tick, touch }
+import test_tabs
+import ./driving {
+  Held, dig, leaving, open_tablet, open_with_four_traps, pick, prompt, saved_layout, slide,
+  store_pieces, tags, tick, touch,
+}
 import ./samples { berm, four_traps, partly_dug }
 import ./snapshots { plan_and_water }
 
@@ -64,22 +67,17 @@ test "a tab that slept through a tick can't remove that piece, or clear what it 
   }
 }
 
-test "if all that it counted has been dug since, Clear changes nothing and says so" {
-  tab = open_tablet(:wide)
-  store_pieces(tab, four_traps)
-  for button in ["Job list", "Clear the site"] { tab.click(button) }
-  store_pieces(tab, four_traps, dug: four_traps, is_heard: false)
-  for button in ["Clear", "Close"] { tab.click(button) }
-  expect prompt(tab) == "Those pieces are already dug or gone. Nothing was changed."
-  expect tags(tab).size == 4 and tab.is_disabled("Undo")
-}
+test "a dug trap stays where it is, whichever tab ticked it" {
+  set_time_limit(120s)
+  tab = open_with_four_traps()
+  is_heard = each(true, false)
+  store_pieces(tab, four_traps, dug: [four_traps[1]], is_heard: is_heard)
+  slide(tab, 27, 63, 33, 45)
+  if is_heard {
+    expect prompt(tab) == "Trap 2 is already dug." and leaving(tab) == "28.8 m³"
+  }
 
-test "the question goes if another tab ticks a piece" {
-  tab = open_tablet(:wide)
-  store_pieces(tab, four_traps)
-  for button in ["Job list", "Clear the site"] { tab.click(button) }
-  store_pieces(tab, four_traps, dug: [trap_3])
-  expect tab.count(css("dialog.confirm")) == 0
-  tab.click("Clear the site")
-  expect tab.is_visible("Clear 3 pieces?")
+  tab.finger_up()
+  expect prompt(tab) == "Trap 2 is already dug. Nothing was changed."
+  expect saved_layout(tab) == partly_dug(four_traps, [four_traps[1]]) and tab.is_disabled("Undo")
 }

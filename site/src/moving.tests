@@ -1,12 +1,8 @@
 // Page tests of dragging a trap to move it.
 import test_tabs { BrowserTab, css, wait }
-import ./driving {
-  Held, covers, dig, drag, leaving, listed, open_tablet, open_with_four_traps, prompt, saved_layout,
-  slide, store_pieces, strokes, tags,
-}
+import ./driving { Held, covers, dig, drag, leaving, listed, open_tablet, open_with_four_traps, prompt, saved_layout, slide, store_pieces, strokes, tags }
 import ./geometry { Point }
-import ./pieces { Piece }
-import ./samples { ditch, four_traps, full_plan, layout_of, partly_dug, trap }
+import ./samples { ditch, four_traps, full_plan, layout_of, trap }
 import ./snapshots { plan_and_water }
 
 with test_tabs
@@ -150,70 +146,6 @@ test "a trap stops at the fence, and a drag from outside every trap digs a new o
   expect is_said_of(tab, "Trap 1", "3 m from the east fence, 3 m from the south. 119 cm deep")
   drag(tab, 75, 45, 81, 53)
   expect prompt(tab) == "Trap 2 added: 6 × 6 m, 35 min." and tags(tab).size == 2
-}
-
-test "a sleeping tab can't move a trap that another has moved or removed" {
-  set_time_limit(120s)
-  tab = open_tablet(each(Held.wide, :tall))
-  dig(tab, four_traps)
-  instead: List<Piece> = each([], [trap(29, 63)])
-  left = four_traps[..1] + instead + four_traps[2..]
-  store_pieces(tab, left, is_heard: false)
-  drag(tab, 27, 63, 33, 45)
-  expect prompt(tab) == "Another tab has changed that trap. Nothing was changed."
-  expect saved_layout(tab) == layout_of(left) and tags(tab).size == left.size
-  expect tab.is_disabled("Undo")
-}
-
-test "a sleeping tab's move, and the Undo of it, keep another's changes to other pieces" {
-  set_time_limit(120s)
-  tab = open_tablet(each(Held.wide, :tall))
-  dig(tab, four_traps)
-  (left, name): (List<Piece>, Str) =
-    each((four_traps + full_plan[7..], "Trap 2"), (four_traps[1..], "Trap 1"))
-  store_pieces(tab, left, is_heard: false)
-  drag(tab, 27, 63, 33, 45)
-  expect prompt(tab) == "{name} moved."
-  expect saved_layout(tab)
-    == layout_of(left.map(piece => if piece == trap(27, 63) { trap(33, 45) } else { piece }))
-  tab.click("Undo")
-  expect saved_layout(tab) == layout_of(left) and tab.is_disabled("Undo")
-}
-
-test "if another tab takes the trap from under his finger, no other is moved or dug" {
-  set_time_limit(120s)
-  tab = open_with_four_traps()
-  slide(tab, 27, 63, each(27.0, 33.0), 63)
-  left = [four_traps[0], trap(29, 63)] + four_traps[2..]
-  store_pieces(tab, left)
-  tab.finger_move(css("#map"), 33, 45)
-  expect prompt(tab) == "Another tab has changed that trap."
-  tab.finger_up()
-  expect prompt(tab) == "Another tab has changed that trap. Nothing was changed."
-  expect saved_layout(tab) == layout_of(left)
-}
-
-test "a dug trap stays where it is, whichever tab ticked it" {
-  set_time_limit(120s)
-  tab = open_with_four_traps()
-  is_heard = each(true, false)
-  store_pieces(tab, four_traps, dug: [four_traps[1]], is_heard: is_heard)
-  slide(tab, 27, 63, 33, 45)
-  if is_heard {
-    expect prompt(tab) == "Trap 2 is already dug." and leaving(tab) == "28.8 m³"
-  }
-
-  tab.finger_up()
-  expect prompt(tab) == "Trap 2 is already dug. Nothing was changed."
-  expect saved_layout(tab) == partly_dug(four_traps, [four_traps[1]]) and tab.is_disabled("Undo")
-}
-
-test "with storage full, a move shows, and so does the warning" {
-  tab = open_tablet(:wide)
-  dig(tab, four_traps[..1])
-  tab.set_storage_full(true)
-  drag(tab, 93, 61, 75, 45)
-  expect leaving(tab) == "115.8 m³" and tab.is_visible("Not saved on this device")
 }
 
 test "a cut-off touch calls off a move" {

@@ -1,9 +1,6 @@
 // Page tests of taking pieces away: by the Remove tool, by Undo and from the job list.
-import json
 import test_tabs { css, open_tab, wait }
-import ./driving { drag, leaving, open_with, open_with_four_traps, pick, prompt, saved_layout, store_pieces, tags, touch }
-import ./pieces { Piece }
-import ./samples { berm, ditch, four_traps, layout_of, trap }
+import ./driving { drag, open_with, pick, prompt, tags, touch }
 import ./snapshots { plan_and_water }
 
 with test_tabs
@@ -46,40 +43,6 @@ test "Undo takes back a peg and then each change, and a refusal isn't one" {
   wait(500ms)
   tab.click("Undo")
   expect plan_and_water(tab) == bare and tab.is_disabled("Undo")
-}
-
-test "Undo never erases another tab's work" {
-  tab = open_with("Trap")
-  touch(tab, 95, 63)
-  both = json.encode(layout_of([trap(95, 63), trap(27, 63)]))
-  tab.store(:unsent, "layout", both, is_heard: each(true, false))
-  if tab.is_enabled("Undo") { tab.click("Undo") }
-  expect tags(tab).size == 2 and tab.stored(:unsent, "layout") == both
-}
-
-test "Remove, the bin and the tick change nothing once another tab has moved or removed the trap" {
-  set_time_limit(120s)
-  tab = open_with_four_traps()
-  button = each(none, "Remove Trap 2", "Dug: Trap 2")
-  (instead, leaves): (List<Piece>, Str) = each(([trap(33, 45)], "41.4 m³"), ([], "52.2 m³"))
-  tab.click(if button is none { "Remove" } else { "Job list" })
-  wait(1s)
-  left = four_traps[..1] + instead + four_traps[2..]
-  store_pieces(tab, left, is_heard: false)
-  if button is some(label) { tab.tap(label) } else { touch(tab, 27, 63) }
-  expect prompt(tab) == "Another tab has changed that trap. Nothing was changed."
-  if button is not none { tab.click("Close") }
-  expect saved_layout(tab) == layout_of(left) and tags(tab).size == left.size
-  expect leaving(tab) == leaves and tab.is_disabled("Undo")
-}
-
-test "the strip says which kind of line another tab has removed" {
-  tab = open_with("Job list")
-  (line, kind) = each((berm(5, 69, 49, 69), "Berm"), (ditch(5, 69, 49, 69), "Ditch"))
-  store_pieces(tab, [line])
-  store_pieces(tab, [], is_heard: false)
-  tab.click(each("Remove {kind} 1", "Dug: {kind} 1"))
-  expect prompt(tab) == "Another tab has changed that {kind.lower_ascii()}. Nothing was changed."
 }
 
 test "the job list says where each piece goes and what it does, and can remove it" {

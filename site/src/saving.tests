@@ -8,6 +8,14 @@ import ./snapshots { plan_and_water }
 
 with test_tabs
 
+test "the layout outlasts a reload" {
+  tab = open_with("Berm")
+  drag(tab, 15, 59, 41, 65)
+  before = plan_and_water(tab)
+  tab.reload()
+  expect tags(tab) == ["B1"] and plan_and_water(tab) == before
+}
+
 // A browser that's killed loses its last minute of saves, except for those in `:unsent`.
 fn crash_and_reopen(tab: BrowserTab) {
   for key in tab.stored_keys(:local) { tab.store(:local, key, none, is_heard: false) }
@@ -82,4 +90,27 @@ test "whatever was saved, and wherever, all of it is shown or he's told" (
   is_readable = json.try_decode<Layout>(text) is not none
   expect tags(tab).size == if is_readable { 2 } else { 0 }
   expect (prompt(tab) == unread_warning) != is_readable
+}
+
+test "a saved layout that blocks the road isn't loaded" {
+  tab = open_tab("/")
+  (column, loaded) = each((29, 0), (14, 1))
+  tab.store(
+    each(:unsent, :local),
+    "layout",
+    `{"pieces":[{"trap":{"row":30,"column":` + "{column}}}]}",
+  )
+  tab.reload()
+  expect tags(tab).size == loaded
+}
+
+test "a saved layout with the same trap twice isn't loaded, and is kept aside" {
+  tab = open_tab("/")
+  twice = `{"pieces":[{"trap":{"column":14,"row":30}},{"trap":{"column":14,"row":30}}]}`
+  tab.store(:unsent, "layout", twice)
+  tab.reload()
+  expect tags(tab).is_empty()
+  tab.click("Trap")
+  touch(tab, 27, 59)
+  expect tags(tab).size == 1 and tab.stored(:unsent, "layout.unread") == twice
 }

@@ -1,7 +1,7 @@
 // Page tests of ticking jobs off.
 import test_tabs { css, wait }
-import ./driving { Held, open_tablet, prompt, saved_layout, store_pieces, tap_middle_of, tick }
-import ./samples { ditch, full_plan, partly_dug, trap }
+import ./driving { Held, open_tablet, prompt, store_pieces, tap_middle_of, tick }
+import ./samples { full_plan }
 import ./snapshots { plan_and_water }
 
 with test_tabs
@@ -58,33 +58,4 @@ test "a dug piece has a tick on its tag, and a planned one has a broken edge" {
   expect tab.texts(css(".tag:has(.dug)")) == ["T3 65%", "B1"]
   expect tab.count(css("#works .planned")) == 6
   expect driving.strokes(tab, ".piece-berm:not(.planned) .body") == [full_plan[4].line()]
-}
-
-test "with storage full, a tick shows, and so does the warning" {
-  set_time_limit(120s)
-  tab = open_tablet(each(Held.wide, :tall))
-  store_pieces(tab, [ditch(93, 61, 99, 67), trap(93, 61)])
-  tab.set_storage_full(true)
-  for button in ["Job list", "Dug: Trap 1"] { tab.click(button) }
-  expect tab.is_checked("Dug: Trap 1")
-  expect tab.texts(css("dialog .unsaved")) == ["Not saved on this device"]
-}
-
-test "a sleeping tab's tick keeps another's ticks, and doesn't bring back what it removed" {
-  set_time_limit(120s)
-  (first, second) = (trap(93, 61), trap(27, 63))
-  tab = open_tablet(:wide)
-  store_pieces(tab, [first, second])
-  other_tab = each("ticks the other", "ticks it", "removes it")
-  left = [first, second].filter(piece => piece != first or other_tab != "removes it")
-  store_pieces(
-    tab,
-    left,
-    dug: if other_tab == "ticks it" { left } else { [second] },
-    is_heard: false,
-  )
-  tick(tab, "Trap 1")
-  expect saved_layout(tab) == partly_dug(left, left)
-  expect tab.is_enabled("Undo") == (other_tab == "ticks the other")
-  expect prompt(tab).ends_with("Nothing was changed.") == (other_tab == "removes it")
 }

@@ -2,9 +2,12 @@
 import json
 import random
 import test_tabs { css, open_tab, wait }
-import ./driving { Held, dig, leaving, open_tablet, pick, prompt, store_berms, tags, touch, touch_center_of }
+import ./driving {
+  Held, dig, drag, leaving, open_tablet, open_with, pick, prompt, store_berms, store_pieces, tags,
+  touch, touch_center_of,
+}
 import ./runoff { Storm }
-import ./samples { four_traps, layout_of, trap }
+import ./samples { ditch, four_traps, layout_of, trap }
 import ./snapshots { what_a_reload_keeps }
 
 with test_tabs
@@ -109,4 +112,32 @@ test "a sheet that covers the page carries the warning, however far down he is" 
   expect box.y >= 0.0 and not box.overlaps(tab.bounding_box("Close"))
   for button in ["Close", "Help"] { tab.click(button) }
   expect tab.texts(css("dialog .unsaved")) == [warning]
+}
+
+test "pieces can still be placed and undone when the browser can't save them" {
+  tab = open_with("Trap")
+  tab.set_storage_full(true)
+  touch(tab, 81, 21)
+  touch(tab, 21, 21)
+  expect prompt(tab) == "Trap 2 added: 6 × 6 m, 35 min."
+  tab.click("Undo")
+  expect tags(tab).size == 1
+}
+
+test "with storage full, a move shows, and so does the warning" {
+  tab = open_tablet(:wide)
+  dig(tab, four_traps[..1])
+  tab.set_storage_full(true)
+  drag(tab, 93, 61, 75, 45)
+  expect leaving(tab) == "115.8 m³" and tab.is_visible("Not saved on this device")
+}
+
+test "with storage full, a tick shows, and so does the warning" {
+  set_time_limit(120s)
+  tab = open_tablet(each(Held.wide, :tall))
+  store_pieces(tab, [ditch(93, 61, 99, 67), trap(93, 61)])
+  tab.set_storage_full(true)
+  for button in ["Job list", "Dug: Trap 1"] { tab.click(button) }
+  expect tab.is_checked("Dug: Trap 1")
+  expect tab.texts(css("dialog .unsaved")) == ["Not saved on this device"]
 }
