@@ -1,8 +1,8 @@
+// Page tests of the storm, and of how its water is shown.
 import test_tabs { BoundingBox, becomes_true, css, open_tab, wait }
 import ./driving { middle_of, open_with, prompt, strokes, tags, tint_at, touch }
 import ./geometry { Point }
 import ./snapshots { plan_and_water }
-import ./terrain
 
 with test_tabs
 
@@ -93,13 +93,5 @@ test "the arrows at the fence point off the site" {
   for arrow in tab.bounding_boxes(css(".outfall")) {
     middle = middle_of(arrow)
     expect not BoundingBox { x: middle.x, y: middle.y, width: 0.1, height: 0.1 }.overlaps(fence)
-  }
-}
-
-test "the road is drawn where it's kept clear, and as wide" {
-  tab = open_tab("/")
-  for (part, width) in [(".road", "5"), (".shoulders", "8")] {
-    expect strokes(tab, part) == [terrain.road]
-    expect tab.attribute(css(part), "stroke-width") == width
   }
 }

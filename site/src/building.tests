@@ -1,6 +1,10 @@
 // Page tests of placing pieces, and of the slips that a gloved hand makes.
-import test_tabs { css, wait }
-import ./driving { covers, drag, open_with, prompt, strokes, tags, tint_at, touch }
+import random
+import test_tabs { BrowserTab, css, wait }
+import ./driving {
+  covers, drag, open_tablet, open_with, pick, pixel_in, prompt, strokes, tags, tap_pixel, tint_at,
+  touch,
+}
 import ./geometry { Point }
 import ./snapshots { plan_and_water }
 
@@ -39,19 +43,6 @@ test "two taps lay the same line as a drag" {
     == [[Point(15, 63), Point(41, 63)]]
 }
 
-test "a piece across the haul road is refused, and nothing changes" {
-  set_time_limit(120s)
-  tab = open_with(each("Berm", "Ditch", "Trap"))
-  drag(tab, 75, 65, 95, 55)
-  (before, saved) = (plan_and_water(tab), tab.stored(:unsent, "layout"))
-  tab.finger_down(css("#map"), 35, 55)
-  tab.finger_move(css("#map"), 61, 55)
-  expect tab.count(css("#draft.refused")) == 1 and plan_and_water(tab) == before
-  tab.finger_up()
-  expect prompt(tab) == "That would block the haul road. Nothing was changed."
-  expect plan_and_water(tab) == before and tab.stored(:unsent, "layout") == saved
-}
-
 test "the digger runs out of time" {
   tab = open_with("Trap")
   for i in 0..7 { touch(tab, 11, F64(7 + 8 * i)) }
@@ -75,6 +66,53 @@ test "the water follows a draft, which is dropped if the touch is cut off or sli
   expect plan_and_water(tab) == before and tab.stored(:unsent, "layout") is none
 }
 
+test "a line that's dragged off the map is no longer promised" {
+  tab = open_with("Berm")
+  before = plan_and_water(tab)
+  tab.finger_down(css("#map"), 81, 21)
+  tab.finger_move(css("#map"), 81, -4)
+  expect prompt(tab) == "You’re off the map. Lift to call it off."
+  expect tab.count(css("#draft")) == 0 and plan_and_water(tab) == before
+  tab.finger_move(css("#map"), 81, -2)
+  tab.finger_up()
+  expect prompt(tab) == "Berm 1 added: 20 m, 10 min."
+}
+
+test "sliding off the map takes the raindrop away, and pulls out a peg" {
+  set_time_limit(120s)
+  tab = open_tablet(:wide)
+  touch(tab, 75, 45)
+  expect tab.count(css(".trail")) == 1
+  wait(1s)
+  drag(tab, 75, 45, 75, -9)
+  expect tab.count(css(".trail, .drop")) == 0
+  expect prompt(tab) == "Touch any spot to trace a raindrop, then pick a tool to catch it."
+  pick(tab, "Berm")
+  touch(tab, 21, 41)
+  expect tab.count(css("#peg")) == 1
+  wait(1s)
+  drag(tab, 31, 41, 31, -9)
+  expect tab.count(css("#peg")) == 0 and tags(tab).is_empty() and tab.is_disabled("Undo")
+}
+
+test "wherever a finger lifts, he gets just what was shown under it" {
+  set_time_limit(240s)
+  var dice = random.new(1)
+  tab = open_with("Raindrop")
+  touch(tab, 75, 45)
+  for turn in 0..18 {
+    tab.click(["Berm", "Ditch", "Trap"][turn % 3])
+    (x, y) = (dice.float() * 100.0, dice.float() * 70.0)
+    tab.finger_down(css("#map"), x, y)
+    tab.finger_move(css("#map"), x + dice.float() * 80.0 - 40.0, dice.float() * 115.0 - 18.0)
+    (shown, trail) = (plan_and_water(tab), strokes(tab, ".trail"))
+    is_promised = prompt(tab).starts_with("Lift to add")
+    tab.finger_up()
+    expect prompt(tab).contains("added") == is_promised
+    expect plan_and_water(tab) == shown and strokes(tab, ".trail") == trail
+  }
+}
+
 test "a second finger doesn't disturb the first" {
   tab = open_with("Berm")
   tab.finger_down(css("#map"), 11, 41)
@@ -93,6 +131,34 @@ test "a wobbly tap sets a peg, and tapping it or changing tools pulls it out" {
   wait(500ms)
   if each(true, false) { touch(tab, 21, 43) } else { tab.click("Ditch") }
   expect tab.count(css("#peg")) == 0 and tags(tab).is_empty()
+}
+
+fn touch_part_of(tab: BrowserTab, selector: Str, across: F64, down: F64) {
+  tap_pixel(tab, pixel_in(tab.bounding_box(css(selector)), across, down))
+}
+
+test "tapping a peg's flag pulls it out" {
+  tab = open_with("Berm")
+  touch(tab, 21, 41)
+  wait(1s)
+  touch_part_of(tab, "#peg path", 0.3, 0.2)
+  expect tags(tab).is_empty() and tab.count(css("#peg")) == 0
+}
+
+test "any side of a peg pulls it out, even beside an end that a line would jump to" {
+  set_time_limit(120s)
+  tab = open_with("Ditch")
+  drag(tab, 25, 41, 41, 41)
+  for x in [20.5, 11.0] {
+    for degrees in 0..360 by 45 {
+      touch(tab, x, 41)
+      wait(1s)
+      angle = F64(degrees).to_radians()
+      touch_part_of(tab, "#peg", 0.5 + 0.4 * angle.cos(), 0.5 + 0.4 * angle.sin())
+      expect tags(tab) == ["D1"] and tab.count(css("#peg")) == 0
+      wait(1s)
+    }
+  }
 }
 
 test "a tap next door to a trap digs none, and nor does one outside the fence" {
@@ -117,13 +183,4 @@ test "a ditch that ends near a trap joins it, and the raindrop follows" {
   expect strokes(tab, ".piece-ditch .body") == [[Point(27, 63), Point(49, 67)]]
   expect prompt(tab) == "This raindrop is held by Trap 1."
   expect strokes(tab, ".trail")[0].last() == Point(27, 63)
-}
-
-test "a berm's tag makes way for a trap at its middle" {
-  tab = open_with("Berm")
-  drag(tab, 7, 69, 49, 69)
-  tab.click("Trap")
-  touch(tab, 27, 67)
-  boxes = tab.bounding_boxes(css(".tag"))
-  expect not boxes[0].overlaps(boxes[1])
 }

@@ -1,6 +1,8 @@
 // Page tests of what the job list tells the driver.
 import test_tabs { BrowserTab, css, open_tab, wait }
-import ./driving { Held, leaving, listed, open_tablet, prompt, store_pieces, touch }
+import ./driving {
+  Held, drag, leaving, listed, open_tablet, open_with, prompt, store_pieces, touch,
+}
 import ./samples { berm, ditch, full_plan, trap }
 
 with test_tabs
@@ -22,6 +24,26 @@ test "each job gives its pegs, and its height or depth" {
   }
 
   expect tab.texts(css("#north")) == ["N"]
+}
+
+test "the job list says where each piece goes and what it does, and can remove it" {
+  tab = open_with("Trap")
+  touch(tab, 95, 63)
+  tab.click("Berm")
+  drag(tab, 27, 3, 27, 9)
+  tab.click("Job list")
+  expect tab.texts(css("#jobs li > div, #job-total")) == [
+    "Trap 1: 6 × 6 m, 35 min Center: 5 m from the east fence, 7 m from the south. "
+      + "107 cm deep at its center. Holds 28.8 m³ and spills 10.6 m³. "
+      + "Finished after 35 min. If work stops there, 102.5 m³ leaves the site.",
+    "Berm 1: 6 m, 3 min One end: 27 m from the west fence, 3 m from the north. "
+      + "Other end: 27 m from the west fence, 9 m from the north. "
+      + "45 cm high. Holds no water of its own. "
+      + "Finished after 38 min. If work stops there, 102.5 m³ leaves the site.",
+    "That’s 38 min of the digger’s 4 h.",
+  ]
+  tab.click("Remove Trap 1")
+  expect tab.texts(css("#jobs h3")) == ["Berm 1: 6 m, 3 min"]
 }
 
 test "on a tablet, the whole site and the strip stay in view while the list is open" {

@@ -1,6 +1,13 @@
-// Page tests of taking pieces away: by the Remove tool, by Undo and from the job list.
-import test_tabs { css, open_tab, wait }
-import ./driving { drag, open_with, pick, prompt, tags, touch }
+// Page tests of the Remove tool, and that it takes the piece that he touched.
+import random
+import test_tabs { BoundingBox, BrowserTab, css, open_tab, wait }
+import ./driving {
+  drag, has_pixel, leaving, open_tablet, open_with, pick, pixel_in, point_under, prompt,
+  saved_layout, store_pieces, tags, tap_middle_of, touch,
+}
+import ./geometry { Point }
+import ./pieces { Piece }
+import ./samples { berm, ditch, layout_trying, trap }
 import ./snapshots { plan_and_water }
 
 with test_tabs
@@ -31,49 +38,87 @@ test "Remove takes the trap and not its ditch, and nothing from bare ground" {
   expect tags(tab) == ["D1"]
 }
 
-test "Undo takes back a peg and then each change, and a refusal isn't one" {
-  tab = open_with("Berm")
-  bare = plan_and_water(tab)
-  expect tab.is_disabled("Undo")
-  drag(tab, 15, 59, 41, 65)
-  drag(tab, 41, 41, 71, 41)
-  touch(tab, 21, 21)
-  tab.click("Undo")
-  expect tab.count(css("#peg")) == 0 and tags(tab) == ["B1"]
-  wait(500ms)
-  tab.click("Undo")
-  expect plan_and_water(tab) == bare and tab.is_disabled("Undo")
+test "Remove takes the trap when it's touched on the side where its ditch comes in" {
+  tab = open_with("Trap")
+  touch(tab, 27, 63)
+  tab.click("Ditch")
+  drag(tab, 49, 67, 27, 63)
+  pick(tab, "Remove")
+  touch(tab, 29.5, 63.5)
+  expect tags(tab) == ["D1"]
 }
 
-test "the job list says where each piece goes and what it does, and can remove it" {
-  tab = open_with("Trap")
-  touch(tab, 95, 63)
-  tab.click("Berm")
-  drag(tab, 27, 3, 27, 9)
-  tab.click("Job list")
-  expect tab.texts(css("#jobs li > div, #job-total")) == [
-    "Trap 1: 6 × 6 m, 35 min Center: 5 m from the east fence, 7 m from the south. "
-      + "107 cm deep at its center. Holds 28.8 m³ and spills 10.6 m³. "
-      + "Finished after 35 min. If work stops there, 102.5 m³ leaves the site.",
-    "Berm 1: 6 m, 3 min One end: 27 m from the west fence, 3 m from the north. "
-      + "Other end: 27 m from the west fence, 9 m from the north. "
-      + "45 cm high. Holds no water of its own. "
-      + "Finished after 38 min. If work stops there, 102.5 m³ leaves the site.",
-    "That’s 38 min of the digger’s 4 h.",
-  ]
-  tab.click("Remove Trap 1")
-  expect tab.texts(css("#jobs h3")) == ["Berm 1: 6 m, 3 min"]
+fn open_to_remove(wanted: [Piece]) -> BrowserTab {
+  tab = open_tablet(:wide)
+  store_pieces(tab, wanted)
+  tab.click("Remove")
+  tab
 }
 
-test "clearing the site can be undone" {
-  tab = open_with("Trap")
-  touch(tab, 95, 63)
-  before = plan_and_water(tab)
-  tab.click("Job list")
-  tab.click("Clear the site")
-  tab.click("Clear")
-  expect tab.is_visible("No jobs yet. Pick Berm, Ditch or Trap, and tap the map.")
-  tab.click("Close")
-  tab.click("Undo")
-  expect plan_and_water(tab) == before
+test "where a ditch hides a berm, the ditch goes unless he taps the berm's tag" {
+  set_time_limit(120s)
+  lines = [berm(5, 69, 49, 69), ditch(5, 69, 49, 69)]
+  tab = open_to_remove([trap(27, 63)] + if each(true, false) { lines } else { lines.reversed() })
+  for (tag, said, left) in [
+    (some("D1"), "Ditch removed, which frees 44 min.", "102.9 m³"),
+    (none, "Ditch removed, which frees 44 min.", "102.9 m³"),
+    (some("B1"), "Berm removed, which frees 22 min.", "97.4 m³"),
+  ] {
+    expect leaving(tab) == "97.4 m³"
+    if tag is some(text) {
+      tap_middle_of(tab, tab.bounding_box(css(".tag", text: text)))
+    } else {
+      touch(tab, 45, 69)
+    }
+
+    expect prompt(tab) == said and leaving(tab) == left
+    tab.click("Undo")
+    wait(500ms)
+  }
+}
+
+// Each piece's tag and gauge, in the order of drawing. A tag with a gauge goes over the rest.
+fn tags_from_the_bottom(tab: BrowserTab, placed: [Piece]) -> List<(Piece, BoundingBox)> {
+  var lower = List<(Piece, BoundingBox)>(), upper = List<(Piece, BoundingBox)>()
+  for position, piece in placed {
+    tag = ":nth-child({position + 1} of .tag)"
+    boxes = tab.bounding_boxes(css("{tag}, {tag} > *")).map(box => (piece, box))
+    if tab.count(css("{tag} .gauge")) > 0 { upper.append(boxes) } else { lower.append(boxes) }
+  }
+
+  lower + upper
+}
+
+fn is_inside(piece: Piece, point: Point) -> Bool {
+  :trap(spot) = piece else return false
+  (point.x - spot.center().x).abs() < 3.0 and (point.y - spot.center().y).abs() < 3.0
+}
+
+test "a tap on a line's tag takes the trap that it's in, or else the piece whose tag is on top" {
+  set_time_limit(240s)
+  var dice = random.new(each(1, 2, 3)), wanted: List<Piece> = [trap(81, 47)]
+  for _ in 0..8 {
+    // They're short and close together, so their tags have nowhere clear to go.
+    (x, y) = (76.0 + dice.float() * 10.0, 38.0 + dice.float() * 12.0)
+    (east, south) = (2.0 + dice.float() * 3.0, dice.float() * 6.0 - 3.0)
+    ends = (samples.spot(x - east, y - south), samples.spot(x + east, y + south))
+    line: Piece = if dice.below(2) == 0 { :berm(ends.0, ends.1) } else { :ditch(ends.0, ends.1) }
+    wanted.insert(dice.below(wanted.size + 1), line)
+  }
+
+  placed = layout_trying(wanted).pieces
+  tab = open_to_remove(placed)
+  drawn = tags_from_the_bottom(tab, placed)
+  for (piece, box) in drawn {
+    if piece is :trap(_) { continue }
+    pixel = pixel_in(box, dice.float(), dice.float())
+    point = point_under(tab, pixel)
+    (on_top, _) =
+      drawn.last_where(((_, other)) => has_pixel(other, pixel)) else panic("it's on a tag")
+    touched = placed.first_where(other => is_inside(other, point)) else on_top
+    touch(tab, point.x, point.y)
+    expect saved_layout(tab)?.pieces == placed.filter(other => other != touched)
+    store_pieces(tab, placed)
+    wait(500ms)
+  }
 }

@@ -1,8 +1,10 @@
-// Page tests that the map never seems to break the haul road's rule.
-import test_tabs { BrowserTab, css }
-import ./driving { Held, dig, open_tablet, open_with, prompt, strokes, tags }
+// Page tests that nothing blocks the haul road, or seems to on the map.
+import test_tabs { BrowserTab, css, open_tab }
+import ./driving { Held, dig, drag, open_tablet, open_with, prompt, strokes, tags }
 import ./geometry { Point }
 import ./samples { trap }
+import ./snapshots { plan_and_water }
+import ./terrain
 
 with test_tabs
 
@@ -40,5 +42,26 @@ test "the road is cut out of every kind of piece, built or previewed, unless it'
   expect tags(tab).size == 1 and pieces_free_to_show(tab) == 0
   for name in ["d", "stroke-width"] {
     expect tab.attribute(css("#off-the-lane path"), name) == tab.attribute(css(".road"), name)
+  }
+}
+
+test "a piece across the haul road is refused, and nothing changes" {
+  set_time_limit(120s)
+  tab = open_with(each("Berm", "Ditch", "Trap"))
+  drag(tab, 75, 65, 95, 55)
+  (before, saved) = (plan_and_water(tab), tab.stored(:unsent, "layout"))
+  tab.finger_down(css("#map"), 35, 55)
+  tab.finger_move(css("#map"), 61, 55)
+  expect tab.count(css("#draft.refused")) == 1 and plan_and_water(tab) == before
+  tab.finger_up()
+  expect prompt(tab) == "That would block the haul road. Nothing was changed."
+  expect plan_and_water(tab) == before and tab.stored(:unsent, "layout") == saved
+}
+
+test "the road is drawn where it's kept clear, and as wide" {
+  tab = open_tab("/")
+  for (part, width) in [(".road", "5"), (".shoulders", "8")] {
+    expect strokes(tab, part) == [terrain.road]
+    expect tab.attribute(css(part), "stroke-width") == width
   }
 }

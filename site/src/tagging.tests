@@ -1,7 +1,9 @@
 // Page tests that the pieces' tags don't mislead, or hide the raindrop.
 import random
 import test_tabs { BrowserTab, css, open_tab, wait }
-import ./driving { Held, dig, open_tablet, prompt, store_pieces, tags, tap_middle_of, touch }
+import ./driving {
+  Held, dig, drag, open_tablet, open_with, prompt, store_pieces, tags, tap_middle_of, touch,
+}
 import ./forecast { Forecast }
 import ./report
 import ./samples { berm, crowded_layout, layout_trying, trap }
@@ -71,4 +73,13 @@ test "a touch on any tag or gauge puts the marker there, and on top" {
     expect tab.bounding_box(css(".sign ~ * .drop")).overlaps(label)
     wait(500ms)
   }
+}
+
+test "a berm's tag makes way for a trap at its middle" {
+  tab = open_with("Berm")
+  drag(tab, 7, 69, 49, 69)
+  tab.click("Trap")
+  touch(tab, 27, 67)
+  boxes = tab.bounding_boxes(css(".tag"))
+  expect not boxes[0].overlaps(boxes[1])
 }

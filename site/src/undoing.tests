@@ -1,6 +1,8 @@
 // Page tests of how much Undo takes back, and what it says.
-import ./driving { dig, drag, open_tablet, prompt }
+import test_tabs { css, wait }
+import ./driving { dig, drag, open_tablet, open_with, prompt, tags, touch }
 import ./samples { four_traps }
+import ./snapshots { plan_and_water }
 
 with test_tabs
 
@@ -24,4 +26,18 @@ test "the strip says what each Undo took back" {
     tab.press("ctrl+z")
     expect prompt(tab) == "Undone: {said}."
   }
+}
+
+test "Undo takes back a peg and then each change, and a refusal isn't one" {
+  tab = open_with("Berm")
+  bare = plan_and_water(tab)
+  expect tab.is_disabled("Undo")
+  drag(tab, 15, 59, 41, 65)
+  drag(tab, 41, 41, 71, 41)
+  touch(tab, 21, 21)
+  tab.click("Undo")
+  expect tab.count(css("#peg")) == 0 and tags(tab) == ["B1"]
+  wait(500ms)
+  tab.click("Undo")
+  expect plan_and_water(tab) == bare and tab.is_disabled("Undo")
 }
