@@ -1,15 +1,18 @@
 // Page tests that a glove's bounce does nothing, wherever it lands. The rule is in glove.stet.
 import random { Rng }
 import test_tabs { BoundingBox, BrowserTab, css, open_tab, wait }
-import ./driving { Held, dig, drag, has_pixel, leaving, middle_of, open_tablet, open_with_four_traps, pixel_of, press_pixel, prompt, saved_layout, slide, slide_to_pixel, store_pieces, strokes, tap_middle_of, tap_pixel, touch }
-import ./frame
-import ./geometry { Point }
+import ./driving {
+  Held, dig, drag, has_pixel, leaving, middle_of, open_tablet, open_with_four_traps, pixel_of,
+  press_pixel, prompt, saved_layout, slide, slide_to_pixel, store_pieces, strokes, tap_middle_of,
+  tap_pixel, touch,
+}
+import ./frame { Pixel }
 import ./samples { four_traps, full_plan, layout_of, partly_dug, trap }
 import ./snapshots { all_that_a_touch_can_change, plan_and_water }
 
 with test_tabs
 
-fn bounce_at(tab: BrowserTab, pixel: Point) {
+fn bounce_at(tab: BrowserTab, pixel: Pixel) {
   wait(150ms)
   tap_pixel(tab, pixel)
 }
@@ -22,7 +25,7 @@ fn open_jobs(tab: BrowserTab) {
 test "the bounce of a tap that closes the job list removes and digs nothing" {
   set_time_limit(120s)
   tab = open_with_four_traps()
-  (tool, pixel) = each(("Remove", Point(256, 487)), ("Trap", Point(208, 413)))
+  (tool, pixel) = each(("Remove", Pixel(256, 487)), ("Trap", Pixel(208, 413)))
   tab.click(tool)
   open_jobs(tab)
   tap_pixel(tab, pixel)
@@ -36,16 +39,16 @@ test "a tap half a second after the one that closes the job list counts" {
   tab = open_with_four_traps()
   tab.click("Remove")
   open_jobs(tab)
-  tap_pixel(tab, Point(256, 487))
+  tap_pixel(tab, Pixel(256, 487))
   wait(500ms)
-  tap_pixel(tab, Point(256, 487))
+  tap_pixel(tab, Pixel(256, 487))
   expect saved_layout(tab) == layout_of(four_traps[..1] + four_traps[2..])
   expect leaving(tab) == "52.2 m³"
 }
 
 // Scrolls the job list, and returns where the finger lifted.
-fn swipe_up(tab: BrowserTab, from: Point) -> Point {
-  to = from - Point(0, 150)
+fn swipe_up(tab: BrowserTab, from: Pixel) -> Pixel {
+  to = from - Pixel(0, 150)
   press_pixel(tab, from)
   slide_to_pixel(tab, to)
   wait(200ms)
@@ -187,12 +190,12 @@ test "a bounce doesn't push a sheet shut" {
   set_time_limit(120s)
   tab = open_with_four_traps()
   open_jobs(tab)
-  start = Point(700, 200)
+  start = Pixel(700, 200)
   is_bounce = each(true, false)
   tap_pixel(tab, start)
   wait(if is_bounce { 150ms } else { 500ms })
   press_pixel(tab, start)
-  slide_to_pixel(tab, start + Point(310, 0))
+  slide_to_pixel(tab, start + Pixel(310, 0))
   tab.finger_up()
   wait(1s)
   expect tab.is_visible(css("#job-list")) == is_bounce
@@ -202,10 +205,10 @@ test "a bounce that strays off a sheet doesn't close it, but a tap from over 40 
   set_time_limit(120s)
   tab = open_tablet(:wide)
   open_jobs(tab)
-  inside = Point(tab.bounding_box(css("#job-list")).x + 10.0, 400)
+  inside = Pixel(tab.bounding_box(css("#job-list")).x + 10.0, 400)
   away = each(39.0, 41.0)
   tap_pixel(tab, inside)
-  bounce_at(tab, inside - Point(away, 0))
+  bounce_at(tab, inside - Pixel(away, 0))
   expect tab.is_visible(css("#job-list")) == (away < 40.0)
 }
 
@@ -283,7 +286,7 @@ test "whichever button is tapped, its bounce doesn't change the layout" {
 }
 
 // The middle of one of the buttons that he can reach.
-fn any_button(tab: BrowserTab, edit dice: Rng, screen: BoundingBox) -> Point {
+fn any_button(tab: BrowserTab, edit dice: Rng, screen: BoundingBox) -> Pixel {
   layer = ["dialog.confirm", "dialog"].first_where(layer => tab.is_visible(css(layer))) else "main"
   middles = tab.bounding_boxes(css("{layer} button")).map(middle_of)
   in_sight = middles.filter(middle => has_pixel(screen, middle))
@@ -291,13 +294,13 @@ fn any_button(tab: BrowserTab, edit dice: Rng, screen: BoundingBox) -> Point {
 }
 
 // Taps, drags or scrolls. Returns where the finger lifted, and how far off its bounce may be.
-fn make_gesture(tab: BrowserTab, edit dice: Rng, screen: BoundingBox) -> (Point, F64) {
+fn make_gesture(tab: BrowserTab, edit dice: Rng, screen: BoundingBox) -> (Pixel, F64) {
   (has_sheet, map) = (tab.is_visible(css("dialog")), tab.bounding_box(css("#map")))
   button = any_button(tab, edit dice, screen)
   ground = on_screen(pixel_of(tab, dice.float() * 100.0, dice.float() * 70.0), screen)
   (from, to) = match dice.below(6) {
     0 => (ground, ground)
-    1 | 2 if has_sheet => (button, Point(button.x, dice.float() * screen.height))
+    1 | 2 if has_sheet => (button, Pixel(button.x, dice.float() * screen.height))
     1 => (ground, button)
     2 => (ground, on_screen(pixel_of(tab, dice.float() * 130.0 - 15.0, 65), screen))
     else => (button, button)
@@ -311,8 +314,8 @@ fn make_gesture(tab: BrowserTab, edit dice: Rng, screen: BoundingBox) -> (Point,
   (to, if is_on_map { 3.9 * map.width / frame.width } else { 39.0 })
 }
 
-fn on_screen(pixel: Point, screen: BoundingBox) -> Point {
-  Point(pixel.x.clamp(1.0, screen.width - 1.0), pixel.y.clamp(1.0, screen.height - 1.0))
+fn on_screen(pixel: Pixel, screen: BoundingBox) -> Pixel {
+  Pixel(pixel.x.clamp(1.0, screen.width - 1.0), pixel.y.clamp(1.0, screen.height - 1.0))
 }
 
 test "no bounce changes anything, whatever came before it and wherever it lands" {
@@ -333,7 +336,7 @@ test "no bounce changes anything, whatever came before it and wherever it lands"
     (lifted, reach) = make_gesture(tab, edit dice, screen)
     before = all_that_a_touch_can_change(tab)
     angle = (dice.float() * 360.0).to_radians()
-    stray = Point(angle.cos(), angle.sin()) * (reach * dice.float())
+    stray = Pixel(angle.cos(), angle.sin()) * (reach * dice.float())
     wait(Duration.from_ms(dice.below(400)))
     press_pixel(tab, on_screen(lifted + stray, screen))
     wait(Duration.from_ms(dice.below(600)))

@@ -1,7 +1,7 @@
 // Ways for page tests to work the map, and to read back what it draws.
 import json
 import test_tabs { BoundingBox, BrowserTab, css, open_tab, wait }
-import ./frame
+import ./frame { Pixel }
 import ./geometry { Point }
 import ./layout { Layout }
 import ./pieces { Piece }
@@ -59,37 +59,37 @@ pub fn touch_center_of(tab: BrowserTab, piece: Piece) {
 }
 
 // The layer that's on top, and where one of the window's pixels is in it.
-fn in_top_layer(tab: BrowserTab, pixel: Point) -> (Text, Point) {
+fn in_top_layer(tab: BrowserTab, pixel: Pixel) -> (Text, Pixel) {
   layer =
     css(["dialog.confirm", "dialog"].first_where(layer => tab.is_visible(css(layer))) else "html")
   corner = tab.bounding_box(layer)
-  (layer, pixel - Point(corner.x, corner.y))
+  (layer, pixel - Pixel(corner.x, corner.y))
 }
 
 // These three go by the window's pixels, whatever is there by now.
-pub fn press_pixel(tab: BrowserTab, pixel: Point) {
+pub fn press_pixel(tab: BrowserTab, pixel: Pixel) {
   (layer, at) = in_top_layer(tab, pixel)
   tab.finger_down(layer, at.x, at.y)
 }
 
-pub fn slide_to_pixel(tab: BrowserTab, pixel: Point) {
+pub fn slide_to_pixel(tab: BrowserTab, pixel: Pixel) {
   (layer, at) = in_top_layer(tab, pixel)
   tab.finger_move(layer, at.x, at.y)
 }
 
-pub fn tap_pixel(tab: BrowserTab, pixel: Point) {
+pub fn tap_pixel(tab: BrowserTab, pixel: Pixel) {
   press_pixel(tab, pixel)
   tab.finger_up()
 }
 
 // The pixel that's this share of the way across a box, and down it.
-pub fn pixel_in(box: BoundingBox, across: F64, down: F64) -> Point {
-  Point(box.x + box.width * across, box.y + box.height * down)
+pub fn pixel_in(box: BoundingBox, across: F64, down: F64) -> Pixel {
+  Pixel(box.x + box.width * across, box.y + box.height * down)
 }
 
-pub fn middle_of(box: BoundingBox) -> Point { pixel_in(box, 0.5, 0.5) }
+pub fn middle_of(box: BoundingBox) -> Pixel { pixel_in(box, 0.5, 0.5) }
 
-pub fn has_pixel(box: BoundingBox, pixel: Point) -> Bool {
+pub fn has_pixel(box: BoundingBox, pixel: Pixel) -> Bool {
   0.0 <= pixel.x - box.x <= box.width and 0.0 <= pixel.y - box.y <= box.height
 }
 
@@ -98,13 +98,13 @@ pub fn tap_middle_of(tab: BrowserTab, box: BoundingBox) { tap_pixel(tab, middle_
 pub type Pointer = mouse | finger
 
 // These do the same with a finger or with the mouse's button.
-pub fn Pointer.press(self, tab: BrowserTab, pixel: Point) {
+pub fn Pointer.press(self, tab: BrowserTab, pixel: Pixel) {
   if self == :finger { return press_pixel(tab, pixel) }
   @slide_to(tab, pixel)
   tab.pointer_down()
 }
 
-pub fn Pointer.slide_to(self, tab: BrowserTab, pixel: Point) {
+pub fn Pointer.slide_to(self, tab: BrowserTab, pixel: Pixel) {
   if self == :finger { return slide_to_pixel(tab, pixel) }
   (layer, at) = in_top_layer(tab, pixel)
   tab.point_at(layer, at.x, at.y)
@@ -114,13 +114,13 @@ pub fn Pointer.lift(self, tab: BrowserTab) {
   if self == :finger { tab.finger_up() } else { tab.pointer_up() }
 }
 
-pub fn Pointer.drag(self, tab: BrowserTab, from: Point, to: Point) {
+pub fn Pointer.drag(self, tab: BrowserTab, from: Pixel, to: Pixel) {
   @press(tab, from)
   @slide_to(tab, to)
   @lift(tab)
 }
 
-pub fn Pointer.tap(self, tab: BrowserTab, pixel: Point) {
+pub fn Pointer.tap(self, tab: BrowserTab, pixel: Pixel) {
   @press(tab, pixel)
   @lift(tab)
 }
@@ -130,19 +130,19 @@ pub fn Pointer.tap_on(self, tab: BrowserTab, target: Str) {
 }
 
 // The pixel that shows a place on the map.
-pub fn pixel_of(tab: BrowserTab, x: F64, y: F64) -> Point {
+pub fn pixel_of(tab: BrowserTab, x: F64, y: F64) -> Pixel {
   map = tab.bounding_box(css("#map"))
-  Point(
+  Pixel(
     map.x + (x - frame.left) / frame.width * map.width,
     map.y + (y - frame.top) / frame.height * map.height,
   )
 }
 
 // The place on the map that a pixel shows.
-pub fn point_under(tab: BrowserTab, pixel: Point) -> Point {
+pub fn point_under(tab: BrowserTab, pixel: Pixel) -> Point {
   corner = pixel_of(tab, 0, 0)
   meters_per_pixel = 1.0 / corner.distance_to(pixel_of(tab, 1, 0))
-  (pixel - corner) * meters_per_pixel
+  Point(pixel.x - corner.x, pixel.y - corner.y) * meters_per_pixel
 }
 
 pub fn prompt(tab: BrowserTab) -> Text { tab.texts(css("#prompt")).join("") }

@@ -1,6 +1,9 @@
 // Page tests that a dug piece stays.
 import test_tabs
-import ./driving { Held, dig, leaving, open_tablet, open_with_four_traps, pick, prompt, saved_layout, slide, store_pieces, tags, tick, touch }
+import ./driving {
+  Held, dig, leaving, open_tablet, open_with_four_traps, pick, prompt, saved_layout, slide,
+  store_pieces, tags, tick, touch,
+}
 import ./samples { berm, four_traps, partly_dug }
 import ./snapshots { plan_and_water }
 

@@ -1,4 +1,5 @@
-// A place on the map, in meters east and south of the site's north-west corner.
+// A place on the map, in meters east and south of the site's north-west corner, or a step
+// between two such places. A place in the window is a frame.Pixel.
 pub data Point { x: F64 = 0.0, y: F64 = 0.0 }
 pub Point is vector
 

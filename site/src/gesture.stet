@@ -1,4 +1,5 @@
 // What a finger on the map means. Distances are in meters, and allow for a glove.
+import ./frame { Pixel }
 import ./geometry { Point }
 import ./grid { Patch, Spot }
 import ./layout { Layout }
@@ -32,7 +33,7 @@ pub data Stroke { from: Point, to: Point }
 pub fn is_same_place(a: Point, b: Point) -> Bool { a.distance_to(b) < wobble }
 
 // Where a finger meets the glass: in the window's pixels, and in meters too if it's on the map.
-pub data Contact { pixel: Point, on_map: Point? }
+pub data Contact { pixel: Pixel, on_map: Point? }
 
 // Whether one could be the other's bounce. Two on the map go by meters.
 pub fn Contact.is_near(self, other: Contact) -> Bool {

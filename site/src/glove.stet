@@ -1,8 +1,6 @@
 // Hears each finger before the rest of the page does, so that a glove's bounce presses nothing.
 import browser
-import page
-import ./frame
-import ./geometry { Point }
+import ./frame { Pixel }
 import ./gesture { Contact }
 
 data Lift { place: Contact, time_stamp: F64 }
@@ -72,7 +70,7 @@ fn end_touch(event: TouchEvent) {
   }
 
   for touch in event.changed_touches {
-    watch(Contact { pixel: Point(touch.client_x, touch.client_y), on_map: none }, event.time_stamp)
+    watch(Contact { pixel: Pixel(touch.client_x, touch.client_y), on_map: none }, event.time_stamp)
   }
 }
 
@@ -93,8 +91,8 @@ fn drop(event: Event) {
 
 // While a sheet is open, its backdrop is the target of a touch on the map.
 fn contact_of(event: browser.PointerEvent) -> Contact {
-  pixel = Point(event.client_x, event.client_y)
-  point = frame.point_under(page.rect("#map") else panic("the map is always drawn"), pixel)
+  pixel = Pixel(event.client_x, event.client_y)
+  point = frame.point_under(frame.map_box(), pixel)
   is_on_map = event.target_element?.closest("#map") is not none and frame.shows(point)
   Contact { pixel, on_map: if is_on_map { point } else { none } }
 }

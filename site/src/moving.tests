@@ -1,6 +1,9 @@
 // Page tests of dragging a trap to move it.
 import test_tabs { BrowserTab, css, wait }
-import ./driving { Held, covers, dig, drag, leaving, listed, open_tablet, open_with_four_traps, prompt, saved_layout, slide, store_pieces, strokes, tags }
+import ./driving {
+  Held, covers, dig, drag, leaving, listed, open_tablet, open_with_four_traps, prompt, saved_layout,
+  slide, store_pieces, strokes, tags,
+}
 import ./geometry { Point }
 import ./samples { ditch, four_traps, full_plan, layout_of, trap }
 import ./snapshots { plan_and_water }

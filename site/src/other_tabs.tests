@@ -2,7 +2,10 @@
 // only finds out when it next tries to change the layout.
 import json
 import test_tabs { css, open_tab, wait }
-import ./driving { Held, dig, drag, leaving, open_tablet, open_with, open_with_four_traps, prompt, saved_layout, slide, store_berms, store_pieces, tags, tick, touch }
+import ./driving {
+  Held, dig, drag, leaving, open_tablet, open_with, open_with_four_traps, prompt, saved_layout,
+  slide, store_berms, store_pieces, tags, tick, touch,
+}
 import ./pieces { Piece }
 import ./samples { berm, ditch, four_traps, full_plan, layout_of, partly_dug, trap }
 

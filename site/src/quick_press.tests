@@ -1,7 +1,10 @@
 // Page tests of the quick presses that are ignored. The guards take any pointer, but a finger's
 // press is usually stopped as a bounce before it reaches them, so it's the mouse that tests them.
 import test_tabs { css, open_tab, wait }
-import ./driving { Held, Pointer, dig, drag, leaving, middle_of, open_tablet, open_with, open_with_four_traps, pick, pixel_of, prompt, saved_layout, store_berms, store_pieces, tags, tick, touch }
+import ./driving {
+  Held, Pointer, dig, drag, leaving, middle_of, open_tablet, open_with, open_with_four_traps, pick,
+  pixel_of, prompt, saved_layout, store_berms, store_pieces, tags, tick, touch,
+}
 import ./samples { berm, four_traps, layout_of, partly_dug, trap }
 import ./snapshots { plan_and_water }
 

@@ -4,7 +4,7 @@ import icons { Icon }
 import page
 import ./figures { show_liters }
 import ./forecast { Forecast }
-import ./frame
+import ./frame { Pixel }
 import ./geometry { Point }
 import ./layout { Layout }
 import ./report
@@ -86,7 +86,7 @@ pub view PieceTags(forecast: Forecast) {
 // The positions of the pieces whose tags are drawn over a place, from the top down. A tag's size
 // and layer come from the style sheet, so they're read back from the page.
 pub fn tags_at(point: Point) -> List<Int> {
-  map = page.rect("#map") else panic("the map is always drawn")
+  map = frame.map_box()
   var found = List<(Int, Int)>()
   for position, tag in document.query_selector_all(".tag") {
     // A gauge or a tick sticks out of its tag.
@@ -101,8 +101,8 @@ pub fn tags_at(point: Point) -> List<Int> {
 
 fn is_over(point: Point, element: browser.Element, map: page.Rect) -> Bool {
   box = element.get_bounding_client_rect()
-  from = frame.point_under(map, Point(box.left, box.top))
-  to = frame.point_under(map, Point(box.right, box.bottom))
+  from = frame.point_under(map, Pixel(box.left, box.top))
+  to = frame.point_under(map, Pixel(box.right, box.bottom))
   from.x <= point.x <= to.x and from.y <= point.y <= to.y
 }
 

@@ -1,9 +1,7 @@
 // The tools under the map, and the line that says what to do next.
 import icons { Icon }
-import page
 import ./forecast { Forecast }
-import ./frame
-import ./geometry { Point }
+import ./frame { Pixel }
 import ./gesture { Tool }
 import ./hand { Notice }
 import ./plan
@@ -69,9 +67,8 @@ view UndoButton() {
   action tap(click: PointerEvent) {
     skip if running
 
-    map = page.rect("#map") else panic("the map is always drawn")
-    pixel = Point(click.client_x, click.client_y)
-    if hand.is_bounce_of_move(frame.point_under(map, pixel)) { return }
+    pixel = Pixel(click.client_x, click.client_y)
+    if hand.is_bounce_of_move(frame.point_under(frame.map_box(), pixel)) { return }
     hand.undo()
     await sleep(gesture.bounce_time)
   }

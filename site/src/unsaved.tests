@@ -2,7 +2,10 @@
 import json
 import random
 import test_tabs { css, open_tab, wait }
-import ./driving { Held, dig, drag, leaving, open_tablet, open_with, pick, prompt, store_berms, store_pieces, tags, touch, touch_center_of }
+import ./driving {
+  Held, dig, drag, leaving, open_tablet, open_with, pick, prompt, store_berms, store_pieces, tags,
+  touch, touch_center_of,
+}
 import ./runoff { Storm }
 import ./samples { ditch, four_traps, layout_of, trap }
 import ./snapshots { what_a_reload_keeps }
