@@ -54,7 +54,7 @@ dialog header { position: sticky; top: -1.5rem; z-index: 1; display: flex; flex-
 dialog header :is(h2, button) { flex: none; }
 
 /* The question goes under the job list's header, with its choices higher than "Clear the site" can
-   be. Stet drops a plain double tap, but a bounce that strays or lingers mustn't answer it either. */
+   be. Stet drops a plain double click, but no other quick press may answer it either. */
 dialog.confirm { margin-top: 6rem; padding: 12px; }
 .confirm-buttons { display: grid; grid-template-columns: 1fr 1fr; gap: 24px; margin-top: 8px; }
 .confirm-buttons .danger { background: var(--alarm); color: white; }
@@ -79,7 +79,7 @@ dialog.confirm { margin-top: 6rem; padding: 12px; }
     /* The sheet sets its own height and margins, in its style attribute. */
     #job-list { width: 100%; max-width: none; height: var(--jobs-height) !important; margin: auto 0 0 !important; padding-top: 0; }
 
-    /* "Close" goes on the left, since its bounce would land on Undo at the right. */
+    /* "Close" goes on the left, since a quick second press would land on Undo at the right. */
     #job-list header { top: 0; flex-direction: row-reverse; padding-block: 6px; }
   }
 }

@@ -8,6 +8,7 @@ import ./grid { Spot }
 import ./layout { Layout, Move }
 import ./pieces { Piece, TrapCenter }
 import ./plan
+import ./quick_press
 import ./report
 import ./signs
 
@@ -16,16 +17,13 @@ pub data Notice { text: Text, is_refusal: Bool = false }
 data Press {
   pointer: Int,
   stroke: Stroke,
-  // A bounce does nothing, unless it goes on to become a drag.
-  is_bounce: Bool,
+  // A bounce or a quick press does nothing, unless it goes on to become a drag.
+  is_ignored: Bool,
   // It stays a drag even if it comes back to where it began.
   is_drag: Bool = false,
   // The trap that it came down in with the Trap tool, which a drag picks up.
   trap: TrapCenter?,
 }
-
-// Where a finger left the glass, and whether it had picked up a trap.
-data Lift { point: Point, had_trap: Bool }
 
 pub var tool = Tool.raindrop
 pub var scope = Scope.whole_plan
@@ -39,16 +37,10 @@ pub var notice: Notice? = none
 
 var held: Press? = none
 
-// glove.stet knows every finger's bounce. The map also ignores the second half of a double click.
-var just_lifted: Lift? = none
-
-// A finger whose move has been called off is no longer followed, but may still bounce as it lifts.
-var called_off: Int? = none
-
 // Sliding right off the map before lifting calls the whole thing off.
 pub live is_off_map = @held is some(held) and not frame.shows(held.stroke.to)
 
-pub live draft: Piece? = if @held is some(held) and not (held.is_bounce or @is_off_map) {
+pub live draft: Piece? = if @held is some(held) and not (held.is_ignored or @is_off_map) {
   gesture.piece_for(@tool, held.stroke, @peg, plan.current)
 } else {
   none
@@ -120,33 +112,29 @@ pub fn look_at(chosen: Scope) {
 }
 
 pub fn let_go() {
-  if @carried is not none { @called_off = @held?.pointer }
-  (@held, @just_lifted, @peg, @notice) = (none, none, none, none)
+  if @held is some(held) and @carried is not none { quick_press.note_called_off(held.pointer) }
+  quick_press.resume_map()
+  (@held, @peg, @notice) = (none, none, none)
 }
 
 fn is_following(pointer: Int) -> Bool { @held?.pointer == pointer }
 
-// A move can end outside the fence, or right off the map and over Undo.
-pub fn is_bounce_of_move(point: Point) -> Bool {
-  @just_lifted is some(last) and last.had_trap and gesture.is_same_place(last.point, point)
-}
-
-pub fn press(pointer: Int, point: Point, can_bounce: Bool = true) {
+// A key's press always counts, however quick it is.
+pub fn press(pointer: Int, point: Point, is_key: Bool = false) {
   // A second finger, or the side of a glove, doesn't disturb the first.
   if @held is not none and not is_following(pointer) { return }
   @held = none
   if not gesture.is_near_site(point) {
-    if not (glove.is_bounce(pointer) or is_bounce_of_move(point)) {
+    if not (glove.is_bounce(pointer) or quick_press.is_where_move_ended(point)) {
       refuse("That’s outside the fence.")
     }
 
     return
   }
 
-  is_bounce = glove.is_bounce(pointer)
-    or (can_bounce and @just_lifted is some(last) and gesture.is_same_place(last.point, point))
+  is_ignored = glove.is_bounce(pointer) or (not is_key and quick_press.is_where_press_ended(point))
   trap = if @tool == :trap { gesture.trap_at(point, plan.current) } else { none }
-  @held = Press { pointer, stroke: Stroke { from: point, to: point }, is_bounce, trap }
+  @held = Press { pointer, stroke: Stroke { from: point, to: point }, is_ignored, trap }
   slide(pointer, point)
 }
 
@@ -154,8 +142,8 @@ pub fn slide(pointer: Int, point: Point) {
   if not is_following(pointer) { return }
   if edit @held is some(held) {
     if not gesture.is_same_place(held.stroke.from, point) { held.is_drag = true }
-    if held.is_bounce and not held.is_drag { return }
-    (held.stroke.to, held.is_bounce) = (point, false)
+    if held.is_ignored and not held.is_drag { return }
+    (held.stroke.to, held.is_ignored) = (point, false)
   }
 
   @notice = none
@@ -167,14 +155,10 @@ pub fn cancel(pointer: Int) {
 }
 
 pub fn lift(pointer: Int, point: Point) {
-  if @called_off == pointer {
-    @called_off = none
-    watch_for_bounce(Lift { point, had_trap: true })
-  }
-
+  quick_press.pause_map_if_called_off(pointer, point)
   if not is_following(pointer) { return }
   slide(pointer, point)
-  if @held?.is_bounce == true { return cancel(pointer) }
+  if @held?.is_ignored == true { return cancel(pointer) }
   if @is_off_map {
     @peg = none
     if @tool == :raindrop { @raindrop = none }
@@ -188,16 +172,8 @@ pub fn lift(pointer: Int, point: Point) {
     remove_near(point)
   }
 
-  watch_for_bounce(Lift { point, had_trap: @carried is not none })
+  quick_press.pause_map(point, ends_move: @carried is not none)
   @held = none
-}
-
-action watch_for_bounce(last: Lift) {
-  restart if running
-
-  @just_lifted = last
-  await sleep(gesture.bounce_time)
-  @just_lifted = none
 }
 
 fn build(piece: Piece) {

@@ -10,7 +10,7 @@ li div { flex: 1; }
 .stop :is(b, strong) { font-weight: 800; white-space: nowrap; }
 .stop strong { padding: 1px 6px; border-radius: 4px; background: var(--alarm); color: white; }
 
-/* "Job list" is on the left of a narrow page, and its bounce mustn't land on a tick. */
+/* "Job list" is on the left of a narrow page, and a quick second press mustn't land on a tick. */
 @media (width < 700px) {
   li { display: grid; grid-template-columns: 1fr auto; }
   li div { grid-area: 1 / 1 / 3; }

@@ -3,49 +3,21 @@ import icons { Icon }
 import widgets/dialog
 import ./figures { show_tenths }
 import ./forecast { Forecast }
-import ./gesture
 import ./hand
 import ./layout { afternoon_minutes }
-import ./pieces { Piece }
+import ./quick_press
 import ./report
 import ./schedule { Stop }
 import ./unsaved { UnsavedWarning }
-
-// Putting the list in order can take longer than a bounce, which is only heard afterward. So the
-// time starts once the list has been drawn.
-fn outlast_bounce() {
-  await next_draw()
-  await sleep(gesture.bounce_time)
-}
 
 pub view JobList(forecast: Forecast, on.close) {
   live layout = forecast.layout
   live jobs = schedule.jobs(@layout, forecast.rain)
   live used = afternoon_minutes - @layout.minutes_left()
 
-  // The next row moves up under a double tap, and mustn't go too. The browser only counts some of
-  // those as double clicks.
-  action remove(piece: Piece) {
-    skip if running
-
-    if tick.running { return }
-    hand.remove(piece)
-    await outlast_bounce()
-  }
-
-  // The rows move under a tick too, so its bounce could land on any of the list's buttons.
-  action tick(piece: Piece, is_dug: Bool) {
-    skip if running
-
-    if remove.running { return }
-    hand.mark(piece, is_dug)
-    await outlast_bounce()
-  }
-
   action ask_to_clear() {
     skip if running
 
-    if tick.running { return }
     counted = @layout.undug()
     question = "Clear {counted.size.with_noun("piece", "pieces")}?"
     if await dialog.confirm(question, accept: "Clear", decline: "Keep them", is_destructive: true) {
@@ -69,7 +41,7 @@ pub view JobList(forecast: Forecast, on.close) {
     if schedule.is_in_placing_order(@layout) {
       <p>"With over {schedule.most_to_order} jobs to dig, they’re in the order of placing."</p>
     }
-    <ul id="jobs" tabindex="-1">
+    <ul id="jobs" tabindex="-1" on.mount={quick_press.resume_list()}>
       for job in @jobs key job.piece {
         piece = job.piece
         position = @layout.pieces.find(piece) else panic("each job is one of the pieces")
@@ -77,18 +49,11 @@ pub view JobList(forecast: Forecast, on.close) {
         is_dug = @layout.dug.has(piece)
         performance = report.performance(forecast, position)
         <li>
-          // A click with no count comes from a key, which doesn't bounce.
           <button
             role="checkbox"
             aria-label="Dug: {name}"
             aria-checked={is_dug}
-            on.click={
-              if event.click_count == 0 {
-                hand.mark(piece, not is_dug)
-              } else {
-                tick(piece, not is_dug)
-              }
-            }
+            on.click={quick_press.guard_tick(event, () => hand.mark(piece, not is_dug))}
           >
             <Icon name={if is_dug { icons.square_check_big } else { icons.square }}/>"Dug"
           </button>
@@ -101,7 +66,7 @@ pub view JobList(forecast: Forecast, on.close) {
           <button
             aria-label="Remove {name}"
             disabled={is_dug}
-            on.click={if event.click_count < 2 { remove(piece) }}
+            on.click={quick_press.guard_bin(event, () => hand.remove(piece))}
           >
             <Icon name={icons.trash}/>
           </button>
@@ -115,7 +80,7 @@ pub view JobList(forecast: Forecast, on.close) {
       <p id="job-total"><Spoken text="That’s {taken} of the digger’s {afternoon}."/></p>
     }
     if not @layout.undug().is_empty() {
-      <button on.click={ask_to_clear()}>"Clear the site"</button>
+      <button on.click={quick_press.guard_clearing(() => ask_to_clear())}>"Clear the site"</button>
     }
   </dialog.Sheet>
 }

@@ -50,6 +50,6 @@ pub fn press_on_map(event: KeyEvent) {
 fn move_by(step: Point) { @crosshair = Spot.nearest(@crosshair.center() + step) }
 
 fn tap() {
-  hand.press(keyboard_pointer, @crosshair.center(), can_bounce: false)
+  hand.press(keyboard_pointer, @crosshair.center(), is_key: true)
   hand.lift(keyboard_pointer, @crosshair.center())
 }

@@ -1,10 +1,10 @@
 // The tools under the map, and the line that says what to do next.
 import icons { Icon }
 import ./forecast { Forecast }
-import ./frame { Pixel }
 import ./gesture { Tool }
 import ./hand { Notice }
 import ./plan
+import ./quick_press
 import ./report
 import ./unsaved { UnsavedWarning }
 
@@ -59,27 +59,13 @@ pub view Toolbar() {
         <ToolIcon tool={tool}/>{tool.label}
       </button>
     }
-    <UndoButton/>
+    <button
+      disabled={not hand.can_undo}
+      on.click={quick_press.guard_undo(event, () => hand.undo())}
+    >
+      <Icon name={icons.undo_2}/>"Undo"
+    </button>
   </div>
-}
-
-view UndoButton() {
-  action tap(click: PointerEvent) {
-    skip if running
-
-    pixel = Pixel(click.client_x, click.client_y)
-    if hand.is_bounce_of_move(frame.point_under(frame.map_box(), pixel)) { return }
-    hand.undo()
-    await sleep(gesture.bounce_time)
-  }
-
-  // A click with no count comes from a key, which doesn't bounce.
-  <button
-    disabled={not hand.can_undo}
-    on.click={if event.click_count == 0 { hand.undo() } else { tap(event) }}
-  >
-    <Icon name={icons.undo_2}/>"Undo"
-  </button>
 }
 
 // Each piece's icon is a slice through the ground.
