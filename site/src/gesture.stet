@@ -1,5 +1,4 @@
 // What a finger on the map means. Distances are in meters, and allow for a glove.
-import ./frame { Pixel }
 import ./geometry { Point }
 import ./grid { Patch, Spot }
 import ./layout { Layout }
@@ -23,25 +22,10 @@ pub const peg_radius = 3.0
 // This is how wide works.css draws a line.
 const drawn_width = 2.7
 
-// A glove often taps twice. A touch that comes this soon, and this near, is only a bounce.
-pub const bounce_time = 400ms
-const bounce_pixels = 40.0
-
 // Where a finger came down, and where it is now.
 pub data Stroke { from: Point, to: Point }
 
 pub fn is_same_place(a: Point, b: Point) -> Bool { a.distance_to(b) < wobble }
-
-// Where a finger meets the glass: in the window's pixels, and in meters too if it's on the map.
-pub data Contact { pixel: Pixel, on_map: Point? }
-
-// Whether one could be the other's bounce. Two on the map go by meters.
-pub fn Contact.is_near(self, other: Contact) -> Bool {
-  match (@on_map, other.on_map) {
-    (some(here), some(there)) => is_same_place(here, there)
-    else => @pixel.distance_to(other.pixel) <= bounce_pixels
-  }
-}
 
 pub fn is_near_site(point: Point) -> Bool {
   point.distance_to(Spot.nearest(point).center()) <= fence_reach

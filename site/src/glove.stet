@@ -1,22 +1,43 @@
-// Hears each finger before the rest of the page does, so that a glove's bounce presses nothing.
+// Ignores a glove's bounce: a finger that comes down again just after it lifts, in about the same
+// place. This hears each finger before the rest of the page does, so a bounce presses nothing.
+//
+// The mouse and the keys never bounce. The guards against a double click are in quick_press.stet.
 import browser
 import ./frame { Pixel }
-import ./gesture { Contact }
+import ./geometry { Point }
+import ./gesture
+
+const bounce_time = 400ms
+const bounce_pixels = 40.0
+
+// Where a finger meets the glass, which is also known in meters if it's on the map.
+data Contact { pixel: Pixel, on_map: Point? }
+
+// Whether one could be the other's bounce. Two on the map go by meters.
+fn Contact.is_near(self, other: Contact) -> Bool {
+  match (@on_map, other.on_map) {
+    (some(here), some(there)) => gesture.is_same_place(here, there)
+    else => @pixel.distance_to(other.pixel) <= bounce_pixels
+  }
+}
 
 data Lift { place: Contact, time_stamp: F64 }
 
-// The fingers that have only just lifted, the earliest first.
-var lifts: List<Lift> = []
+// A finger sends a pointer event, and then a touch event that doesn't say which pointer it's from.
+// Once the browser has taken the finger to scroll with, it sends only the touch events.
+type TouchSource = pointer(Int) | scroll
 
-// Those whose time ran out while the page was busy, so that a bounce may be waiting to be heard.
-var overdue: List<Lift> = []
+// Each lift stays here until its timer ends, so the earliest is first.
+var timed_lifts: List<Lift> = []
+
+// A busy page ends a timer late, and may only then hear of a touch that came in time. So those
+// lifts are kept here, and judged by the events' time stamps.
+var lifts_timed_late: List<Lift> = []
 
 // Where each bounce came down, by its pointer. It stays after lifting, since its click comes later.
 var bounces = Map<Int, Contact>()
 
-// A touch event doesn't name its pointer, but follows that pointer's own event. There's none once
-// the browser has taken the finger to scroll with.
-var latest_pointer: Int? = none
+var next_touch_source = TouchSource.scroll
 
 pub fn is_bounce(pointer: Int) -> Bool { @bounces.has(pointer) }
 
@@ -24,7 +45,7 @@ pub fn listen() {
   window.on_pointerdown(event => come_down(event), capture: true)
   window.on_pointermove(event => slide(event), capture: true)
   window.on_pointerup(event => lift(event), capture: true)
-  window.on_pointercancel(_ => @latest_pointer = none, capture: true)
+  window.on_pointercancel(_ => @next_touch_source = :scroll, capture: true)
   window.on_touchstart(event => start_touch(event), capture: true)
   window.on_touchend(event => end_touch(event), capture: true)
 
@@ -33,12 +54,11 @@ pub fn listen() {
 }
 
 fn come_down(event: browser.PointerEvent) {
-  @latest_pointer = event.pointer_id
+  @next_touch_source = :pointer(event.pointer_id)
   _ = @bounces.swap_remove(event.pointer_id)
   if event.pointer_type != "touch" { return }
   here = contact_of(event)
-  @overdue.retain(lifted => event.time_stamp - lifted.time_stamp <= F64(gesture.bounce_time.ms()))
-  if not (@lifts + @overdue).any(lifted => here.is_near(lifted.place)) { return }
+  if not lifts_just_before(event.time_stamp).any(lifted => here.is_near(lifted.place)) { return }
   @bounces[event.pointer_id] = here
 
   // The map has to follow it, in case it becomes a drag.
@@ -52,36 +72,47 @@ fn slide(event: browser.PointerEvent) {
 }
 
 fn lift(event: browser.PointerEvent) {
-  @latest_pointer = event.pointer_id
+  @next_touch_source = :pointer(event.pointer_id)
   if event.pointer_type == "touch" and not is_bounce(event.pointer_id) {
-    watch(contact_of(event), event.time_stamp)
+    time_lift(contact_of(event), event.time_stamp)
   }
 }
 
 // A bounce can still scroll a sheet, but can't push it shut.
 fn start_touch(event: TouchEvent) {
-  if @latest_pointer is some(pointer) and is_bounce(pointer) { event.stop_immediate_propagation() }
+  if @next_touch_source is :pointer(pointer) and is_bounce(pointer) {
+    event.stop_immediate_propagation()
+  }
 }
 
 fn end_touch(event: TouchEvent) {
-  if @latest_pointer is some(pointer) {
-    if is_bounce(pointer) { drop(event) }
-    return
-  }
+  match @next_touch_source {
+    :pointer(pointer) => if is_bounce(pointer) { drop(event) }
 
-  for touch in event.changed_touches {
-    watch(Contact { pixel: Pixel(touch.client_x, touch.client_y), on_map: none }, event.time_stamp)
+    // `lift` never hears of a finger that has scrolled.
+    :scroll => {
+      for touch in event.changed_touches {
+        place = Contact { pixel: Pixel(touch.client_x, touch.client_y), on_map: none }
+        time_lift(place, event.time_stamp)
+      }
+    }
   }
 }
 
-action watch(place: Contact, time_stamp: F64) {
+action time_lift(place: Contact, time_stamp: F64) {
   overlap if running
 
-  due = Clock.monotonic() + gesture.bounce_time
-  @lifts.push(Lift { place, time_stamp })
-  await sleep(gesture.bounce_time)
-  lifted = @lifts.remove(0)
-  if Clock.monotonic() > due { @overdue.push(lifted) }
+  due = Clock.monotonic() + bounce_time
+  @timed_lifts.push(Lift { place, time_stamp })
+  await sleep(bounce_time)
+  lifted = @timed_lifts.remove(0)
+  if Clock.monotonic() > due { @lifts_timed_late.push(lifted) }
+}
+
+// The lifts that a touch at this time could be the bounce of. It forgets those that are too old.
+fn lifts_just_before(time_stamp: F64) -> List<Lift> {
+  @lifts_timed_late.retain(lifted => time_stamp - lifted.time_stamp <= F64(bounce_time.ms()))
+  @timed_lifts + @lifts_timed_late
 }
 
 fn drop(event: Event) {
