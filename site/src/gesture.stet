@@ -17,16 +17,17 @@ const wobble = 4.0
 const snap_reach = 4.0
 const pick_reach = 4.0
 const fence_reach = 5.0
-pub const peg_radius = 3.0
 
-// This is how wide works.css draws a line.
-const drawn_width = 2.7
+// works.stet draws a peg and a line at these sizes, so that he can touch just what he sees.
+pub const peg_radius = 3.0
+pub const line_width = 2.7
 
 // Where a finger came down, and where it is now.
 pub data Stroke { from: Point, to: Point }
 
 pub fn is_same_place(a: Point, b: Point) -> Bool { a.distance_to(b) < wobble }
 
+// A glove can miss the fence by a little, and still mean the ground that's just inside it.
 pub fn is_near_site(point: Point) -> Bool {
   point.distance_to(Spot.nearest(point).center()) <= fence_reach
 }
@@ -56,7 +57,8 @@ pub fn snapped(point: Point, layout: Layout) -> Spot {
   near.min_by(end => end.center().distance_to(point)) else Spot.nearest(point)
 }
 
-// The trap that a finger is right inside. One that's outside the fence is in none.
+// The trap that a finger is right inside, which a drag picks up. One that's outside the fence is in
+// none, so a drag from there places a new trap.
 pub fn trap_at(point: Point, layout: Layout) -> TrapCenter? {
   claim if result is some(center) { layout.pieces.has(:trap(center)) }
   claim every piece in layout.pieces {
@@ -78,35 +80,32 @@ fn trap_on(patch: Patch, layout: Layout) -> Piece? {
   layout.pieces.first_where(piece => piece is :trap(_) and piece.footprint().has(patch))
 }
 
-// The piece that a finger is on, given those whose tags are under it, from the top down. A line's
-// tag counts outside a trap, and where tags overlap it's the top one that he sees.
+// The piece that a finger is on, given those whose tags are under it, from the top down.
+//
+// A finger inside a trap takes it, whatever lines end there. One that's just across the fence from
+// a trap has only missed it, so the trap still comes before a line, but not before a line's tag.
+// Where tags overlap, it's the top one that he sees.
 pub fn piece_touched(point: Point, tagged: [Piece], layout: Layout) -> Piece? {
-  spec is_on_line_tag = any piece in tagged { piece is not :trap(_) }
+  spec has_line_tag = any piece in tagged { piece is not :trap(_) }
   claim if result is some(piece) { layout.pieces.has(piece) or tagged.has(piece) }
   claim every piece in layout.pieces {
-    if piece is :trap(_) and is_inside_fence(point) and piece.enters(Spot.nearest(point).patch()) {
-      result == piece
+    if piece is :trap(_) and piece.enters(Spot.nearest(point).patch()) {
+      if is_inside_fence(point) or (is_near_site(point) and not has_line_tag) { result == piece }
     }
   }
 
-  claim if is_on_line_tag and trap_at(point, layout) is none { result == tagged[0] }
+  claim if has_line_tag and trap_at(point, layout) is none { result == tagged[0] }
 
-  if trap_at(point, layout) is some(center) { return Piece.trap(center) }
-  if tagged.any(piece => piece is not :trap(_)) { return tagged[0] }
-  piece_near(point, layout)
+  is_on_line_tag = tagged.any(piece => piece is not :trap(_))
+  is_trap_first = is_inside_fence(point) or (is_near_site(point) and not is_on_line_tag)
+  if is_trap_first and trap_on(Spot.nearest(point).patch(), layout) is some(trap) { return trap }
+  if is_on_line_tag { return tagged[0] }
+  nearest_piece(point, layout)
 }
 
-// A trap wins over the lines that end in it, and a ditch over a berm that it hides.
-fn piece_near(point: Point, layout: Layout) -> Piece? {
+// The nearest piece that's within reach, except that a ditch wins over a berm that it hides.
+fn nearest_piece(point: Point, layout: Layout) -> Piece? {
   claim if result is some(piece) { layout.pieces.has(piece) }
-  claim every piece in layout.pieces {
-    if piece is :trap(_) and is_near_site(point) and piece.enters(Spot.nearest(point).patch()) {
-      result == piece
-    }
-  }
-
-  trap = trap_on(Spot.nearest(point).patch(), layout)
-  if trap is some(found) and is_near_site(point) { return found }
 
   near = layout.pieces.filter(piece => gap(point, piece) <= pick_reach)
   nearest = try near.min_by(piece => gap(point, piece))
@@ -121,7 +120,7 @@ fn piece_near(point: Point, layout: Layout) -> Piece? {
 }
 
 fn is_ditch_over(point: Point, piece: Piece) -> Bool {
-  piece is :ditch(_, _) and point.offset_from(piece.line()).away <= drawn_width / 2.0
+  piece is :ditch(_, _) and point.offset_from(piece.line()).away <= line_width / 2.0
 }
 
 fn gap(point: Point, piece: Piece) -> F64 {

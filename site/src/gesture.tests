@@ -19,9 +19,9 @@ test "an end joins the nearest of the ends within reach" {
 
 test "a piece can be picked from a little way off, anywhere along it" {
   layout = layout_of([berm(11, 11, 35, 11), trap(21, 25)])
-  expect piece_near(Point(21, 15), layout) == berm(11, 11, 35, 11)
-  expect piece_near(Point(21, 17), layout) is none
-  expect piece_near(Point(21, 19), layout) == trap(21, 25)
+  expect piece_touched(Point(21, 15), [], layout) == berm(11, 11, 35, 11)
+  expect piece_touched(Point(21, 17), [], layout) is none
+  expect piece_touched(Point(21, 19), [], layout) == trap(21, 25)
 }
 
 test "a finger can't ask for a line that's too short to be read back" {
@@ -63,9 +63,9 @@ test "a ditch is picked wherever it's drawn over a berm, and the berm where it l
         (middle.offset_from(cut.line()).away, finger.offset_from(cut.line()).away)
 
       // A line is drawn 2.7 m wide.
-      if min(at_middle, at_finger) < 1.3 { expect piece_near(finger, layout) == cut }
+      if min(at_middle, at_finger) < 1.3 { expect piece_touched(finger, [], layout) == cut }
       if min(at_middle, at_finger) > 1.4 and finger.distance_to(middle) < 1.35 {
-        expect piece_near(finger, layout) == bank
+        expect piece_touched(finger, [], layout) == bank
       }
     }
   }
@@ -76,4 +76,13 @@ test "a trap's gauge picks the trap only where it covers a line's tag" {
   layout = layout_of([pit, bank])
   expect piece_touched(finger, [pit], layout) == bank
   expect piece_touched(finger, [pit, bank], layout) == pit
+}
+
+test "from just across the fence, a trap is picked before a line, but not before a line's tag" {
+  (pit, bank) = (trap(97, 67), berm(99, 51, 99, 69))
+  layout = layout_of([pit, bank])
+  expect piece_touched(Point(99, 67), [bank], layout) == pit
+  expect piece_touched(Point(101, 67), [], layout) == pit
+  expect piece_touched(Point(101, 67), [bank], layout) == bank
+  expect piece_touched(Point(105, 67), [], layout) is none
 }

@@ -1,6 +1,7 @@
 path { fill: none; stroke-linecap: round; stroke-linejoin: round; }
 
-.edge { stroke: var(--ink); stroke-width: 2.7; }
+/* A line's edge is as wide as gesture.line_width, which works.stet gives it. */
+.edge { stroke: var(--ink); }
 .body { stroke-width: 1.8; }
 
 .piece-berm .body { stroke: #e79a3c; }

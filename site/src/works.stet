@@ -43,7 +43,7 @@ pub view Peg(spot: Spot) {
 
 view Shape(piece: Piece, is_planned: Bool = false) {
   <g class="piece-{piece.kind().name}" class.planned={is_planned}>
-    <path class="edge" d={outline(piece)}/>
+    <path class="edge" stroke-width={gesture.line_width} d={outline(piece)}/>
     <path class="body" d={outline(piece)}/>
     <path class="marks" d={outline(piece)}/>
   </g>
