@@ -185,7 +185,7 @@ fn build(piece: Piece) {
     return refuse("{report.refusal(reason)} Nothing was changed.")
   }
 
-  name = report.piece_name(plan.current, plan.current.pieces.size - 1)
+  name = plan.current.name_of(plan.current.pieces.size - 1)
   @notice = Notice { text: "{name} added: {report.size_and_time(piece)}." }
 }
 
@@ -198,7 +198,7 @@ fn put_down(wanted: Move) {
   }
 
   outcome = if wanted.to == wanted.from { "stays where it was" } else { "moved" }
-  @notice = Notice { text: "{report.piece_name(plan.current, position)} {outcome}." }
+  @notice = Notice { text: "{plan.current.name_of(position)} {outcome}." }
 }
 
 fn remove_near(point: Point) {
@@ -230,7 +230,7 @@ pub fn mark(piece: Piece, is_dug: Bool) {
   plan.mark(piece, is_dug)
   position = plan.current.pieces.find(piece)
     else return refuse("{report.changed_elsewhere(piece.kind())} Nothing was changed.")
-  name = report.piece_name(plan.current, position)
+  name = plan.current.name_of(position)
   @notice = Notice {
     text: if is_dug { "{name} is ticked as dug." } else { "{name} is still to dig." },
   }

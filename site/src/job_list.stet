@@ -45,7 +45,7 @@ pub view JobList(forecast: Forecast, on.close) {
       for job in @jobs key job.piece {
         piece = job.piece
         position = @layout.pieces.find(piece) else panic("each job is one of the pieces")
-        name = report.piece_name(@layout, position)
+        name = @layout.name_of(position)
         is_dug = @layout.dug.has(piece)
         performance = report.performance(forecast, position)
         <li>

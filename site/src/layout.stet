@@ -1,7 +1,7 @@
 // The pieces on the site, and the rules for adding, moving and removing them.
 import json { Json }
 import ./grid { Patch }
-import ./pieces { Piece, TrapCenter }
+import ./pieces { Name, Piece, TrapCenter }
 import ./terrain
 
 pub const afternoon_minutes = 240
@@ -219,6 +219,7 @@ pub spec fn Layout.is_one_change_from(self, was: Layout) -> Bool {
 }
 
 // Each kind is numbered from 1, in the order of placing.
-pub fn Layout.number_of(self, position: Int) -> Int {
-  @pieces[..position].count(piece => piece.kind() == @pieces[position].kind()) + 1
+pub fn Layout.name_of(self, position: Int) -> Name {
+  kind = @pieces[position].kind()
+  Name { kind, number: @pieces[..position].count(piece => piece.kind() == kind) + 1 }
 }

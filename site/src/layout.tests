@@ -24,7 +24,7 @@ test "the same work isn't done twice, but pieces may meet" {
   expect layout.place(each(trap(31, 65), berm(21, 21, 11, 11))) fails Refusal.already_there
   layout.place(trap(33, 61))
   layout.place(ditch(11, 11, 27, 61))
-  expect List.filled_by(4, position => layout.number_of(position)) == [1, 1, 2, 1]
+  expect List.filled_by(4, position => layout.name_of(position).number) == [1, 1, 2, 1]
 }
 
 test "a line is at least 4 m long" {

@@ -11,6 +11,15 @@ pub table Kind | label: Str | letter: Str {
   trap         | "Trap"     | "T"
 }
 
+// What the foreman calls a piece: "Trap 2", or "T2" on its tag.
+pub data Name { kind: Kind, number: Int }
+
+pub Name is Shown {
+  fn text(self) -> Text { "{@kind.label} {@number}" }
+}
+
+pub fn Name.short(self) -> Text { "{@kind.letter}{@number}" }
+
 // A trap is three patches across, and all of it has to be inside the fence.
 pub type TrapCenter = Spot where 1 < it.column < grid.site_columns and 1 < it.row < grid.site_rows
 

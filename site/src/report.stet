@@ -1,37 +1,29 @@
 // Puts a forecast into words.
-import ./drainage { Pond }
+import ./credit { pond_name }
 import ./earthworks
-import ./figures { show_liters, show_tenths, tenths }
+import ./figures { show_liters, show_tenths }
 import ./forecast { Forecast }
 import ./grid { Patch, Spot }
 import ./layout { Layout, MoveRefusal, Refusal, RemoveRefusal, shortest_line_meters }
 import ./pieces { Kind, Piece }
-import ./terrain { Exit }
 
 pub fn headline(forecast: Forecast) -> Text {
   exit = forecast.balance.worst_exit() else return "No muddy water leaves the site."
   liters = forecast.balance.escaped_to(exit)
   opening = if forecast.scope == :as_dug { "Worst escape as dug" } else { "Worst escape" }
   water = "{opening}: {show_liters(liters)} of muddy water"
-  pond = biggest_spill(forecast, exit) else return "{water} runs straight into {exit.phrase}."
-  if forecast.balance.fills[pond].spilled * 2 <= liters { return "{water} reaches {exit.phrase}." }
-  "{water} reaches {exit.phrase}, mostly spilling from {pond_name(forecast, pond)}."
-}
-
-fn biggest_spill(forecast: Forecast, exit: Exit) -> Size? {
-  var biggest: Size? = none, most = 0
-  for i, pond in forecast.drainage.ponds {
-    spilled = forecast.balance.fills[i].spilled
-    if pond.spills_to == :exit(exit) and spilled > most { (biggest, most) = (i, spilled) }
+  match credit.source_of(forecast, exit) {
+    :no_spill => "{water} runs straight into {exit.phrase}."
+    :partly_spills => "{water} reaches {exit.phrase}."
+    :mostly_from(pond) =>
+      "{water} reaches {exit.phrase}, mostly spilling from {pond_name(forecast, pond)}."
   }
-
-  biggest
 }
 
 pub fn raindrop_story(forecast: Forecast, start: Patch) -> Text {
   var sink = forecast.drainage.sinks[start], passed = List<Text>()
   while sink is :pond(pond) and forecast.is_spilling(pond) {
-    name = pond_name(forecast, pond)
+    name = "{pond_name(forecast, pond)}"
     if not passed.has(name) { passed.push(name) }
     sink = forecast.drainage.ponds[pond].spills_to
   }
@@ -49,10 +41,6 @@ pub fn raindrop_story(forecast: Forecast, start: Patch) -> Text {
   }
 }
 
-pub fn piece_name(layout: Layout, position: Int) -> Text {
-  "{layout.pieces[position].kind().label} {layout.number_of(position)}"
-}
-
 pub fn cleared(taken: Int, left: Layout) -> Text {
   if taken == 0 {
     return "Those pieces are already dug or gone. Nothing was changed."
@@ -66,13 +54,13 @@ pub fn cleared(taken: Int, left: Layout) -> Text {
 pub fn undone(was: Layout, now: Layout) -> Text {
   if was.pieces.find_where(piece => not now.pieces.has(piece)) is some(position) {
     outcome = if now.pieces.size == was.pieces.size { "moved back" } else { "taken out" }
-    return "Undone: {piece_name(was, position)} is {outcome}."
+    return "Undone: {was.name_of(position)} is {outcome}."
   }
 
   for position, piece in now.pieces {
     match (was.dug.has(piece), now.dug.has(piece)) {
-      (true, false) => return "Undone: {piece_name(now, position)}’s tick is taken back."
-      (false, true) => return "Undone: {piece_name(now, position)} is ticked as dug again."
+      (true, false) => return "Undone: {now.name_of(position)}’s tick is taken back."
+      (false, true) => return "Undone: {now.name_of(position)} is ticked as dug again."
       else => {}
     }
   }
@@ -82,7 +70,7 @@ pub fn undone(was: Layout, now: Layout) -> Text {
 
   position = now.pieces.find_where(piece => not was.pieces.has(piece))
     else panic("every step changes the layout")
-  "Undone: {piece_name(now, position)} is back."
+  "Undone: {now.name_of(position)} is back."
 }
 
 pub fn size_and_time(piece: Piece) -> Text {
@@ -128,42 +116,13 @@ pub fn height_or_depth(piece: Piece) -> Text {
   }
 }
 
-// What the ponds that are named after a piece do with their water. A spill that runs on from one of
-// them into another hasn't left the piece.
 pub fn performance(forecast: Forecast, position: Int) -> Text {
-  makers = forecast.drainage.ponds.map(pond => maker_of(forecast.layout, pond))
-  var held = 0, spilled = 0
-  for i, fill in forecast.balance.fills {
-    if makers[i] != position { continue }
-    held += tenths(fill.held)
-    stays = ponds_below(forecast, i).any(lower => makers[lower] == position)
-    if not stays { spilled += tenths(fill.spilled) }
+  match credit.role_of(forecast, position) {
+    :holds(held, 0) => "Holds {show_tenths(held)}."
+    :holds(held, spilled) => "Holds {show_tenths(held)} and spills {show_tenths(spilled)}."
+    :helps(pond) => "Works with {pond_name(forecast, pond)}."
+    :idle => "Holds no water of its own."
   }
-
-  if held == 0 {
-    return supporting_role(forecast, forecast.layout.pieces[position])
-  }
-
-  if spilled == 0 { return "Holds {show_tenths(held)}." }
-  "Holds {show_tenths(held)} and spills {show_tenths(spilled)}."
-}
-
-// The ponds that a pond's spill runs into, directly or through those that spill in their turn.
-fn ponds_below(forecast: Forecast, start: Size) -> List<Size> {
-  var below = List<Size>(), pond = start
-  while forecast.is_spilling(pond) and forecast.drainage.ponds[pond].spills_to is :pond(next) {
-    below.push(next)
-    pond = next
-  }
-
-  below
-}
-
-fn supporting_role(forecast: Forecast, piece: Piece) -> Text {
-  cuts = earthworks.cuts_in(forecast.layout)
-  pond = forecast.drainage.ponds.find_where(pond => contact(piece, reach_of(pond), cuts) > 0)
-    else return "Holds no water of its own."
-  "Works with {pond_name(forecast, pond)}."
 }
 
 pub fn duration(minutes: Int) -> Text {
@@ -212,54 +171,10 @@ pub fn remove_refusal(layout: Layout, piece: Piece, reason: RemoveRefusal) -> Te
 pub fn changed_elsewhere(kind: Kind) -> Text { "Another tab has changed that {kind.name}." }
 
 fn already_dug(layout: Layout, position: Int) -> Text {
-  "{piece_name(layout, position)} is already dug."
-}
-
-// The pond in a trap. There's none if a deep ditch drains it, or the forecast leaves it out.
-pub fn pond_in(forecast: Forecast, piece: Piece) -> Size? {
-  :trap(center) = piece else return none
-  if not forecast.layout.pieces.has(piece) { return none }
-  forecast.drainage.ponds.find_where(pond => pond.patches.has(center.patch()))
+  "{layout.name_of(position)} is already dug."
 }
 
 pub fn fullness(forecast: Forecast, pond: Size) -> Text {
   if forecast.is_spilling(pond) { return "Spills" }
   "{forecast.balance.fills[pond].held * 100 / forecast.drainage.ponds[pond].capacity}%"
-}
-
-fn pond_name(forecast: Forecast, pond: Size) -> Text {
-  piece_name(forecast.plan, maker_in_plan(forecast, pond))
-}
-
-// Where a pond's maker is in the whole plan, whichever of the pieces shape the water.
-pub fn maker_in_plan(forecast: Forecast, pond: Size) -> Int {
-  maker = maker_of(forecast.layout, forecast.drainage.ponds[pond])
-  forecast.plan.pieces.find(forecast.layout.pieces[maker]) else panic("each piece is in the plan")
-}
-
-// The position of the piece that a pond is named after. That's the deepest trap in it, which fills
-// first, and otherwise whichever piece runs along the most of it.
-pub fn maker_of(layout: Layout, pond: Pond) -> Int {
-  positions = List.filled_by(layout.pieces.size, position => position)
-  traps = positions.filter(
-    position => layout.pieces[position] is :trap(center) and pond.patches.has(center.patch())
-  )
-  deepest = traps.min_by(position => {
-    floor = layout.pieces[position].footprint()
-    (not floor.has(pond.bottom()), earthworks.lowest_rim(floor))
-  })
-
-  if deepest is some(trap) { return trap }
-  (reach, cuts) = (reach_of(pond), earthworks.cuts_in(layout))
-  positions.max_by(position => contact(layout.pieces[position], reach, cuts))
-    else panic("the bare site has no ponds")
-}
-
-// The patches that are in a pond or beside it.
-fn reach_of(pond: Pond) -> Set<Patch> { Set.of(pond.patches.flat_map(grid.neighbors)) }
-
-// How many of a piece's patches are in a pond's reach. Nothing is left of a berm in a cut.
-fn contact(piece: Piece, reach: Set<Patch>, cuts: Set<Patch>) -> Int {
-  is_berm = piece is :berm(_, _)
-  piece.footprint().count(patch => reach.has(patch) and not (is_berm and cuts.has(patch)))
 }

@@ -8,7 +8,6 @@ import ./figures { show_liters }
 import ./forecast { Forecast }
 import ./layout { Layout }
 import ./pieces { Piece }
-import ./report
 import ./samples { berm, ditch, partly_dug, trap }
 import ./terrain { Exit }
 
@@ -91,7 +90,7 @@ fn move(tab: BrowserTab, edit model: Model, job: Job, to: Job) {
 // He goes by what his tab has `shown`, which may be out of date.
 fn tick(tab: BrowserTab, edit model: Model, shown: Model, position: Int) {
   job = shown.built[position]
-  driving.tick(tab, report.piece_name(shown.layout(), position))
+  driving.tick(tab, "{shown.layout().name_of(position)}")
   expect prompt(tab).ends_with("Nothing was changed.") != model.built.has(job)
   if model.built.has(job) and model.dug.has(job) == shown.dug.has(job) {
     model.change_to(model.built)

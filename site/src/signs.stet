@@ -2,6 +2,7 @@
 import browser
 import icons { Icon }
 import page
+import ./credit
 import ./figures { show_liters }
 import ./forecast { Forecast }
 import ./frame { Pixel }
@@ -57,26 +58,22 @@ fn tag_places(layout: Layout) -> List<Point> {
   places
 }
 
-fn short_name(layout: Layout, position: Int) -> Text {
-  "{layout.pieces[position].kind().letter}{layout.number_of(position)}"
-}
-
 pub view PieceTags(forecast: Forecast) {
   live places = tag_places(forecast.plan)
 
   for position, piece in forecast.plan.pieces key position {
-    at = @places[position]
+    (at, name) = (@places[position], forecast.plan.name_of(position))
     <Sign at={at} class="tag" class.at-top={at.y < 6.0}>
-      "{short_name(forecast.plan, position)} "
+      "{name.short()} "
       if forecast.plan.dug.has(piece) { <DugMark/> }
-      if report.pond_in(forecast, piece) is some(pond) {
-        maker = report.maker_in_plan(forecast, pond)
-        if maker == position {
+      if credit.pond_in(forecast, piece) is some(pond) {
+        maker = credit.pond_name(forecast, pond)
+        if maker == name {
           <span class="gauge" class.spilling={forecast.is_spilling(pond)}>
             {report.fullness(forecast, pond)}
           </span>
         } else {
-          <span>"with {short_name(forecast.plan, maker)}"</span>
+          <span>"with {maker.short()}"</span>
         }
       }
     </Sign>

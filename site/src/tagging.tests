@@ -1,11 +1,11 @@
 // Page tests that the pieces' tags don't mislead, or hide the raindrop.
 import random
 import test_tabs { BrowserTab, css, open_tab, wait }
+import ./credit
 import ./driving {
   Held, dig, drag, open_tablet, open_with, prompt, store_pieces, tags, tap_middle_of, touch,
 }
 import ./forecast { Forecast }
-import ./report
 import ./samples { berm, crowded_layout, layout_trying, trap }
 
 with test_tabs
@@ -36,7 +36,7 @@ test "a pond's one gauge is on the trap that it's named after, and its other tra
   store_pieces(tab, layout.pieces)
   shown = tags(tab)
   for pond in Forecast(layout, 35).drainage.ponds {
-    named = report.maker_of(layout, pond)
+    named = credit.maker_of(layout, pond)
     for position, piece in layout.pieces {
       if not (piece is :trap(center) and pond.patches.has(center.patch())) { continue }
       if position == named {

@@ -17,7 +17,7 @@ fn prompt_for(forecast: Forecast) -> Notice {
   if hand.move is some(move) {
     position =
       plan.current.pieces.find(:trap(move.from)) else panic("a trap that's gone is refused")
-    return Notice { text: "Lift to move {report.piece_name(plan.current, position)} here." }
+    return Notice { text: "Lift to move {plan.current.name_of(position)} here." }
   }
 
   if hand.draft is some(piece) {
