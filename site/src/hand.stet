@@ -5,6 +5,7 @@ import ./geometry { Point }
 import ./gesture { Stroke, Tool }
 import ./glove
 import ./grid { Spot }
+import ./job_words
 import ./layout { Layout, Move }
 import ./pieces { Piece, TrapCenter }
 import ./plan
@@ -186,7 +187,7 @@ fn build(piece: Piece) {
   }
 
   name = plan.current.name_of(plan.current.pieces.size - 1)
-  @notice = Notice { text: "{name} added: {report.size_and_time(piece)}." }
+  @notice = Notice { text: "{name} added: {job_words.size_and_time(piece)}." }
 }
 
 fn put_down(wanted: Move) {
@@ -216,7 +217,7 @@ pub fn remove(piece: Piece) {
     return refuse("{report.remove_refusal(plan.current, piece, reason)} Nothing was changed.")
   }
 
-  freed = report.duration(piece.minutes())
+  freed = job_words.duration(piece.minutes())
   @notice = Notice { text: "{piece.kind().label} removed, which frees {freed}." }
 }
 

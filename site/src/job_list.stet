@@ -4,6 +4,7 @@ import widgets/dialog
 import ./figures { show_tenths }
 import ./forecast { Forecast }
 import ./hand
+import ./job_words
 import ./layout { afternoon_minutes }
 import ./quick_press
 import ./report
@@ -58,9 +59,9 @@ pub view JobList(forecast: Forecast, on.close) {
             <Icon name={if is_dug { icons.square_check_big } else { icons.square }}/>"Dug"
           </button>
           <div>
-            <h3><Spoken text="{name}: {report.size_and_time(piece)}"/></h3>
-            for peg in report.pegs(piece) { <p><Spoken text={peg}/></p> }
-            <p><Spoken text="{report.height_or_depth(piece)} {performance}"/></p>
+            <h3><Spoken text="{name}: {job_words.size_and_time(piece)}"/></h3>
+            for peg in job_words.pegs(piece) { <p><Spoken text={peg}/></p> }
+            <p><Spoken text="{job_words.height_or_depth(piece)} {performance}"/></p>
             if job.stop is some(stop) { <IfWorkStops stop={stop}/> }
           </div>
           <button
@@ -76,7 +77,7 @@ pub view JobList(forecast: Forecast, on.close) {
     if @jobs.is_empty() {
       <p>"No jobs yet. Pick Berm, Ditch or Trap, and tap the map."</p>
     } else {
-      (taken, afternoon) = (report.duration(@used), report.duration(afternoon_minutes))
+      (taken, afternoon) = (job_words.duration(@used), job_words.duration(afternoon_minutes))
       <p id="job-total"><Spoken text="That’s {taken} of the digger’s {afternoon}."/></p>
     }
     if not @layout.undug().is_empty() {
@@ -87,7 +88,7 @@ pub view JobList(forecast: Forecast, on.close) {
 
 view IfWorkStops(stop: Stop) {
   <p class="stop">
-    "Finished after " <b>{report.duration(stop.minutes)}</b> ". If work stops there, "
+    "Finished after " <b>{job_words.duration(stop.minutes)}</b> ". If work stops there, "
     <b>{show_tenths(stop.escape.tenths)}</b> " leaves the site. "
     if stop.is_worse { <strong>"Makes it worse"</strong> }
   </p>
@@ -95,7 +96,7 @@ view IfWorkStops(stop: Stop) {
 
 // Words to be read out, so no line ends between a number and its unit.
 view Spoken(text: Str) {
-  for i, phrase in report.phrases(text) key i {
+  for i, phrase in job_words.phrases(text) key i {
     if i > 0 { " " }
     <span class="phrase">{phrase}</span>
   }

@@ -3,8 +3,8 @@ import icons { Icon }
 import ./figures { Figures, show_tenths }
 import ./forecast { Forecast, Scope }
 import ./hand
+import ./job_words
 import ./layout { Layout, afternoon_minutes }
-import ./report
 import ./runoff { Storm }
 import ./weather
 
@@ -67,7 +67,7 @@ pub view DiggerTime(layout: Layout) {
   live left = layout.minutes_left()
 
   <section id="digger">
-    <h2>"Digger " <span>"{report.duration(@left)} left"</span></h2>
+    <h2>"Digger " <span>"{job_words.duration(@left)} left"</span></h2>
     <div class="bar" aria-hidden="true">
       <div class="time-left" style.flex-grow={@left}></div>
       <div style.flex-grow={afternoon_minutes - @left}></div>

@@ -1,9 +1,9 @@
 // Puts a forecast into words.
 import ./credit { pond_name }
-import ./earthworks
 import ./figures { show_liters, show_tenths }
 import ./forecast { Forecast }
-import ./grid { Patch, Spot }
+import ./grid { Patch }
+import ./job_words { duration }
 import ./layout { Layout, MoveRefusal, Refusal, RemoveRefusal, shortest_line_meters }
 import ./pieces { Kind, Piece }
 
@@ -73,49 +73,6 @@ pub fn undone(was: Layout, now: Layout) -> Text {
   "Undone: {now.name_of(position)} is back."
 }
 
-pub fn size_and_time(piece: Piece) -> Text {
-  side = pieces.trap_meters
-  size = if piece is :trap(_) { "{side} × {side} m" } else { "{piece.meters()} m" }
-  "{size}, {duration(piece.minutes())}"
-}
-
-// Where the driver sets out a piece, with a line for each peg.
-pub fn pegs(piece: Piece) -> List<Text> {
-  (from, to) = piece.ends()
-  match piece.kind() {
-    :trap => ["Center: {from_fences(from)}."]
-    :berm => ["One end: {from_fences(from)}.", "Other end: {from_fences(to)}."]
-    :ditch => {
-      runs_forward = earthworks.is_upper_end(from.patch(), to.patch())
-      (upper, lower) = if runs_forward { (from, to) } else { (to, from) }
-      ["Upper end: {from_fences(upper)}.", "Lower end: {from_fences(lower)}."]
-    }
-  }
-}
-
-fn from_fences(spot: Spot) -> Text {
-  across = from_nearer(spot.center().x, grid.site_width, "west", "east")
-  "{across} fence, {from_nearer(spot.center().y, grid.site_height, "north", "south")}"
-}
-
-// `meters` is from the first of two fences that are `span` apart, and a tie goes to that one.
-fn from_nearer(meters: F64, span: F64, first: Str, second: Str) -> Text {
-  (away, fence) = if meters <= span - meters { (meters, first) } else { (span - meters, second) }
-  "{away.to_fixed(0)} m from the {fence}"
-}
-
-pub fn height_or_depth(piece: Piece) -> Text {
-  changes = earthworks.changes_by(piece).map(millimeters => millimeters.abs().ceil_div(10))
-  along = piece.footprint().map(patch => changes[patch]).sorted()
-  (least, most) = (along[0], along[along.size - 1])
-  match piece {
-    :berm(_, _) => "{most} cm high."
-    :ditch(_, _) if least == most => "{most} cm deep."
-    :ditch(_, _) => "{least} to {most} cm deep."
-    :trap(center) => "{changes[center.patch()]} cm deep at its center."
-  }
-}
-
 pub fn performance(forecast: Forecast, position: Int) -> Text {
   match credit.role_of(forecast, position) {
     :holds(held, 0) => "Holds {show_tenths(held)}."
@@ -123,25 +80,6 @@ pub fn performance(forecast: Forecast, position: Int) -> Text {
     :helps(pond) => "Works with {pond_name(forecast, pond)}."
     :idle => "Holds no water of its own."
   }
-}
-
-pub fn duration(minutes: Int) -> Text {
-  match (minutes / 60, minutes % 60) {
-    (0, rest) => "{rest} min"
-    (hours, 0) => "{hours} h"
-    (hours, rest) => "{hours} h {rest} min"
-  }
-}
-
-// Splits text at its spaces, except for those that follow a number.
-pub fn phrases(text: Str) -> List<Text> {
-  var found = List<Text>(), follows_number = false
-  for word in text.words() {
-    if follows_number { found[found.size - 1].add(" {word}") } else { found.push(word) }
-    follows_number = word[word.size - 1].is_digit()
-  }
-
-  found
 }
 
 pub fn refusal(reason: Refusal) -> Text {

@@ -3,6 +3,7 @@ import icons { Icon }
 import ./forecast { Forecast }
 import ./gesture { Tool }
 import ./hand { Notice }
+import ./job_words
 import ./plan
 import ./quick_press
 import ./report
@@ -21,7 +22,9 @@ fn prompt_for(forecast: Forecast) -> Notice {
   }
 
   if hand.draft is some(piece) {
-    return Notice { text: "Lift to add this {piece.kind().name}: {report.size_and_time(piece)}." }
+    return Notice {
+      text: "Lift to add this {piece.kind().name}: {job_words.size_and_time(piece)}.",
+    }
   }
 
   if hand.notice is some(notice) { return notice }
