@@ -35,8 +35,7 @@ fn patches_in_reach(piece: Piece, reach: Set<Patch>, cuts: Set<Patch>) -> Int {
   piece.footprint().count(patch => reach.has(patch) and not (is_berm and cuts.has(patch)))
 }
 
-// A pond has the name that its maker has in the whole plan, whichever of the pieces shape the
-// water.
+// A pond has its maker's name in the whole plan, whichever of the pieces shape the water.
 pub fn pond_name(forecast: Forecast, pond: Size) -> Name {
   maker = forecast.layout.pieces[maker_of(forecast.layout, forecast.drainage.ponds[pond])]
   forecast.plan.name_of(forecast.plan.pieces.find(maker) else panic("each piece is in the plan"))
@@ -53,8 +52,7 @@ pub fn pond_in(forecast: Forecast, piece: Piece) -> Size? {
 pub type Role = holds(held: Int, spilled: Int) | helps(pond: Size) | idle
 
 // A piece holds what's in the ponds that are named after it. A spill that runs on from one of them
-// into another hasn't left the piece. If they hold nothing, it helps the first pond that it
-// reaches.
+// into another hasn't left the piece. If they hold nothing, it helps the first pond in its reach.
 pub fn role_of(forecast: Forecast, position: Int) -> Role {
   makers = forecast.drainage.ponds.map(pond => maker_of(forecast.layout, pond))
   var held = 0, spilled = 0

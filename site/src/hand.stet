@@ -5,15 +5,13 @@ import ./geometry { Point }
 import ./gesture { Stroke, Tool }
 import ./glove
 import ./grid { Spot }
-import ./job_words
-import ./layout { Layout, Move }
+import ./layout { Layout, Move, Refusal }
+import ./notices { Notice }
+import ./outcome { Outcome }
 import ./pieces { Piece, TrapCenter }
 import ./plan
 import ./quick_press
-import ./report
 import ./signs
-
-pub data Notice { text: Text, is_refusal: Bool = false }
 
 data Press {
   pointer: Int,
@@ -56,11 +54,11 @@ pub live move: Move? = if (@carried, @draft) is (some(from), some(:trap(to))) {
   none
 }
 
-// Why the draft would be refused, in words.
-pub live objection: Text? = if @move is some(move) {
-  plan.current.move_refusal(move).map(reason => report.move_refusal(plan.current, reason))
+// Why the draft would be refused.
+pub live objection: Refusal? = if @move is some(move) {
+  plan.current.move_refusal(move)
 } else if @draft is some(piece) {
-  plan.current.refusal(piece).map(report.refusal)
+  plan.current.refusal(piece)
 } else {
   none
 }
@@ -178,28 +176,18 @@ pub fn lift(pointer: Int, point: Point) {
 }
 
 fn build(piece: Piece) {
-  claim plan.place(piece) returned _ or (plan.place(piece) failed _ and refuse called)
+  claim any plan.place(given) returned came { given == piece and tell(came) called }
   claim never uses Storage.set except [plan.place]
 
   @peg = none
-  plan.place(piece) catch reason {
-    return refuse("{report.refusal(reason)} Nothing was changed.")
-  }
-
-  name = plan.current.name_of(plan.current.pieces.size - 1)
-  @notice = Notice { text: "{name} added: {job_words.size_and_time(piece)}." }
+  tell(plan.place(piece))
 }
 
 fn put_down(wanted: Move) {
-  claim plan.move(wanted) returned _ or (plan.move(wanted) failed _ and refuse called)
+  claim any plan.move(given) returned came { given == wanted and tell(came) called }
   claim never uses Storage.set except [plan.move]
 
-  position = plan.move(wanted) catch reason {
-    return refuse("{report.move_refusal(plan.current, reason)} Nothing was changed.")
-  }
-
-  outcome = if wanted.to == wanted.from { "stays where it was" } else { "moved" }
-  @notice = Notice { text: "{plan.current.name_of(position)} {outcome}." }
+  tell(plan.move(wanted))
 }
 
 fn remove_near(point: Point) {
@@ -210,40 +198,26 @@ fn remove_near(point: Point) {
 }
 
 pub fn remove(piece: Piece) {
-  claim plan.remove(piece) returned _ or (plan.remove(piece) failed _ and refuse called)
+  claim any plan.remove(given) returned came { given == piece and tell(came) called }
   claim never uses Storage.set except [plan.remove]
 
-  plan.remove(piece) catch reason {
-    return refuse("{report.remove_refusal(plan.current, piece, reason)} Nothing was changed.")
-  }
-
-  freed = job_words.duration(piece.minutes())
-  @notice = Notice { text: "{piece.kind().label} removed, which frees {freed}." }
+  tell(plan.remove(piece))
 }
 
 pub fn clear(counted: [Piece]) {
   let_go()
-  taken = plan.clear(counted)
-  @notice = Notice { text: report.cleared(taken, plan.current) }
+  tell(plan.clear(counted))
 }
 
-pub fn mark(piece: Piece, is_dug: Bool) {
-  plan.mark(piece, is_dug)
-  position = plan.current.pieces.find(piece)
-    else return refuse("{report.changed_elsewhere(piece.kind())} Nothing was changed.")
-  name = plan.current.name_of(position)
-  @notice = Notice {
-    text: if is_dug { "{name} is ticked as dug." } else { "{name} is still to dig." },
-  }
-}
+pub fn mark(piece: Piece, is_dug: Bool) { tell(plan.mark(piece, is_dug)) }
 
 // A line that's half laid is the first thing to go.
 pub fn undo() {
   is_half_laid = @peg is not none or @draft is not none
   let_go()
-  if not is_half_laid and plan.undo_last() is some(was) {
-    @notice = Notice { text: report.undone(was, plan.current) }
-  }
+  if not is_half_laid and plan.undo_last() is some(undone) { tell(undone) }
 }
 
 fn refuse(text: Str) { @notice = Notice { text, is_refusal: true } }
+
+fn tell(came: Outcome) { @notice = notices.of_outcome(came) }

@@ -1,18 +1,23 @@
 // The pieces on the site, and the rules for adding, moving and removing them.
 import json { Json }
 import ./grid { Patch }
-import ./pieces { Name, Piece, TrapCenter }
+import ./pieces { Kind, Name, Piece, TrapCenter }
 import ./terrain
 
 pub const afternoon_minutes = 240
 pub const shortest_line_meters = 4
 
-pub type Refusal = blocks_road | too_short | already_there | out_of_time(needed: Int, left: Int)
-pub type RemoveRefusal = gone | already_dug(position: Int)
+// Why a change to a layout is refused. A piece is `gone` if another tab has moved or removed it.
+pub type Refusal =
+  | blocks_road
+  | too_short
+  | already_there
+  | out_of_time(needed: Int, left: Int)
+  | gone(Kind)
+  | already_dug(Name)
 
 // Only traps move, and each is known by its center.
 pub data Move { from: TrapCenter, to: TrapCenter }
-pub type MoveRefusal = gone | already_dug(position: Int) | no_room(Refusal)
 
 // A layout is only its pieces, and which of them are ticked as dug. It has no ids, totals or ground
 // that could remember one that has been removed. Saved text is tested against these claims as it's
@@ -107,6 +112,14 @@ pub fn Layout.place(edit self, piece: Piece) fails Refusal {
   @pieces.push(piece)
 }
 
+pub fn Layout.removal_refusal(self, piece: Piece) -> Refusal? {
+  claim (result is none) == (@pieces.has(piece) and not @dug.has(piece))
+
+  position = @pieces.find(piece) else return :gone(piece.kind())
+  if @dug.has(piece) { return :already_dug(@name_of(position)) }
+  none
+}
+
 pub fn Layout.remove(edit self, position: Int) {
   require 0 <= position < @pieces.size
   proved require not @dug.has(@pieces[position])
@@ -150,17 +163,16 @@ pub spec fn Layout.pieces_after(self, move: Move) -> [Piece] {
   @pieces.map(piece => if piece == :trap(move.from) { Piece.trap(move.to) } else { piece })
 }
 
-pub fn Layout.move_refusal(self, move: Move) -> MoveRefusal? {
+pub fn Layout.move_refusal(self, move: Move) -> Refusal? {
   claim (result is none) == @allows(move)
 
   trap = Piece.trap(move.from)
-  position = @pieces.find(trap) else return :gone
-  if @dug.has(trap) { return :already_dug(position) }
-  :no_room(try @without(trap).refusal(:trap(move.to)))
+  if @removal_refusal(trap) is some(reason) { return reason }
+  @without(trap).refusal(:trap(move.to))
 }
 
 // Returns the trap's position, which stays the same.
-pub fn Layout.move(edit self, move: Move) -> Int fails MoveRefusal {
+pub fn Layout.move(edit self, move: Move) -> Int fails Refusal {
   claim succeeds == old @allows(move)
   claim if fails { identical(self, old self) } else { @pieces == old @pieces_after(move) }
   claim @dug == old @dug

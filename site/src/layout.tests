@@ -1,5 +1,4 @@
 import ./grid { Spot }
-import ./pieces { Kind }
 import ./samples { berm, ditch, layout_of, layout_trying, move, trap }
 
 test "nothing can go on the road or across it" {
@@ -125,10 +124,10 @@ test "a trap keeps its turn, may overlap its old ground, and needs no time to mo
 test "a move is refused for the road, another trap, a tick, or a trap that isn't there" {
   before = samples.partly_dug(samples.full_plan, [trap(5, 25)])
   var layout = copy before
-  expect layout.move(move(27, 63, 57, 59)) fails MoveRefusal.no_room(:blocks_road)
-  expect layout.move(move(27, 63, 9, 29)) fails MoveRefusal.no_room(:already_there)
-  expect layout.move(move(5, 25, 33, 45)) fails MoveRefusal.already_dug(2)
-  expect layout.move(move(29, 63, 33, 45)) fails MoveRefusal.gone
+  expect layout.move(move(27, 63, 57, 59)) fails Refusal.blocks_road
+  expect layout.move(move(27, 63, 9, 29)) fails Refusal.already_there
+  expect layout.move(move(5, 25, 33, 45)) fails Refusal.already_dug(Name { kind: :trap, number: 3 })
+  expect layout.move(move(29, 63, 33, 45)) fails Refusal.gone(:trap)
   expect layout == before
 }
 

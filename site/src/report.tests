@@ -1,3 +1,4 @@
+import ./layout { Layout }
 import ./samples { ditch, layout_of, patch_near, trap }
 
 expect headline(Forecast(Layout(), 0)) == "No muddy water leaves the site."

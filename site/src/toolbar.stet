@@ -2,8 +2,9 @@
 import icons { Icon }
 import ./forecast { Forecast }
 import ./gesture { Tool }
-import ./hand { Notice }
+import ./hand
 import ./job_words
+import ./notices { Notice }
 import ./plan
 import ./quick_press
 import ./report
@@ -14,7 +15,7 @@ fn prompt_for(forecast: Forecast) -> Notice {
     return Notice { text: "You’re off the map. Lift to call it off." }
   }
 
-  if hand.objection is some(text) { return Notice { text, is_refusal: true } }
+  if hand.objection is some(reason) { return notices.of_objection(reason) }
   if hand.move is some(move) {
     position =
       plan.current.pieces.find(:trap(move.from)) else panic("a trap that's gone is refused")
