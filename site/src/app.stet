@@ -1,6 +1,7 @@
 // Before the Rain: a site map that shows where muddy water would escape in tonight's storm.
 import icons { Icon }
 import widgets/dialog
+import ./commands
 import ./forecast { Forecast }
 import ./glove
 import ./hand
@@ -25,9 +26,9 @@ claim never uses plan.save except [plan.place, plan.move, plan.remove, plan.clea
 // Nothing is built or moved until a finger lifts, and each other change has just one way in.
 claim never uses plan.place except [hand.lift]
 claim never uses plan.move except [hand.lift]
-claim never uses plan.remove except [hand.remove]
-claim never uses plan.clear except [hand.clear]
-claim never uses plan.mark except [hand.mark]
+claim never uses plan.remove except [commands.remove]
+claim never uses plan.clear except [commands.clear]
+claim never uses plan.mark except [commands.mark]
 claim never uses plan.undo_last except [hand.undo]
 
 // No control clears the site without asking, and getting a yes.

@@ -1,4 +1,5 @@
 // What the foreman is doing on the map. Nothing is built until his finger lifts.
+import ./commands
 import ./forecast { Scope }
 import ./frame
 import ./geometry { Point }
@@ -7,7 +8,6 @@ import ./glove
 import ./grid { Spot }
 import ./layout { Layout, Move, Refusal }
 import ./notices { Notice }
-import ./outcome { Outcome }
 import ./pieces { Piece, TrapCenter }
 import ./plan
 import ./quick_press
@@ -30,9 +30,6 @@ pub var peg: Spot? = none
 
 // The raindrop stays where it was put, so that its path follows each change to the layout.
 pub var raindrop: Spot? = none
-
-// What came of the last thing that he did.
-pub var notice: Notice? = none
 
 var held: Press? = none
 
@@ -113,7 +110,8 @@ pub fn look_at(chosen: Scope) {
 pub fn let_go() {
   if @held is some(held) and @carried is not none { quick_press.note_called_off(held.pointer) }
   quick_press.resume_map()
-  (@held, @peg, @notice) = (none, none, none)
+  commands.drop_notice()
+  (@held, @peg) = (none, none)
 }
 
 fn is_following(pointer: Int) -> Bool { @held?.pointer == pointer }
@@ -145,7 +143,7 @@ pub fn slide(pointer: Int, point: Point) {
     (held.stroke.to, held.is_ignored) = (point, false)
   }
 
-  @notice = none
+  commands.drop_notice()
   if @tool == :raindrop { @raindrop = Spot.nearest(point) }
 }
 
@@ -162,9 +160,10 @@ pub fn lift(pointer: Int, point: Point) {
     @peg = none
     if @tool == :raindrop { @raindrop = none }
   } else if @move is some(move) {
-    put_down(move)
+    commands.move(move)
   } else if @draft is some(piece) {
-    build(piece)
+    @peg = none
+    commands.place(piece)
   } else if @tool is :berm | :ditch {
     @peg = if @peg is none { gesture.snapped(point, plan.current) } else { none }
   } else if @tool == :remove {
@@ -175,49 +174,18 @@ pub fn lift(pointer: Int, point: Point) {
   @held = none
 }
 
-fn build(piece: Piece) {
-  claim any plan.place(given) returned came { given == piece and tell(came) called }
-  claim never uses Storage.set except [plan.place]
-
-  @peg = none
-  tell(plan.place(piece))
-}
-
-fn put_down(wanted: Move) {
-  claim any plan.move(given) returned came { given == wanted and tell(came) called }
-  claim never uses Storage.set except [plan.move]
-
-  tell(plan.move(wanted))
-}
-
 fn remove_near(point: Point) {
   tagged = signs.tags_at(point).map(position => plan.current.pieces[position])
   piece = gesture.piece_touched(point, tagged, plan.current)
     else return refuse("There’s nothing there to remove.")
-  remove(piece)
+  commands.remove(piece)
 }
-
-pub fn remove(piece: Piece) {
-  claim any plan.remove(given) returned came { given == piece and tell(came) called }
-  claim never uses Storage.set except [plan.remove]
-
-  tell(plan.remove(piece))
-}
-
-pub fn clear(counted: [Piece]) {
-  let_go()
-  tell(plan.clear(counted))
-}
-
-pub fn mark(piece: Piece, is_dug: Bool) { tell(plan.mark(piece, is_dug)) }
 
 // A line that's half laid is the first thing to go.
 pub fn undo() {
   is_half_laid = @peg is not none or @draft is not none
   let_go()
-  if not is_half_laid and plan.undo_last() is some(undone) { tell(undone) }
+  if not is_half_laid { commands.undo() }
 }
 
-fn refuse(text: Str) { @notice = Notice { text, is_refusal: true } }
-
-fn tell(came: Outcome) { @notice = notices.of_outcome(came) }
+fn refuse(text: Str) { commands.show(Notice { text, is_refusal: true }) }

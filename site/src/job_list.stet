@@ -1,6 +1,7 @@
 // The afternoon's jobs, to read out to the digger's driver.
 import icons { Icon }
 import widgets/dialog
+import ./commands
 import ./figures { show_tenths }
 import ./forecast { Forecast }
 import ./hand
@@ -22,7 +23,8 @@ pub view JobList(forecast: Forecast, on.close) {
     counted = @layout.undug()
     question = "Clear {counted.size.with_noun("piece", "pieces")}?"
     if await dialog.confirm(question, accept: "Clear", decline: "Keep them", is_destructive: true) {
-      hand.clear(counted)
+      hand.let_go()
+      commands.clear(counted)
     }
   }
 
@@ -54,7 +56,7 @@ pub view JobList(forecast: Forecast, on.close) {
             role="checkbox"
             aria-label="Dug: {name}"
             aria-checked={is_dug}
-            on.click={quick_press.guard_tick(event, () => hand.mark(piece, not is_dug))}
+            on.click={quick_press.guard_tick(event, () => commands.mark(piece, not is_dug))}
           >
             <Icon name={if is_dug { icons.square_check_big } else { icons.square }}/>"Dug"
           </button>
@@ -67,7 +69,7 @@ pub view JobList(forecast: Forecast, on.close) {
           <button
             aria-label="Remove {name}"
             disabled={is_dug}
-            on.click={quick_press.guard_bin(event, () => hand.remove(piece))}
+            on.click={quick_press.guard_bin(event, () => commands.remove(piece))}
           >
             <Icon name={icons.trash}/>
           </button>

@@ -1,5 +1,6 @@
 // The tools under the map, and the line that says what to do next.
 import icons { Icon }
+import ./commands
 import ./forecast { Forecast }
 import ./gesture { Tool }
 import ./hand
@@ -28,7 +29,7 @@ fn prompt_for(forecast: Forecast) -> Notice {
     }
   }
 
-  if hand.notice is some(notice) { return notice }
+  if commands.notice is some(notice) { return notice }
   if hand.peg is not none {
     return Notice { text: "Now tap the other end, or tap the peg to pull it out." }
   }
