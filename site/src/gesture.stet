@@ -4,12 +4,12 @@ import ./grid { Patch, Spot }
 import ./layout { Layout }
 import ./pieces { Piece, TrapCenter }
 
-pub table Tool | label: Str | hint: Str {
-  raindrop     | "Raindrop" | "Touch any spot to trace a raindrop, then pick a tool to catch it."
-  berm         | "Berm"     | "A berm turns or dams water. Tap each end, or drag."
-  ditch        | "Ditch"    | "A ditch carries water to its lower end. Tap each end, or drag."
-  trap         | "Trap"     | "A trap holds about 29 m³. Tap a stream to dig one, or drag one to move it."
-  remove       | "Remove"   | "Tap a berm, a ditch or a trap to take it out."
+pub table Tool | label: Str {
+  raindrop     | "Raindrop"
+  berm         | "Berm"
+  ditch        | "Ditch"
+  trap         | "Trap"
+  remove       | "Remove"
 }
 
 // A finger that moves less than this has only tapped, so it's also the shortest line.

@@ -7,7 +7,7 @@ import ./gesture { Stroke, Tool }
 import ./glove
 import ./grid { Spot }
 import ./layout { Layout, Move, Refusal }
-import ./notices { Notice }
+import ./notices
 import ./pieces { Piece, TrapCenter }
 import ./plan
 import ./quick_press
@@ -123,7 +123,7 @@ pub fn press(pointer: Int, point: Point, is_key: Bool = false) {
   @held = none
   if not gesture.is_near_site(point) {
     if not (glove.is_bounce(pointer) or quick_press.is_where_move_ended(point)) {
-      refuse("That’s outside the fence.")
+      commands.show(notices.outside_fence)
     }
 
     return
@@ -177,7 +177,7 @@ pub fn lift(pointer: Int, point: Point) {
 fn remove_near(point: Point) {
   tagged = signs.tags_at(point).map(position => plan.current.pieces[position])
   piece = gesture.piece_touched(point, tagged, plan.current)
-    else return refuse("There’s nothing there to remove.")
+    else return commands.show(notices.nothing_to_remove)
   commands.remove(piece)
 }
 
@@ -187,5 +187,3 @@ pub fn undo() {
   let_go()
   if not is_half_laid { commands.undo() }
 }
-
-fn refuse(text: Str) { commands.show(Notice { text, is_refusal: true }) }

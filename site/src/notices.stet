@@ -1,23 +1,43 @@
-// What the strip under the map says.
+// All that the strip under the map says, except for a raindrop's story, which is in report.stet.
+import ./gesture { Tool }
 import ./job_words { duration, size_and_time }
 import ./layout { Refusal, shortest_line_meters }
 import ./outcome { Outcome, Step }
+import ./pieces { Name, Piece }
 
 // A refusal is shown as a warning.
 pub data Notice { text: Text, is_refusal: Bool = false }
 
+pub const off_map = Notice { text: "You’re off the map. Lift to call it off." }
+pub const half_laid = Notice { text: "Now tap the other end, or tap the peg to pull it out." }
+pub const outside_fence = refusal("That’s outside the fence.")
+pub const nothing_to_remove = refusal("There’s nothing there to remove.")
+pub const unreadable = refusal("Your saved layout couldn’t be read, so it isn’t shown.")
+
+fn refusal(text: Str) -> Notice { Notice { text, is_refusal: true } }
+
+pub table hint(tool: Tool) -> Str {
+  :raindrop => "Touch any spot to trace a raindrop, then pick a tool to catch it."
+  :berm     => "A berm turns or dams water. Tap each end, or drag."
+  :ditch    => "A ditch carries water to its lower end. Tap each end, or drag."
+  :trap     => "A trap holds about 29 m³. Tap a stream to dig one, or drag one to move it."
+  :remove   => "Tap a berm, a ditch or a trap to take it out."
+}
+
+// These three are said while his finger is still down.
+pub fn of_draft(piece: Piece) -> Notice {
+  Notice { text: "Lift to add this {piece.kind().name}: {size_and_time(piece)}." }
+}
+
+pub fn of_move(name: Name) -> Notice { Notice { text: "Lift to move {name} here." } }
+pub fn of_objection(reason: Refusal) -> Notice { refusal(why(reason)) }
+
 pub fn of_outcome(outcome: Outcome) -> Notice {
   claim result.is_refusal == (outcome is :refused(_))
 
-  said = what_happened(outcome)
-  Notice {
-    text: if outcome is :refused(_) | :cleared(0, _) {
-      "{said} Nothing was changed."
-    } else {
-      said
-    },
-    is_refusal: outcome is :refused(_),
-  }
+  var text = what_happened(outcome)
+  if outcome is :refused(_) | :cleared(0, _) { text.add(" Nothing was changed.") }
+  Notice { text, is_refusal: outcome is :refused(_) }
 }
 
 fn what_happened(outcome: Outcome) -> Text {
@@ -47,9 +67,6 @@ fn taking_back(step: Step) -> Text {
     :clearing(taken) => "the {taken} cleared pieces are back"
   }
 }
-
-// What's said while his finger is still down.
-pub fn of_objection(reason: Refusal) -> Notice { Notice { text: why(reason), is_refusal: true } }
 
 fn why(reason: Refusal) -> Text {
   match reason {

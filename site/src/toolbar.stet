@@ -4,48 +4,31 @@ import ./commands
 import ./forecast { Forecast }
 import ./gesture { Tool }
 import ./hand
-import ./job_words
 import ./notices { Notice }
 import ./plan
 import ./quick_press
 import ./report
 import ./unsaved { UnsavedWarning }
 
+// The strip says the first of these that applies.
 fn prompt_for(forecast: Forecast) -> Notice {
-  if hand.is_off_map {
-    return Notice { text: "You’re off the map. Lift to call it off." }
-  }
-
+  if hand.is_off_map { return notices.off_map }
   if hand.objection is some(reason) { return notices.of_objection(reason) }
   if hand.move is some(move) {
     position =
       plan.current.pieces.find(:trap(move.from)) else panic("a trap that's gone is refused")
-    return Notice { text: "Lift to move {plan.current.name_of(position)} here." }
+    return notices.of_move(plan.current.name_of(position))
   }
 
-  if hand.draft is some(piece) {
-    return Notice {
-      text: "Lift to add this {piece.kind().name}: {job_words.size_and_time(piece)}.",
-    }
-  }
-
+  if hand.draft is some(piece) { return notices.of_draft(piece) }
   if commands.notice is some(notice) { return notice }
-  if hand.peg is not none {
-    return Notice { text: "Now tap the other end, or tap the peg to pull it out." }
-  }
-
+  if hand.peg is not none { return notices.half_laid }
   if hand.tool == :raindrop and hand.raindrop is some(start) {
     return Notice { text: report.raindrop_story(forecast, start.patch()) }
   }
 
-  if plan.is_unreadable {
-    return Notice {
-      text: "Your saved layout couldn’t be read, so it isn’t shown.",
-      is_refusal: true,
-    }
-  }
-
-  Notice { text: hand.tool.hint }
+  if plan.is_unreadable { return notices.unreadable }
+  Notice { text: notices.hint(hand.tool) }
 }
 
 pub view Prompt(forecast: Forecast) {
