@@ -1,4 +1,5 @@
-// Back in the site office, the keys can do all that a finger can.
+// Back in the site office, the keys can tap the map as a finger does. They can't drag, so they
+// can't move a trap.
 import widgets/shortcuts { Command }
 import ./geometry { Point }
 import ./gesture { Tool }

@@ -67,7 +67,9 @@ pub fn Layout.minutes_left(self) -> Int {
   afternoon_minutes - @pieces.sum(piece => piece.minutes())
 }
 
-// A glove often taps twice, and the second piece would use up time for nothing.
+// Whether two pieces can't both be in a layout: traps that share a patch, or lines of one kind with
+// the same ends. The second would use up time on ground that's already worked. Placing, moving and
+// reading a saved layout all go by this, and it's why a piece can be known by what it is.
 fn repeats(piece: Piece, other: Piece) -> Bool {
   claim result == match (piece, other) {
     (:trap(_), :trap(_)) => any patch: Patch { piece.enters(patch) and other.enters(patch) }
