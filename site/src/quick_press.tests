@@ -263,6 +263,14 @@ test "a quick click ticks nothing after a bin, and removes nothing after a tick"
   expect saved_layout(tab) == partly_dug(four_traps[..3], [four_traps[1]])
 }
 
+test "Enter on a tick counts, even just after a click on one" {
+  tab = open_tablet(:wide)
+  store_pieces(tab, four_traps)
+  for button in ["Job list", "Dug: Trap 1"] { tab.click(button) }
+  tab.press_in("Dug: Trap 2", "enter")
+  expect saved_layout(tab) == partly_dug(four_traps, four_traps[..2])
+}
+
 test "just after a bin, another bin waits even for Enter, but the question doesn't" {
   tab = open_tablet(:wide)
   store_pieces(tab, four_traps)

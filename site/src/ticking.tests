@@ -31,7 +31,7 @@ test "a tick is saved, and changes no water or time" {
   }
 }
 
-test "each tick and untick is one step for Undo, and Enter never bounces" {
+test "each tick and untick is one step for Undo" {
   set_time_limit(120s)
   tab = open_tablet(:wide)
   store_pieces(tab, full_plan)
