@@ -40,4 +40,8 @@ pub fn undo() {
   if plan.undo_last() is some(undone) { tell(undone) }
 }
 
-fn tell(came: Outcome) { show(notices.of_outcome(came)) }
+fn tell(came: Outcome) {
+  claim any notices.of_outcome(given) returned said { given == came and show(said) called }
+
+  show(notices.of_outcome(came))
+}
