@@ -1,6 +1,6 @@
 // Page tests that it can be worked by a glove, a mouse or a keyboard, on any screen.
 import test_tabs { css, open_tab }
-import ./driving { open_with, prompt, strokes, tags, touch }
+import ./driving { leaving, open_with, prompt, strokes, tags, touch }
 import ./geometry { Point }
 
 with test_tabs
@@ -46,4 +46,24 @@ test "every button fits a glove, and new words never move the map" {
 test "pressing things at random never breaks the page" {
   set_time_limit(120s)
   open_with("Trap").run_random_steps(40)
+}
+
+test "the example in README.md runs as shown" {
+  tab = open_tab("/")
+  expect tab.texts(css("#headline"))
+    == ["Worst escape: 39.5 m³ of muddy water runs straight into the creek."]
+  for key in ["tab", "space"] { tab.press(key) }
+  expect prompt(tab) == "This raindrop runs straight into the creek." and leaving(tab) == "131.3 m³"
+  for key in ["4", "shift+right", "shift+right", "shift+down", "shift+down", "space"] {
+    tab.press(key)
+  }
+
+  expect prompt(tab) == "Trap 1 added: 6 × 6 m, 35 min." and leaving(tab) == "102.5 m³"
+  expect tab.has_text(css("#headline"), "the storm drain")
+  tab.click("As dug")
+  expect leaving(tab) == "131.3 m³"
+  tab.click("Job list")
+  expect tab.has_text(css("#jobs"), "Center: 5 m from the east fence, 5 m from the south.")
+  for button in ["Dug: Trap 1", "Close"] { tab.click(button) }
+  expect leaving(tab) == "102.5 m³"
 }
